@@ -1,0 +1,34 @@
+// A contest whose ballots have been checked.
+
+// The points that one judge gives one entry. It's 0 for an entry that the judge passed over.
+pub type Mark = u32
+
+// Entries and judges are known by their position in the Contest's lists. Slots count from 0.
+pub data Ballot {
+  judge: Text,
+  fixed_slot: Size?,
+  marks: List<Mark>,  // One for each entry.
+}
+
+// A step of the organizer's tie rule. A rule ends with a final step, so no tie is left to chance.
+pub table TieBreak | words: Str        | is_final: Bool | meaning: Str {
+  countback        | "countback"       | false          | "more of the highest marks"
+  most_judges      | "most judges"     | false          | "points from more judges"
+  performed_first  | "performed first" | true           | "performed first"
+  performed_last   | "performed last"  | true           | "performed last"
+  shared_place     | "shared place"    | true           | "the place is shared"
+}
+
+pub data Contest {
+  title: Text,
+  entries: List<Text>,  // In the order that they performed.
+  scale: List<Mark>,    // The different marks that a ballot gives, lowest first.
+  tie_rule: List<TieBreak>,
+  ballots: List<Ballot>,
+}
+  where entries.size >= 2 and scale.size >= 1 and ballots.size >= 1 and ballots.all(ballot => {
+    ballot.marks.size == entries.size and ballot.marks.all(mark => mark <= scale[scale.size - 1])
+  })
+
+// The most that one ballot gives one entry.
+pub fn Contest.top_mark(self) -> Mark { @scale[@scale.size - 1] }

@@ -1,0 +1,112 @@
+const valid = """
+  title: Fete
+  points: 3 1
+  ties: countback, performed first
+  entry: Ash
+  entry: Birch
+  entry: Cedar
+  judge: Ann
+  3 Ash
+  1 Birch
+  judge: Bob
+  slot: first
+  1 Ash
+  3 Cedar
+  """
+
+// Returns what's reported once `from` has been changed to `to` in the valid file.
+fn problems_with(from: Str, to: Str) -> Text {
+  _ = parse(valid.replace(from, to)) catch e {
+    return e.problems.map(problem => "{problem.line else 0}: {problem.message}").join("\n")
+  }
+
+  ""
+}
+
+test "a valid file is read as it was written" {
+  expect parse(valid) == Contest {
+    title: "Fete",
+    entries: ["Ash", "Birch", "Cedar"],
+    scale: [1, 3],
+    tie_rule: [:countback, :performed_first],
+    ballots: [
+      Ballot { judge: "Ann", fixed_slot: none, marks: [3, 1, 0] },
+      Ballot { judge: "Bob", fixed_slot: 0, marks: [1, 0, 3] },
+    ],
+  }
+}
+
+test "case, spacing, comments and Windows line endings don't matter" {
+  loose = valid.replace("3 Ash", "\n  # Late\n  3\t ASH ").replace("judge:", "Judge :")
+  expect parse("\u{feff}" + loose.replace("3 1", "1, 3").replace("\n", "\r\n")) == parse(valid)
+}
+
+test "a scale may repeat a mark" {
+  approval = parse(valid.replace("3 ", "1 "))
+  expect approval.scale == [1] and approval.ballots[1].marks == [1, 0, 1]
+}
+
+test "a spoiled ballot is rejected" {
+  expect problems_with("1 Birch", "1 Beech") == `9: Ann votes for "Beech", which isn't an entry`
+  expect problems_with("1 Birch", "1 ash") == `9: Ann votes for "ash" again`
+  expect problems_with("1 Birch", "") == "7: Ann hasn't given every mark. Missing: 1"
+  expect problems_with("1 Birch", "1 Birch\n1 Cedar") == "10: Ann gives the mark 1 too often"
+  expect problems_with("1 Birch", "1 Birch\n2 Cedar")
+    == "10: Ann gives the mark 2, which isn't on the `points:` line"
+  expect problems_with("1 Birch", "1") == "9: the vote names no entry"
+  expect problems_with("judge: Bob", "judge: ANN") == `10: the judge "ANN" is already on line 7`
+
+  number = each("0", "1.5", "4294967296", "99999999999999999999999")
+  expect problems_with("1 Birch", "{number} Birch")
+    == "9: \"{number}\" isn't a whole number of points from 1 to 4294967295"
+}
+
+test "every spoiled ballot is reported at once" {
+  expect problems_with(" Ash\n1 Birch\njudge: Bob\nslot: first\n1 Ash", " Elm\n1 Birch\njudge: Bob")
+    == """
+      8: Ann votes for "Elm", which isn't an entry
+      10: Bob hasn't given every mark. Missing: 1
+      """
+}
+
+test "a slot has to exist and be free" {
+  expect parse(valid.replace("slot: first", each("slot: last", "slot: 2"))).ballots[1].fixed_slot
+    == 1
+  expect problems_with("slot: first", each("slot: 0", "slot: 3", "slot: soon"))
+    == "11: a slot is first, last or a number from 1 to 2"
+  expect problems_with("3 Ash", "slot: 1\n3 Ash") == "12: slot 1 is already fixed for Ann"
+  expect problems_with("slot: first", "slot: 1\nslot: 2") == "12: there's already a `slot:` line"
+}
+
+test "the tie rule has to be stated, and has to end" {
+  rule = "countback, performed first"
+  expect problems_with("ties: {rule}", "") == "0: there's no `ties:` line"
+  expect problems_with(rule, "coin").starts_with(`3: "coin" isn't a way to break ties.`)
+  expect problems_with(
+    rule,
+    each("countback", "shared place, countback", "shared place, shared place"),
+  ).starts_with("3: the tie rule needs exactly one of these, at its end")
+}
+
+test "mistakes outside the ballots are rejected" {
+  expect problems_with("3 1", "4 3 2 1") == "2: there are more marks than entries"
+  expect problems_with("3 1", ",") == "2: there are no marks"
+  expect problems_with("entry: Cedar", "entry: ash") == `6: the entry "ash" is already on line 4`
+  expect problems_with("entry: Cedar", "entry:") == "6: there's nothing after `entry:`"
+  expect problems_with("entry: Cedar", "3 Cedar") == "6: a vote needs a `judge:` above it"
+  expect problems_with("entry: Cedar", "slot: 1") == "6: a slot needs a `judge:` above it"
+  expect problems_with("entry: Cedar", "Cedar").starts_with("6: expected a line such as")
+  expect problems_with("entry: Cedar", "song: Cedar").starts_with("6: `song:` isn't one of")
+  expect problems_with("entry: Cedar", "entry: \u{1b}[2J") == "6: the line has a control character"
+  expect problems_with(valid, "").lines().size == 5
+}
+
+test "a damaged file is rejected, or still has whole ballots" (position: u16, new_byte: u8?) {
+  var input = copy valid.bytes
+  index = Int(position) % input.size
+  if new_byte is some(byte) { input[index] = byte } else { input.truncate(index) }
+  contest = parse(input.utf8_lossy()) catch _ { return }
+  for ballot in contest.ballots {
+    expect ballot.marks.filter(mark => mark > 0).sorted() == [1, 3]
+  }
+}

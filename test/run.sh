@@ -1,0 +1,28 @@
+#!/bin/sh
+# Tests the output and exit codes of the built program, $PROGRAM. It runs in an empty folder.
+set -e
+
+expect_exit() {
+  expected_code=$1
+  shift
+  code=0
+  "$@" > out 2> err || code=$?
+  if [ "$code" != "$expected_code" ]; then
+    echo "$*: expected exit code $expected_code, but got $code: $(cat err)"
+    exit 1
+  fi
+}
+
+expect_text() {
+  grep -qF -- "$2" "$1" || { echo "expected '$2' in $1, but got: $(cat "$1")"; exit 1; }
+}
+
+cp "$(dirname "$0")/../examples/village.txt" village.txt
+expect_exit 0 "$PROGRAM" village.txt
+
+sed '$d' village.txt > spoiled.txt
+expect_exit 1 "$PROGRAM" spoiled.txt
+expect_text err "The Mayor hasn't given every mark"
+
+expect_exit 2 "$PROGRAM" missing
+expect_text err 'no such file or folder'
