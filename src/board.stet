@@ -1,0 +1,68 @@
+// Puts the entries in order, by their points and then by the organizer's tie rule.
+import ./contest { Mark, TieBreak }
+
+// The marks that have been read out for one entry. Nothing here sees an unread mark, so the order
+// of a tie can't give one away.
+pub type Card = List<Mark>
+
+// Merits compare part by part, and the greater is ahead: points first, and then each step of the
+// tie rule.
+pub type Merit = (Int, List<List<Int>>)
+
+// Places count from 1. Entries that share one are followed by a gap, as in 1, 1, 3.
+pub data Row { entry: Size, points: Int, place: Int }
+
+pub fn points(card: [Mark]) -> Int {
+  claim result == card.sum()
+
+  card.sum(mark => Int(mark))
+}
+
+pub fn merit(tie_rule: [TieBreak], entry: Size, card: [Mark]) -> Merit {
+  claim result.0 == card.sum()
+
+  (points(card), tie_rule.map(step => measure(step, entry, card)))
+}
+
+fn measure(step: TieBreak, entry: Size, card: [Mark]) -> List<Int> {
+  match step {
+    // With the highest marks first, the first difference is a mark that one entry has more of.
+    :countback => card.filter(mark => mark > 0).map(mark => Int(mark)).sorted().reversed()
+    :most_judges => [card.count(mark => mark > 0)]
+    :performed_first => [-entry]
+    :performed_last => [entry]
+    :shared_place => []
+  }
+}
+
+// Returns the board from top to bottom, given each entry's merit.
+pub fn rank(merits: [Merit]) -> List<Row> {
+  // Every entry has exactly one row, with its own points.
+  claim result.size == merits.size
+  claim every row in result {
+    row.entry < merits.size and row.points == merits[row.entry].0
+  }
+
+  claim result.all_distinct(row => row.entry)
+
+  // An entry's place is one more than the number that are ahead of it.
+  claim every row in result {
+    row.place == 1 + merits.count(other => other > merits[row.entry])
+  }
+
+  // The rows are in order of place, and none is above one with more points.
+  claim every low in 0..result.size {
+    every high in 0..low { result[high].place <= result[low].place }
+  }
+
+  claim every low in 0..result.size {
+    every high in 0..low { result[high].points >= result[low].points }
+  }
+
+  var rows = List.filled_by(merits.size, entry => {
+    Row { entry, points: merits[entry].0, place: 1 + merits.count(other => other > merits[entry]) }
+  })
+
+  rows.sort_by(row => row.place)
+  rows
+}
