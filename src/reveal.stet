@@ -1,0 +1,105 @@
+// Works out the board after every mark. The script and the animation are both made from this.
+import ./board { Row }
+import ./contest { Ballot, Contest, Mark }
+import ./decision { Prospect }
+
+// The board once a judge's marks have been read out, from the lowest up to `mark`.
+pub data Frame {
+  mark: Mark,
+  rows: List<Row>,
+  prospects: List<Prospect>,  // One for each entry.
+  uncatchable: Size?,
+}
+
+// One judge's time on stage, which has a frame for each mark of the scale.
+pub data Turn { ballot: Ballot, frames: List<Frame> }
+
+pub data Reveal { opening: List<Row>, turns: List<Turn> }
+
+pub spec fn total(ballots: [Ballot], entry: Int) -> Int {
+  ballots.sum(ballot => ballot.marks.get(entry) else 0)
+}
+
+// What has been read out for an entry: the ballots before `slot`, and this one's marks up to
+// `mark`.
+pub spec fn read_out(ballots: [Ballot], slot: Int, mark: Int, entry: Int) -> Int {
+  if slot < 0 or slot >= ballots.size { return 0 }
+  given = ballots[slot].marks.get(entry) else 0
+  total(ballots[..slot], entry) + if given <= mark { given } else { 0 }
+}
+
+pub spec fn wins_outright(contest: Contest, winner: Int) -> Bool {
+  every rival in 0..contest.entries.size {
+    rival == winner or total(contest.ballots, rival) < total(contest.ballots, winner)
+  }
+}
+
+// Reports whether the audience knows that an entry gets `given` once the judge has reached `mark`.
+// It only learns that an entry was passed over when the top mark goes to another.
+pub fn is_known(given: Mark, mark: Mark, top_mark: Mark) -> Bool {
+  0 < given <= mark or mark == top_mark
+}
+
+fn card(contest: Contest, slot: Size, mark: Mark, entry: Size) -> board.Card {
+  require slot < contest.ballots.size, entry < contest.entries.size
+  claim result.sum() == read_out(contest.ballots, slot, mark, entry)
+  claim result.size <= contest.ballots.size
+
+  // Whatever is on the unread ballots, the entry ends within these bounds.
+  claim result.sum() <= total(contest.ballots, entry)
+  claim total(contest.ballots, entry)
+    <= result.sum() + (contest.ballots.size - result.size) * contest.top_mark()
+
+  given = contest.ballots[slot].marks[entry]
+  known = if is_known(given, mark, contest.top_mark()) { slot + 1 } else { slot }
+  contest.ballots[..known].map(ballot => ballot.marks[entry])
+}
+
+fn rows(contest: Contest, cards: [board.Card]) -> List<Row> {
+  board.rank(
+    List.filled_by(cards.size, entry => board.merit(contest.tie_rule, entry, cards[entry]))
+  )
+}
+
+fn frame(contest: Contest, slot: Size, mark: Mark) -> Frame {
+  require slot < contest.ballots.size
+  claim result.mark == mark and result.rows.size == contest.entries.size
+  claim every row in result.rows {
+    row.points == read_out(contest.ballots, slot, mark, row.entry)
+  }
+
+  claim if result.uncatchable is some(winner) { wins_outright(contest, winner) }
+
+  cards = List.filled_by(contest.entries.size, entry => card(contest, slot, mark, entry))
+  prospects = cards.map(it => {
+    decision.prospect(board.points(it), contest.ballots.size - it.size, contest.top_mark())
+  })
+
+  Frame {
+    mark,
+    rows: rows(contest, cards),
+    prospects,
+    uncatchable: decision.uncatchable(prospects),
+  }
+}
+
+// Reveals the ballots in the order that the contest lists them.
+pub fn play(contest: Contest) -> Reveal {
+  opening = rows(contest, List.filled(contest.entries.size, List<Mark>()))
+  turns = List.filled_by(contest.ballots.size, slot => {
+    frames = contest.scale.map(mark => frame(contest, slot, mark))
+    Turn { ballot: contest.ballots[slot], frames }
+  })
+
+  Reveal { opening, turns }
+}
+
+// The board once the whole ballot has been read.
+pub fn Turn.ending(self) -> read Frame { @frames[@frames.size - 1] }
+
+pub fn Reveal.ending(self) -> read Frame { @turns[@turns.size - 1].ending() }
+
+// Returns the entries in first place, of which there's more than one only if it's shared.
+pub fn Frame.leaders(self) -> List<Size> {
+  @rows.filter(row => row.place == 1).map(row => row.entry)
+}

@@ -1,0 +1,129 @@
+// Contests for tests, and a slow model of the rules that shares no code with the program.
+import random
+import ./contest { Ballot, Contest, Mark, TieBreak }
+
+// Small marks, so that ties are common.
+pub table Scale | marks: List<Mark> {
+  single        | [1]
+  approval      | [1, 1]
+  podium        | [3, 2, 1]
+  top_heavy     | [4, 1, 1]
+}
+
+pub table Rule | steps: List<TieBreak> {
+  shared       | [:shared_place]
+  first        | [:performed_first]
+  last         | [:performed_last]
+  countback    | [:countback, :most_judges, :shared_place]
+  judges       | [:most_judges, :countback, :performed_last]
+}
+
+pub type EntryCount = Int where 3 <= it <= 5
+pub type JudgeCount = Int where 1 <= it <= 6
+
+pub data Sample { seed: u32, entries: EntryCount, judges: JudgeCount, scale: Scale, rule: Rule }
+
+pub fn Sample.contest(self) -> Contest {
+  random_contest(@seed, @entries, @judges, @scale.marks, @rule.steps)
+}
+
+// About a quarter of the judges have a fixed slot.
+pub fn random_contest(
+  seed: u32,
+  entries: Size,
+  judges: Size,
+  marks: [Mark],
+  rule: [TieBreak],
+) -> Contest {
+  var rng = random.new(seed), slots = List.filled_by(judges, slot => slot), ballots = List<Ballot>()
+  rng.shuffle(edit slots)
+  for judge, slot in slots {
+    var given = copy marks
+    given.grow_to(entries, 0)
+    rng.shuffle(edit given)
+    fixed_slot: Size? = if rng.below(4) == 0 { slot } else { none }
+    ballots.push(Ballot { judge: "Judge {judge}", fixed_slot, marks: given })
+  }
+
+  var scale = marks.sorted()
+  scale.dedup()
+  names = List.filled_by(entries, entry => "Entry {entry}")
+  Contest { title: "Sample", entries: names, scale, tie_rule: copy rule, ballots }
+}
+
+// One entry's points from one judge.
+pub data Award { slot: Int, entry: Int, mark: Int }
+
+pub fn awards_until(ballots: [Ballot], last_slot: Int, last_mark: Int) -> List<Award> {
+  var awards = List<Award>()
+  for slot, ballot in ballots {
+    for entry, mark in ballot.marks {
+      if mark > 0 and (slot, Int(mark)) <= (last_slot, last_mark) {
+        awards.push(Award { slot, entry, mark })
+      }
+    }
+  }
+
+  awards
+}
+
+pub fn model_points(awards: [Award], entry: Int) -> Int {
+  awards.filter(award => award.entry == entry).sum(award => award.mark)
+}
+
+fn is_ahead(contest: Contest, awards: [Award], a: Int, b: Int) -> Bool {
+  if model_points(awards, a) != model_points(awards, b) {
+    return model_points(awards, a) > model_points(awards, b)
+  }
+
+  for step in contest.tie_rule {
+    match step {
+      :countback => for _, mark in reverse contest.scale {
+        of_a = awards.count(award => award.entry == a and award.mark == mark)
+        of_b = awards.count(award => award.entry == b and award.mark == mark)
+        if of_a != of_b { return of_a > of_b }
+      }
+      :most_judges => {
+        of_a = awards.count(award => award.entry == a)
+        of_b = awards.count(award => award.entry == b)
+        if of_a != of_b { return of_a > of_b }
+      }
+      :performed_first => return a < b
+      :performed_last => return a > b
+      :shared_place => {}
+    }
+  }
+
+  false
+}
+
+// Returns (place, entry, points) for each row, from the top.
+pub fn model_board(contest: Contest, awards: [Award]) -> List<(Int, Int, Int)> {
+  entries = List.filled_by(contest.entries.size, entry => Int(entry))
+  entries
+    .map(entry => {
+      place = 1 + entries.count(other => is_ahead(contest, awards, other, entry))
+      (Int(place), entry, model_points(awards, entry))
+    })
+    .sorted()
+}
+
+// Gives each rival in turn the top mark of every ballot that could still have it, and returns the
+// entry that would beat them all even so.
+pub fn model_winner(contest: Contest, awards: [Award]) -> Int? {
+  top = Int(contest.scale.max() else panic("a scale has a mark"))
+  entries = List.filled_by(contest.entries.size, entry => Int(entry))
+  best_cases = entries.map(entry => {
+    var points = model_points(awards, entry)
+    for slot in 0..contest.ballots.size {
+      is_spent = awards.any(it => it.slot == slot and (it.mark == top or it.entry == entry))
+      if not is_spent { points += top }
+    }
+
+    points
+  })
+
+  entries.first_where(entry => {
+    entries.all(rival => rival == entry or best_cases[rival] < model_points(awards, entry))
+  })
+}
