@@ -2,6 +2,7 @@
 import ./board { Row }
 import ./contest { Ballot, Contest, Mark }
 import ./decision { Prospect }
+import ./lineup
 
 // The board once a judge's marks have been read out, from the lowest up to `mark`.
 pub data Frame {
@@ -83,14 +84,39 @@ fn frame(contest: Contest, slot: Size, mark: Mark) -> Frame {
   }
 }
 
-// Reveals the ballots in the order that the contest lists them.
-pub fn play(contest: Contest) -> Reveal {
-  opening = rows(contest, List.filled(contest.entries.size, List<Mark>()))
-  turns = List.filled_by(contest.ballots.size, slot => {
-    frames = contest.scale.map(mark => frame(contest, slot, mark))
-    Turn { ballot: contest.ballots[slot], frames }
-  })
+fn turn(contest: Contest, slot: Size) -> Turn {
+  require slot < contest.ballots.size
+  claim result.ballot == contest.ballots[slot] and result.frames.size == contest.scale.size
+  claim every step, it in result.frames { it == frame(contest, slot, contest.scale[step]) }
 
+  frames = contest.scale.map(mark => frame(contest, slot, mark))
+  Turn { ballot: contest.ballots[slot], frames }
+}
+
+// Reveals the contest's ballots in `order`, which lists the judge for each slot.
+pub fn play(contest: Contest, order: [Size]) -> Reveal {
+  // Every ballot is revealed once and unchanged, and in its slot if that's fixed.
+  claim is_permutation(result.turns.map(it => it.ballot), contest.ballots)
+  claim lineup.keeps_fixed_slots(result.turns.map(it => it.ballot))
+
+  // The last frame has the contest's totals, whatever the order.
+  claim every row in result.ending().rows { row.points == total(contest.ballots, row.entry) }
+
+  // An entry that any frame calls uncatchable goes on to win, without needing the tie rule.
+  claim every it in result.turns {
+    every shown in it.frames {
+      if shown.uncatchable is some(winner) { wins_outright(contest, winner) }
+    }
+  }
+
+  arranged = lineup.arrange(contest, order)
+  prove every entry: Int {
+    total(arranged.ballots, entry) == total(contest.ballots, entry)
+  }
+
+  opening = rows(contest, List.filled(contest.entries.size, List<Mark>()))
+  turns = List.filled_by(arranged.ballots.size, slot => turn(arranged, slot))
+  prove identical(turns.map(it => it.ballot), arranged.ballots)
   Reveal { opening, turns }
 }
 

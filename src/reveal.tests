@@ -1,15 +1,21 @@
 import ./samples { Sample }
 
+fn file_order(contest: Contest) -> List<Size> {
+  lineup.around_fixed(contest.ballots, lineup.free_judges(contest.ballots))
+}
+
 test "every frame matches the model" (sample: Sample) {
   contest = sample.contest()
-  show = play(contest)
+  order = file_order(contest)
+  ballots = order.map(judge => contest.ballots[judge])
+  show = play(contest, order)
   expect show.opening.map(row => (row.place, Int(row.entry), row.points))
     == samples.model_board(contest, [])
-  expect show.turns.map(turn => turn.ballot) == contest.ballots
+  expect show.turns.map(turn => turn.ballot) == ballots
   for slot, turn in show.turns {
     expect turn.frames.map(it => it.mark) == contest.scale
     for it in turn.frames {
-      awards = samples.awards_until(contest.ballots, slot, it.mark)
+      awards = samples.awards_until(ballots, slot, it.mark)
       expect it.rows.map(row => (row.place, Int(row.entry), row.points))
         == samples.model_board(contest, awards)
       expect it.uncatchable.map(entry => Int(entry)) == samples.model_winner(contest, awards)
@@ -19,8 +25,11 @@ test "every frame matches the model" (sample: Sample) {
 
 test "a frame gives away nothing about the ballots after it" (sample: Sample, other_seed: u32) {
   contest = sample.contest()
-  half = contest.ballots.size / 2
+  order = file_order(contest)
+  half = order.size / 2
   others = Sample { ..sample, seed: other_seed }.contest().ballots
-  changed = Contest { ..contest, ballots: contest.ballots[..half] + others[half..] }
-  expect play(changed).turns[..half] == play(contest).turns[..half]
+  var ballots = copy contest.ballots
+  for judge in order[half..] { ballots[judge].marks = others[judge].marks }
+  expect play(Contest { ..contest, ballots }, order).turns[..half]
+    == play(contest, order).turns[..half]
 }
