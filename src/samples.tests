@@ -127,3 +127,23 @@ pub fn model_winner(contest: Contest, awards: [Award]) -> Int? {
     entries.all(rival => rival == entry or best_cases[rival] < model_points(awards, entry))
   })
 }
+
+// Returns an order's open frames, its lead changes, and its weighted margins below zero, so that
+// the greater of two results is the more exciting.
+pub fn model_suspense(contest: Contest, order: [Size]) -> (Int, Int, Int) {
+  ballots = order.map(judge => contest.ballots[judge])
+  var open_frames = 0, lead_changes = 0, gaps = 0, leaders = List<Int>()
+  for slot in 0..ballots.size {
+    open_frames += contest.scale.count(mark => {
+      model_winner(contest, awards_until(ballots, slot, mark)) is none
+    })
+
+    rows = model_board(contest, awards_until(ballots, slot, Int.max_value()))
+    new_leaders = rows.filter(row => row.0 == 1).map(row => row.1)
+    if slot > 0 and not new_leaders.all(entry => leaders.has(entry)) { lead_changes += 1 }
+    leaders = new_leaders
+    gaps += (slot + 1) * (rows[0].2 - rows[1].2)
+  }
+
+  (open_frames, lead_changes, -gaps)
+}

@@ -15,7 +15,7 @@ pub data Frame {
 // One judge's time on stage, which has a frame for each mark of the scale.
 pub data Turn { ballot: Ballot, frames: List<Frame> }
 
-pub data Reveal { opening: List<Row>, turns: List<Turn> }
+pub data Show { opening: List<Row>, turns: List<Turn> }
 
 pub spec fn total(ballots: [Ballot], entry: Int) -> Int {
   ballots.sum(ballot => ballot.marks.get(entry) else 0)
@@ -94,7 +94,7 @@ fn turn(contest: Contest, slot: Size) -> Turn {
 }
 
 // Reveals the contest's ballots in `order`, which lists the judge for each slot.
-pub fn play(contest: Contest, order: [Size]) -> Reveal {
+pub fn play(contest: Contest, order: [Size]) -> Show {
   // Every ballot is revealed once and unchanged, and in its slot if that's fixed.
   claim is_permutation(result.turns.map(it => it.ballot), contest.ballots)
   claim lineup.keeps_fixed_slots(result.turns.map(it => it.ballot))
@@ -117,13 +117,13 @@ pub fn play(contest: Contest, order: [Size]) -> Reveal {
   opening = rows(contest, List.filled(contest.entries.size, List<Mark>()))
   turns = List.filled_by(arranged.ballots.size, slot => turn(arranged, slot))
   prove identical(turns.map(it => it.ballot), arranged.ballots)
-  Reveal { opening, turns }
+  Show { opening, turns }
 }
 
 // The board once the whole ballot has been read.
 pub fn Turn.ending(self) -> read Frame { @frames[@frames.size - 1] }
 
-pub fn Reveal.ending(self) -> read Frame { @turns[@turns.size - 1].ending() }
+pub fn Show.ending(self) -> read Frame { @turns[@turns.size - 1].ending() }
 
 // Returns the entries in first place, of which there's more than one only if it's shared.
 pub fn Frame.leaders(self) -> List<Size> {

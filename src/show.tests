@@ -8,11 +8,11 @@ test "every frame matches the model" (sample: Sample) {
   contest = sample.contest()
   order = file_order(contest)
   ballots = order.map(judge => contest.ballots[judge])
-  show = play(contest, order)
-  expect show.opening.map(row => (row.place, Int(row.entry), row.points))
+  played = play(contest, order)
+  expect played.opening.map(row => (row.place, Int(row.entry), row.points))
     == samples.model_board(contest, [])
-  expect show.turns.map(turn => turn.ballot) == ballots
-  for slot, turn in show.turns {
+  expect played.turns.map(turn => turn.ballot) == ballots
+  for slot, turn in played.turns {
     expect turn.frames.map(it => it.mark) == contest.scale
     for it in turn.frames {
       awards = samples.awards_until(ballots, slot, it.mark)
