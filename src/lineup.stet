@@ -11,15 +11,20 @@ pub fn free_judges(ballots: [Ballot]) -> List<Size> {
   judges
 }
 
-// Returns the order that has the fixed judges in their slots, and `free` in the gaps between them.
-pub fn around_fixed(ballots: [Ballot], free: [Size]) -> List<Size> {
-  var fixed = List<Size?>.filled(ballots.size, none)
+// Returns the judge who is fixed in each slot, if there is one.
+pub fn slot_holders(ballots: [Ballot]) -> List<Size?> {
+  var holders = List<Size?>.filled(ballots.size, none)
   for judge, ballot in ballots {
-    if ballot.fixed_slot is some(slot) { fixed[slot] = judge }
+    if ballot.fixed_slot is some(slot) { holders[slot] = judge }
   }
 
+  holders
+}
+
+// Returns the order that has the fixed judges in their slots, and `free` in the gaps between them.
+pub fn around_fixed(ballots: [Ballot], free: [Size]) -> List<Size> {
   var order = List<Size>(), used = 0
-  for holder in fixed {
+  for holder in slot_holders(ballots) {
     order.push(holder else free[used])
     if holder is none { used += 1 }
   }

@@ -147,3 +147,22 @@ pub fn model_suspense(contest: Contest, order: [Size]) -> (Int, Int, Int) {
 
   (open_frames, lead_changes, -gaps)
 }
+
+// Returns every order that has each judge once, and the fixed ones in their slots.
+pub fn allowed_orders(contest: Contest) -> List<List<Size>> {
+  var orders: List<List<Size>> = [[]]
+  for slot in 0..contest.ballots.size {
+    var longer = List<List<Size>>()
+    for order in orders {
+      for judge, ballot in contest.ballots {
+        if not order.has(judge) and (ballot.fixed_slot else slot) == slot {
+          longer.push(order + [judge])
+        }
+      }
+    }
+
+    orders = longer
+  }
+
+  orders
+}

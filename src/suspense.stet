@@ -28,13 +28,9 @@ pub fn Suspense.beats(self, other: Suspense) -> Bool {
 // How things stand after some whole ballots, which doesn't depend on their order.
 pub data Standing { ballots_read: Size, leaders: List<Size>, margin: Int, is_open: Bool }
 
-pub fn totals(contest: Contest, judges: [Size]) -> List<Int> {
-  var sums = List.filled(contest.entries.size, 0)
-  for judge in judges { add_ballot(edit sums, contest.ballots[judge].marks) }
-  sums
-}
+pub fn no_points(contest: Contest) -> List<Int> { List.filled(contest.entries.size, 0) }
 
-fn add_ballot(edit sums: List<Int>, marks: [Mark]) {
+pub fn add_ballot(edit sums: List<Int>, marks: [Mark]) {
   for entry, mark in marks { sums[entry] += mark }
 }
 
@@ -115,7 +111,7 @@ fn is_open_at(contest: Contest, sums: [Int], ballots_begun: Size, judge: Size, m
 }
 
 pub fn of_order(contest: Contest, order: [Size]) -> Suspense {
-  var sums = totals(contest, []), next_sums = totals(contest, [])
+  var sums = no_points(contest), next_sums = no_points(contest)
   var before = standing(contest, [], sums), sum = Suspense {}
   for slot, judge in order {
     add_ballot(edit next_sums, contest.ballots[judge].marks)

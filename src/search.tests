@@ -1,0 +1,10 @@
+import ./samples
+
+test "a jury that's too large for the exact search still keeps its fixed slots" {
+  contest = samples.random_contest(1, 8, 30, [3, 2, 1], [:performed_first])
+  expect lineup.free_judges(contest.ballots).size > exact_search.max_free_judges
+
+  order = choose_order(contest, work_budget: 100_000)
+  expect order.sorted() == List.filled_by(30, judge => Size(judge))
+  for slot, judge in order { expect (contest.ballots[judge].fixed_slot else slot) == slot }
+}

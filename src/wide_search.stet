@@ -1,0 +1,89 @@
+// Searches among more judges than the exact search can. The decision still comes as late as any
+// order could make it, but the lead changes are only the most that were found.
+import random
+import ./contest { Contest }
+import ./lineup
+import ./suspense { Suspense }
+
+// An order of just the free judges, and the suspense of the whole show with them in it.
+data Candidate { free: List<Size>, suspense: Suspense }
+
+fn candidate(contest: Contest, take free: List<Size>) -> Candidate {
+  measured = suspense.of_order(contest, lineup.around_fixed(contest.ballots, free))
+  Candidate { free, suspense: measured }
+}
+
+fn Candidate.keep_better(edit self, other: Candidate) {
+  if other.suspense.beats(@suspense) { self = other }
+}
+
+// Tries `swap_count` changes. The same contest always gives the same order.
+pub fn good_order(contest: Contest, swap_count: Size) -> List<Size> {
+  best = add_lead_changes(contest, latest_decision(contest), swap_count)
+  lineup.around_fixed(contest.ballots, best.free)
+}
+
+// The result is open while any one rival can catch the winner. A rival stays in reach longest if
+// the judges who favor it most over the winner go first. That settles which turn decides the
+// result, and leaves only the choice of its judge.
+fn latest_decision(contest: Contest) -> Candidate {
+  var totals = suspense.no_points(contest)
+  for ballot in contest.ballots { suspense.add_ballot(edit totals, ballot.marks) }
+  winner = totals.find_max_by(points => points) else panic("a contest has entries")
+
+  free = lineup.free_judges(contest.ballots)
+  var chases = List<Candidate>()
+  for rival in 0..contest.entries.size {
+    if rival == winner { continue }
+    chases.push(candidate(contest, free.sorted_by(judge => {
+      Int(contest.ballots[judge].marks[winner]) - contest.ballots[judge].marks[rival]
+    })))
+  }
+
+  var best = copy chases[0]
+  for chase in chases { best.keep_better(chase) }
+
+  deciding_slot = best.suspense.open_frames / contest.scale.size
+  holders = lineup.slot_holders(contest.ballots)
+  if deciding_slot == holders.size or holders[deciding_slot] is not none { return best }
+
+  deciding_place = holders[..deciding_slot].count(holder => holder is none)
+  for chase in chases {
+    if chase.suspense.open_frames / contest.scale.size < deciding_slot { continue }
+    for place in 0..free.size {
+      var moved = copy chase.free
+      moved.insert(deciding_place, moved.remove(place))
+      best.keep_better(candidate(contest, moved))
+    }
+  }
+
+  best
+}
+
+// Simulated annealing: swaps two judges at a time, and puts up with a worse order less and less
+// often. It never gives up an open frame.
+fn add_lead_changes(contest: Contest, start: Candidate, swap_count: Size) -> Candidate {
+  if start.free.size < 2 { return start }
+  var rng = random.new(0), best = copy start, current = copy start
+  for step in 0..swap_count {
+    var free = copy current.free
+    free.swap(rng.below(free.size), rng.below(free.size))
+    next = candidate(contest, free)
+    if next.suspense.open_frames < current.suspense.open_frames { continue }
+
+    temperature = 0.4 * F64(swap_count - step) / F64(swap_count)
+    gain = appeal(contest, next.suspense) - appeal(contest, current.suspense)
+    if gain >= 0.0 or rng.float() < (gain / temperature).exp() {
+      best.keep_better(next)
+      current = next
+    }
+  }
+
+  best
+}
+
+// Most swaps leave the lead changes as they were, so narrower margins show the way to more of them.
+fn appeal(contest: Contest, measured: Suspense) -> F64 {
+  gaps = F64(measured.gaps) / F64(contest.top_mark()) / F64(contest.ballots.size)
+  F64(measured.lead_changes) - 0.5 * gaps
+}
