@@ -15,74 +15,74 @@ entry: Old Tom's Accordion
 
 judge: The Vicar
 slot: first
-12 Maud & the Marrows
+12 Class 4 Recorders
 10 Two Left Wellies
-8 Old Tom's Accordion
-5 Allotment Blues Band
-3 Zoë Appleyard
-1 Class 4 Recorders
-
-judge: The Red Lion
-12 The Young Farmers
-10 Allotment Blues Band
-8 Zoë Appleyard
-5 Two Left Wellies
-3 Maud & the Marrows
-1 Class 4 Recorders
-
-judge: Mrs Patel, Post Office
-12 The Bell Ringers
-10 Maud & the Marrows
-8 Allotment Blues Band
-5 The Young Farmers
-3 Zoë Appleyard
-1 Old Tom's Accordion
-
-judge: The Cricket Club
-12 Maud & the Marrows
-10 Allotment Blues Band
-8 Zoë Appleyard
-5 The Bell Ringers
-3 Two Left Wellies
-1 Old Tom's Accordion
-
-judge: Dr Okafor
-12 The Young Farmers
-10 Maud & the Marrows
-8 Zoë Appleyard
-5 Allotment Blues Band
-3 Class 4 Recorders
+8 The Young Farmers
+5 Maud & the Marrows
+3 Old Tom's Accordion
 1 The Bell Ringers
 
-judge: The Women's Institute
+judge: The Red Lion
+12 The Bell Ringers
+10 Allotment Blues Band
+8 Zoë Appleyard
+5 Maud & the Marrows
+3 Two Left Wellies
+1 The Young Farmers
+
+judge: Mrs Patel, Post Office
+12 Zoë Appleyard
+10 The Bell Ringers
+8 Maud & the Marrows
+5 The Young Farmers
+3 Allotment Blues Band
+1 Class 4 Recorders
+
+judge: The Cricket Club
+12 Two Left Wellies
+10 Class 4 Recorders
+8 Allotment Blues Band
+5 Zoë Appleyard
+3 Maud & the Marrows
+1 The Bell Ringers
+
+judge: Dr Okafor
 12 Maud & the Marrows
+10 Allotment Blues Band
+8 The Young Farmers
+5 Zoë Appleyard
+3 The Bell Ringers
+1 Class 4 Recorders
+
+judge: The Women's Institute
+12 The Bell Ringers
 10 Zoë Appleyard
-8 The Bell Ringers
-5 Class 4 Recorders
-3 The Young Farmers
-1 Two Left Wellies
+8 Allotment Blues Band
+5 Old Tom's Accordion
+3 Maud & the Marrows
+1 The Young Farmers
 
 judge: Mill Lane Farm
 12 The Bell Ringers
-10 The Young Farmers
-8 Zoë Appleyard
-5 Maud & the Marrows
-3 Class 4 Recorders
-1 Two Left Wellies
+10 Zoë Appleyard
+8 Maud & the Marrows
+5 Old Tom's Accordion
+3 The Young Farmers
+1 Allotment Blues Band
 
 judge: The Primary School
-12 The Bell Ringers
-10 Maud & the Marrows
-8 Class 4 Recorders
-5 Allotment Blues Band
-3 The Young Farmers
-1 Zoë Appleyard
+12 Class 4 Recorders
+10 Zoë Appleyard
+8 The Bell Ringers
+5 Maud & the Marrows
+3 Two Left Wellies
+1 The Young Farmers
 
 judge: The Mayor
 slot: last
-12 Maud & the Marrows
-10 The Bell Ringers
-8 Zoë Appleyard
-5 The Young Farmers
-3 Two Left Wellies
-1 Allotment Blues Band
+12 Allotment Blues Band
+10 Maud & the Marrows
+8 The Young Farmers
+5 Old Tom's Accordion
+3 Zoë Appleyard
+1 Class 4 Recorders

@@ -35,6 +35,16 @@ fn measure(step: TieBreak, entry: Size, card: [Mark]) -> List<Int> {
   }
 }
 
+// Returns the step of the tie rule that puts one of two entries ahead, if their points don't.
+pub fn deciding_step(tie_rule: [TieBreak], a: Merit, b: Merit) -> TieBreak? {
+  if a.0 != b.0 { return none }
+  for index, step in tie_rule {
+    if a.1[index] != b.1[index] { return step }
+  }
+
+  none
+}
+
 // Returns the board from top to bottom, given each entry's merit.
 pub fn rank(merits: [Merit]) -> List<Row> {
   // Every entry has exactly one row, with its own points.

@@ -27,3 +27,11 @@ test "the steps apply in the order that the organizer gave" {
 test "a shared place leaves a gap, and keeps the running order" {
   expect places([:shared_place], [[1], [2], [2]]) == [(1, 1), (2, 1), (0, 3)]
 }
+
+test "the deciding step is the first that tells two level entries apart" {
+  rule: List<TieBreak> = [:most_judges, :countback, :shared_place]
+  first = merit(rule, 0, [3, 3])
+  expect deciding_step(rule, first, merit(rule, 1, [6])) == :most_judges
+  expect deciding_step(rule, first, merit(rule, 1, [5, 1])) == :countback
+  expect deciding_step(rule, first, merit(rule, 1, each([3, 3], [3, 4]))) is none
+}

@@ -32,3 +32,26 @@ pub data Contest {
 
 // The most that one ballot gives one entry.
 pub fn Contest.top_mark(self) -> Mark { @scale[@scale.size - 1] }
+
+pub fn Contest.describe_tie_rule(self) -> Text {
+  @tie_rule.map(step => step.meaning).join(", then ")
+}
+
+// Lists some entries as a host would say them, as in "Ash, Birch and Cedar".
+pub fn Contest.names(self, entries: [Size]) -> Text {
+  require entries.size > 0
+
+  last = @entries[entries[entries.size - 1]]
+  others = entries[..entries.size - 1].map(entry => @entries[entry])
+  if others.is_empty() { last } else { "{others.join(", ")} and {last}" }
+}
+
+// There's more than one only if the scale repeats the mark.
+pub fn Ballot.entries_given(self, mark: Mark) -> List<Size> {
+  var entries = List<Size>()
+  for entry, given in @marks {
+    if given == mark { entries.push(entry) }
+  }
+
+  entries
+}

@@ -1,16 +1,53 @@
-// scoreboard CONTEST
+// scoreboard CONTEST [--script FILE] [--pace TIME]
 //
-// Exits with 1 if the contest file has mistakes, and with 2 if the command line is wrong or the
-// file can't be read.
+// Exits with 1 if the contest file has mistakes, with 2 if the command line is wrong or the file
+// can't be read, and with 3 if an output couldn't be written.
 import cli
 import io
 import system
 import ./contest_file
+import ./script
+import ./search
+import ./show
+import ./timeline { Pace, Timeline }
 
-// Checks a contest's ballots.
-data Options { contest: cli.File }
+// Checks a contest's ballots, and orders the judges to keep the result open for as long as it can.
+data Options {
+  contest: cli.File,
+  script: cli.File?,  // save the host's private script here, and don't print it
+  pace: Pace = 2s,    // the time to read out one mark
+}
 
-Options is cli.Cli { contest as "CONTEST" }
+Options is cli.Cli { contest as "CONTEST", pace as "--pace TIME" }
+
+type Failure = unusable(Text) | spoiled(List<contest_file.Problem>) | not_written(Text)
+
+fn run(options: Options) {
+  source = io.read_text(options.contest.path()) catch e { fail Failure.unusable("{e}") }
+  refuse_overlap(options.script, options.contest, "--script is the contest file")
+  contest = contest_file.parse(source) catch e { fail Failure.spoiled(e.problems) }
+
+  played = show.play(contest, search.choose_order(contest))
+  timeline = Timeline {
+    pace: options.pace,
+    marks_per_turn: contest.scale.size,
+    turn_count: played.turns.size,
+  }
+
+  write_script(options.script, script.write(contest, played, timeline)) catch e {
+    fail Failure.not_written("the script wasn't written: {e}")
+  }
+}
+
+fn refuse_overlap(output: cli.File?, other: cli.File, message: Str) {
+  file = output else return
+  is_same = io.is_same_file(file.path(), other.path()) catch e { fail Failure.unusable("{e}") }
+  if is_same { fail Failure.unusable(message) }
+}
+
+fn write_script(output: cli.File?, text: Str) {
+  if output is some(file) { io.save_private(file.path(), text) } else { io.write_stdout(text) }
+}
 
 fn report(exit_code: u8, message: Str) -> u8 {
   io.report(exit_code, "scoreboard: {system.unquoted_line(message)}")
@@ -27,8 +64,13 @@ fn report_problems(problems: [contest_file.Problem]) -> u8 {
 
 fn main() -> u8 {
   options = cli.read<Options>("scoreboard") catch e { return cli.report(e) }
-  source = io.read_text(options.contest.path()) catch e { return report(2, "{e}") }
-  contest = contest_file.parse(source) catch e { return report_problems(e.problems) }
-  Console.print("{contest.ballots.size.with_noun("ballot", "ballots")} checked")
+  run(options) catch failure {
+    return match failure {
+      :spoiled(problems) => report_problems(problems)
+      :unusable(message) => report(2, message)
+      :not_written(message) => report(3, message)
+    }
+  }
+
   0
 }

@@ -1,5 +1,5 @@
 // These tests run the real main on a simulated machine.
-import server/scenarios { CommandResult, run_command }
+import server/scenarios { CommandResult, read_file, run_command }
 
 const village: Str = embed "../examples/village.txt"
 
@@ -8,15 +8,44 @@ fn with_tool(scene: fn()) {
   scenarios.run(main, autostart: false, files: [("village", village), ("spoiled", spoiled)], scene)
 }
 
-test "the example's ballots are accepted" with scenarios {
+test "the script is printed, or else saved" with scenarios {
   with_tool(() => {
-    expect run_command("village") == CommandResult { stdout: "9 ballots checked\n" }
+    printed = run_command("village")
+    expect printed.exit_code == 0 and printed.stdout.contains("the result is open until 3:00")
+    expect printed.stdout.contains("JUDGE 1 OF 9: The Vicar (fixed slot)")
+    expect printed.stdout.contains("JUDGE 9 OF 9: The Mayor (fixed slot)")
+
+    expect run_command("village --script host") == CommandResult {}
+    expect read_file("host") == printed.stdout
   })
 }
 
-test "a spoiled ballot is reported" with scenarios {
+test "the pace sets the times, within its range" with scenarios {
   with_tool(() => {
-    expect run_command("spoiled") == CommandResult {
+    expect run_command("village --pace 1s").stdout.contains("the result is open until 1:30")
+    refused = run_command("village --pace {each("0s", "61s")}")
+    expect refused.exit_code == 2 and refused.stderr.contains("must be from 100ms to 60s")
+  })
+}
+
+test "the ballots are never overwritten" with scenarios {
+  with_tool(() => {
+    expect run_command("village --script ./village")
+      == CommandResult { exit_code: 2, stderr: "scoreboard: --script is the contest file\n" }
+    expect read_file("village") == village
+  })
+}
+
+test "an output that can't be written is reported" with scenarios {
+  with_tool(() => {
+    failed = run_command("village --script nowhere/host")
+    expect failed.exit_code == 3 and failed.stderr.contains("the script wasn't written")
+  })
+}
+
+test "a spoiled ballot is reported, and nothing is made" with scenarios {
+  with_tool(() => {
+    expect run_command("spoiled --script host") == CommandResult {
       exit_code: 1,
       stderr: """
         scoreboard: line 17: The Vicar gives the mark 7, which isn't on the `points:` line
@@ -24,6 +53,8 @@ test "a spoiled ballot is reported" with scenarios {
 
         """,
     }
+
+    expect read_file("host") is none
   })
 }
 

@@ -1,6 +1,6 @@
 // Works out the board after every mark. The script and the animation are both made from this.
 import ./board { Row }
-import ./contest { Ballot, Contest, Mark }
+import ./contest { Ballot, Contest, Mark, TieBreak }
 import ./decision { Prospect }
 import ./lineup
 
@@ -8,6 +8,7 @@ import ./lineup
 pub data Frame {
   mark: Mark,
   rows: List<Row>,
+  top_tie_break: TieBreak?,   // What puts the first row above the second, if it isn't points.
   prospects: List<Prospect>,  // One for each entry.
   uncatchable: Size?,
 }
@@ -56,10 +57,8 @@ fn card(contest: Contest, slot: Size, mark: Mark, entry: Size) -> board.Card {
   contest.ballots[..known].map(ballot => ballot.marks[entry])
 }
 
-fn rows(contest: Contest, cards: [board.Card]) -> List<Row> {
-  board.rank(
-    List.filled_by(cards.size, entry => board.merit(contest.tie_rule, entry, cards[entry]))
-  )
+fn merits(contest: Contest, cards: [board.Card]) -> List<board.Merit> {
+  List.filled_by(cards.size, entry => board.merit(contest.tie_rule, entry, cards[entry]))
 }
 
 fn frame(contest: Contest, slot: Size, mark: Mark) -> Frame {
@@ -76,12 +75,11 @@ fn frame(contest: Contest, slot: Size, mark: Mark) -> Frame {
     decision.prospect(board.points(it), contest.ballots.size - it.size, contest.top_mark())
   })
 
-  Frame {
-    mark,
-    rows: rows(contest, cards),
-    prospects,
-    uncatchable: decision.uncatchable(prospects),
-  }
+  standings = merits(contest, cards)
+  rows = board.rank(standings)
+  top_tie_break =
+    board.deciding_step(contest.tie_rule, standings[rows[0].entry], standings[rows[1].entry])
+  Frame { mark, rows, top_tie_break, prospects, uncatchable: decision.uncatchable(prospects) }
 }
 
 fn turn(contest: Contest, slot: Size) -> Turn {
@@ -114,7 +112,7 @@ pub fn play(contest: Contest, order: [Size]) -> Show {
     total(arranged.ballots, entry) == total(contest.ballots, entry)
   }
 
-  opening = rows(contest, List.filled(contest.entries.size, List<Mark>()))
+  opening = board.rank(merits(contest, List.filled(contest.entries.size, List<Mark>())))
   turns = List.filled_by(arranged.ballots.size, slot => turn(arranged, slot))
   prove identical(turns.map(it => it.ballot), arranged.ballots)
   Show { opening, turns }
@@ -129,3 +127,7 @@ pub fn Show.ending(self) -> read Frame { @turns[@turns.size - 1].ending() }
 pub fn Frame.leaders(self) -> List<Size> {
   @rows.filter(row => row.place == 1).map(row => row.entry)
 }
+
+pub fn Frame.margin(self) -> Int { @rows[0].points - @rows[1].points }
+
+pub fn Frame.points_awarded(self) -> Int { @rows.sum(row => row.points) }

@@ -18,7 +18,10 @@ expect_text() {
 }
 
 cp "$(dirname "$0")/../examples/village.txt" village.txt
-expect_exit 0 "$PROGRAM" village.txt
+expect_exit 0 "$PROGRAM" village.txt --script host.txt
+expect_text host.txt DECIDED
+ls -l host.txt > mode
+expect_text mode -rw-------
 
 sed '$d' village.txt > spoiled.txt
 expect_exit 1 "$PROGRAM" spoiled.txt

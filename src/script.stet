@@ -1,0 +1,150 @@
+// Writes the host's private script.
+import unicode
+import ./contest { Contest }
+import ./show { Frame, Show }
+import ./suspense
+import ./timeline { Timeline }
+
+// The frames that the script marks, each as a slot and a step. Each is the first of its kind.
+data Milestones {
+  decided: (Size, Size)?,     // The lead exceeds what any rival can still get.
+  beyond_all: (Size, Size)?,  // It even exceeds all the unread points put together.
+}
+
+pub fn write(contest: Contest, played: Show, timeline: Timeline) -> Text {
+  all_points = played.ending().points_awarded()
+  milestones = Milestones {
+    decided: first_frame(played, it => it.uncatchable is not none),
+    beyond_all: first_frame(played, it => it.margin() > all_points - it.points_awarded()),
+  }
+
+  var turns = "", lead_changes = 0, leaders = List<Size>()
+  for slot, turn in played.turns {
+    is_lead_change = suspense.is_lead_change(slot, leaders, turn.ending().leaders())
+    lead_changes += Int(is_lead_change)
+    leaders = turn.ending().leaders()
+
+    fixed = if turn.ballot.fixed_slot is none { "" } else { " (fixed slot)" }
+    heading = "JUDGE {slot + 1} OF {played.turns.size}: {turn.ballot.judge}{fixed}"
+    turns.add("\n" + cue(timeline.turn_start(slot), heading))
+    turns.add(marks(contest, played, timeline, milestones, slot))
+    if slot < played.turns.size - 1 {
+      turns.add(state_of_play(contest, turn.ending(), is_lead_change))
+    }
+  }
+
+  decided_at = if milestones.decided is some((slot, step)) {
+    timeline.launch(slot, step)
+  } else {
+    timeline.finale()
+  }
+
+  """
+    PRIVATE: THE HOST'S SCRIPT GIVES AWAY THE RESULT
+
+    {contest.title}
+    Ties: {contest.describe_tie_rule()}.
+    The lead changes {lead_changes.with_noun("time", "times")}, and the result is open until {clock(decided_at)}.
+    Times count from the start of the animation. Notes in brackets are for you alone.
+    {turns}
+    {result(contest, played.ending(), timeline)}
+    """
+}
+
+// Returns the slot and the step of the first frame that is wanted.
+fn first_frame(played: Show, is_wanted: fn(Frame) -> Bool) -> (Size, Size)? {
+  for slot, turn in played.turns {
+    if turn.frames.find_where(is_wanted) is some(step) { return (slot, step) }
+  }
+
+  none
+}
+
+fn marks(
+  contest: Contest,
+  played: Show,
+  timeline: Timeline,
+  milestones: Milestones,
+  slot: Size,
+) -> Text {
+  turn = played.turns[slot]
+  var text = ""
+  for step, frame in turn.frames {
+    to = contest.names(turn.ballot.entries_given(frame.mark))
+    text.add(cue(timeline.launch(slot, step), "  {points(frame.mark)} to {to}"))
+    if milestones.decided == (slot, step) { text.add(decision_note(contest, frame)) }
+
+    left = played.ending().points_awarded() - frame.points_awarded()
+    if milestones.beyond_all == (slot, step) and left > 0 {
+      text.add(
+        note(
+          "The margin of {frame.margin()} now exceeds the {points(left)} left for all entries together."
+        )
+      )
+    }
+  }
+
+  text
+}
+
+fn decision_note(contest: Contest, frame: Frame) -> Text {
+  winner = frame.uncatchable else panic("the result is decided on this frame")
+  rivals = frame.rows.filter(row => row.entry != winner).map(row => frame.prospects[row.entry])
+  best_finish = rivals.map(it => it.points + it.within_reach).max() else panic("there are rivals")
+  note("*** DECIDED *** The lead now exceeds everything that a rival can still be awarded.") + note(
+    "{contest.entries[winner]} has {frame.prospects[winner].points}, and nobody else can pass {best_finish}. You may name the winner."
+  )
+}
+
+fn state_of_play(contest: Contest, frame: Frame, is_lead_change: Bool) -> Text {
+  label = if is_lead_change { "NEW LEADER" } else { "In the lead" }
+  text = uncued("{label}: {describe_lead(contest, frame)}")
+  if frame.uncatchable is not none { return text }
+
+  leader = frame.prospects[frame.rows[0].entry]
+  chasers = frame.rows[1..].filter(row => frame.prospects[row.entry].can_catch(leader))
+  who = if chasers.size > 3 {
+    "{chasers.size} entries"
+  } else {
+    contest.names(chasers.map(row => row.entry))
+  }
+
+  text + note("Still open: with up to {leader.within_reach} more each, {who} could catch up.")
+}
+
+fn describe_lead(contest: Contest, frame: Frame) -> Text {
+  leaders = frame.leaders()
+  lead = "{contest.names(leaders)} with {points(frame.rows[0].points)}"
+  if leaders.size > 1 { return "{lead} each, sharing first place." }
+
+  second = contest.entries[frame.rows[1].entry]
+  match frame.top_tie_break {
+    some(step) => "{lead}, level with {second} but ahead by the tie rule ({step.meaning})."
+    none => "{lead}, {frame.margin()} ahead of {second}."
+  }
+}
+
+fn result(contest: Contest, ending: Frame, timeline: Timeline) -> Text {
+  label = if ending.leaders().size > 1 { "THE WINNERS" } else { "THE WINNER" }
+  var text = cue(timeline.finale(), "{label}: {describe_lead(contest, ending)}")
+  if ending.uncatchable is none { text.add(note("*** DECIDED *** only now, by the tie rule.")) }
+
+  cells: List<List<Text>> =
+    ending.rows.map(row => ["{row.place}.", contest.entries[row.entry], "{row.points}"])
+  text.add("\n")
+  for line in unicode.format_table(cells, [:right, :left, :right]).lines() {
+    text.add(uncued(line))
+  }
+
+  text
+}
+
+fn points(count: Int) -> Text { count.with_noun("point", "points") }
+
+fn clock(time: Duration) -> Text { "{time.seconds() / 60}:{(time.seconds() % 60).zero_pad(2)}" }
+
+fn cue(time: Duration, text: Str) -> Text { "{clock(time).pad_start(6)}  {text}\n" }
+
+fn uncued(text: Str) -> Text { "        {text}\n" }
+
+fn note(text: Str) -> Text { uncued("[{text}]") }

@@ -1,0 +1,125 @@
+import ./contest_file
+import ./lineup
+import ./samples { Sample }
+
+// Returns the script for revealing the free judges in the order that they're listed.
+fn script_for(contest: Contest) -> Text {
+  played =
+    show.play(contest, lineup.around_fixed(contest.ballots, lineup.free_judges(contest.ballots)))
+  write(contest, played, Timeline {
+    pace: 1s,
+    marks_per_turn: contest.scale.size,
+    turn_count: contest.ballots.size,
+  })
+}
+
+// Each ballot is two entries, of which the first gets 3 points and the second 1.
+fn script_of(ties: Str, ballots: [(Str, Str)]) -> Text {
+  var source = "title: Fete\npoints: 3 1\nties: {ties}\nentry: Ash\nentry: Birch\nentry: Cedar\n"
+  for number, (first, second) in ballots {
+    source.add("judge: J{number + 1}\n3 {first}\n1 {second}\n")
+  }
+
+  script_for(contest_file.parse(source))
+}
+
+test "a whole script" {
+  ballots = [("Birch", "Ash"), ("Ash", "Cedar"), ("Ash", "Cedar"), ("Cedar", "Ash")]
+  expect script_of("countback, performed first", ballots) == """
+    PRIVATE: THE HOST'S SCRIPT GIVES AWAY THE RESULT
+
+    Fete
+    Ties: more of the highest marks, then performed first.
+    The lead changes 1 time, and the result is open until 0:18.
+    Times count from the start of the animation. Notes in brackets are for you alone.
+
+      0:02  JUDGE 1 OF 4: J1
+      0:04    1 point to Ash
+      0:06    3 points to Birch
+            In the lead: Birch with 3 points, 2 ahead of Ash.
+            [Still open: with up to 9 more each, Ash and Cedar could catch up.]
+
+      0:08  JUDGE 2 OF 4: J2
+      0:10    1 point to Cedar
+      0:12    3 points to Ash
+            NEW LEADER: Ash with 4 points, 1 ahead of Birch.
+            [Still open: with up to 6 more each, Birch and Cedar could catch up.]
+
+      0:14  JUDGE 3 OF 4: J3
+      0:16    1 point to Cedar
+      0:18    3 points to Ash
+            [*** DECIDED *** The lead now exceeds everything that a rival can still be awarded.]
+            [Ash has 7, and nobody else can pass 6. You may name the winner.]
+            In the lead: Ash with 7 points, 4 ahead of Birch.
+
+      0:20  JUDGE 4 OF 4: J4
+      0:22    1 point to Ash
+            [The margin of 5 now exceeds the 3 points left for all entries together.]
+      0:24    3 points to Cedar
+
+      0:26  THE WINNER: Ash with 8 points, 3 ahead of Cedar.
+
+            1.  Ash    8
+            2.  Cedar  5
+            3.  Birch  3
+
+    """
+}
+
+test "a tie at the end is only decided at the end, by the rule" {
+  ballots = [("Ash", "Birch"), ("Birch", "Ash")]
+  settled = script_of("countback, performed last", ballots)
+  expect settled.contains("open until 0:14")
+  expect settled.contains("""
+    0:14  THE WINNER: Birch with 4 points, level with Ash but ahead by the tie rule (performed last).
+            [*** DECIDED *** only now, by the tie rule.]
+    """)
+  expect script_of("shared place", ballots)
+    .contains("0:14  THE WINNERS: Ash and Birch with 4 points each, sharing first place.")
+}
+
+test "the script reads out every mark once, and is marked just when the model has a winner" (
+  sample: Sample,
+) {
+  contest = sample.contest()
+  order = lineup.around_fixed(contest.ballots, lineup.free_judges(contest.ballots))
+  ballots = order.map(judge => contest.ballots[judge])
+  text = script_for(contest)
+  lines = text.lines()
+  expect lines.count(line => line.contains("DECIDED")) == 1
+
+  var slot = -1, heard = List<samples.Award>(), is_marked = false
+  for index, line in lines {
+    if line.contains("JUDGE") {
+      slot += 1
+      expect line.contains(ballots[slot].judge)
+    }
+
+    (announced, some(names)) = line.cut_text(" to Entry ") else continue
+    mark = announced.words().get(1)?.to_int() else panic("a cue has a time and then a mark")
+    for name in names.split_text(" and Entry ") {
+      heard.push(samples.Award {
+        slot,
+        entry: name.to_int() else panic("names end in a number"),
+        mark,
+      })
+    }
+
+    if lines[index + 1].contains("DECIDED") {
+      is_marked = true
+      winner = samples.model_winner(contest, heard) else panic("it was marked too soon")
+      expect lines[index + 2].contains("[Entry {winner} has {samples.model_points(heard, winner)},")
+    }
+
+    expect is_marked == (samples.model_winner(contest, heard) is not none)
+  }
+
+  expect heard.sorted_by(award => (award.slot, award.entry))
+    == samples.awards_until(ballots, slot, Int.max_value())
+  expect slot == ballots.size - 1
+  winners =
+    samples.model_board(contest, heard).filter(row => row.0 == 1).map(row => "Entry {row.1}")
+  finale = lines.first_where(line => line.contains("THE WINNER")) else panic("there's a finale")
+  named = finale.cut_text(" with ").0
+  expect named.count("Entry") == winners.size and winners.all(name => named.contains(name))
+}

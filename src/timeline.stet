@@ -1,0 +1,46 @@
+// When each thing happens. The script and the animation both take their times from here.
+
+// The time for one mark to be read out. Below this range nobody could follow the points.
+pub type Pace = Duration where 100ms <= it <= 60s, "must be from 100ms to 60s"
+
+pub data Timeline { pace: Pace, marks_per_turn: Size, turn_count: Size }
+
+// The pauses, as multiples of the pace.
+const welcome = 2
+const introduction = 2
+const drumroll = 1  // Comes before each top mark.
+const applause = 1  // Ends each turn.
+
+pub fn Timeline.turn_start(self, slot: Size) -> Duration {
+  @pace * (welcome + slot * (introduction + @marks_per_turn + drumroll + applause))
+}
+
+// When the host reads a mark out, and it starts to fly. `step` counts from the lowest mark.
+pub fn Timeline.launch(self, slot: Size, step: Size) -> Duration {
+  pause = if step == @marks_per_turn - 1 { drumroll } else { 0 }
+  @turn_start(slot) + @pace * (introduction + step + pause)
+}
+
+// When the mark reaches its entry, and the board changes.
+pub fn Timeline.landing(self, slot: Size, step: Size) -> Duration {
+  @launch(slot, step) + @flight()
+}
+
+pub fn Timeline.flight(self) -> Duration { min(@pace * 45 / 100, 1200ms) }
+
+// How long rows take to trade places after a landing.
+pub fn Timeline.slide(self) -> Duration { min(@pace * 35 / 100, 800ms) }
+
+// When the winner is announced.
+pub fn Timeline.finale(self) -> Duration { @turn_start(@turn_count) }
+
+test "the board is at rest before the next mark, the next judge and the winner" (pace: Pace) {
+  timeline = Timeline { pace, marks_per_turn: 3, turn_count: 2 }
+  for slot in 0..2 {
+    expect timeline.turn_start(slot) < timeline.launch(slot, 0)
+    for step in 0..3 {
+      next = if step < 2 { timeline.launch(slot, step + 1) } else { timeline.turn_start(slot + 1) }
+      expect timeline.landing(slot, step) + timeline.slide() < next <= timeline.finale()
+    }
+  }
+}
