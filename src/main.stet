@@ -1,10 +1,11 @@
-// scoreboard CONTEST [--script FILE] [--pace TIME]
+// scoreboard CONTEST [--svg FILE] [--script FILE] [--pace TIME]
 //
 // Exits with 1 if the contest file has mistakes, with 2 if the command line is wrong or the file
 // can't be read, and with 3 if an output couldn't be written.
 import cli
 import io
 import system
+import ./animation
 import ./contest_file
 import ./script
 import ./search
@@ -14,6 +15,7 @@ import ./timeline { Pace, Timeline }
 // Checks a contest's ballots, and orders the judges to keep the result open for as long as it can.
 data Options {
   contest: cli.File,
+  svg: cli.File?,     // save the animation here
   script: cli.File?,  // save the host's private script here, and don't print it
   pace: Pace = 2s,    // the time to read out one mark
 }
@@ -24,7 +26,9 @@ type Failure = unusable(Text) | spoiled(List<contest_file.Problem>) | not_writte
 
 fn run(options: Options) {
   source = io.read_text(options.contest.path()) catch e { fail Failure.unusable("{e}") }
+  refuse_overlap(options.svg, options.contest, "--svg is the contest file")
   refuse_overlap(options.script, options.contest, "--script is the contest file")
+  refuse_overlap(options.script, options.svg, "--script and --svg are the same file")
   contest = contest_file.parse(source) catch e { fail Failure.spoiled(e.problems) }
 
   played = show.play(contest, search.choose_order(contest))
@@ -34,14 +38,25 @@ fn run(options: Options) {
     turn_count: played.turns.size,
   }
 
+  if options.svg is some(file) {
+    io.save(file.path(), animation.draw(contest, played, timeline)) catch e {
+      fail Failure.not_written("the animation wasn't written: {e}")
+    }
+  }
+
   write_script(options.script, script.write(contest, played, timeline)) catch e {
     fail Failure.not_written("the script wasn't written: {e}")
   }
 }
 
-fn refuse_overlap(output: cli.File?, other: cli.File, message: Str) {
-  file = output else return
-  is_same = io.is_same_file(file.path(), other.path()) catch e { fail Failure.unusable("{e}") }
+fn refuse_overlap(first: cli.File?, second: cli.File?, message: Str) {
+  (some(a), some(b)) = (first, second) else return
+
+  // `is_within` also catches two spellings of a file that doesn't exist yet.
+  is_same = (io.is_same_file(a.path(), b.path()) or io.is_within(a.path(), b.path())) catch e {
+    fail Failure.unusable("{e}")
+  }
+
   if is_same { fail Failure.unusable(message) }
 }
 

@@ -20,6 +20,23 @@ test "the script is printed, or else saved" with scenarios {
   })
 }
 
+test "the animation is saved, and is the same each time" with scenarios {
+  with_tool(() => {
+    expect run_command("village --svg one --script host") == CommandResult {}
+    expect run_command("village --svg two").stdout == read_file("host")
+    expect read_file("one") is some(svg) and svg.starts_with("<svg") and read_file("two") == svg
+  })
+}
+
+test "the script never takes the animation's place" with scenarios {
+  with_tool(() => {
+    expect run_command("village --svg out --script ./out") == CommandResult {
+      exit_code: 2,
+      stderr: "scoreboard: --script and --svg are the same file\n",
+    }
+  })
+}
+
 test "the pace sets the times, within its range" with scenarios {
   with_tool(() => {
     expect run_command("village --pace 1s").stdout.contains("the result is open until 1:30")
@@ -30,22 +47,24 @@ test "the pace sets the times, within its range" with scenarios {
 
 test "the ballots are never overwritten" with scenarios {
   with_tool(() => {
-    expect run_command("village --script ./village")
-      == CommandResult { exit_code: 2, stderr: "scoreboard: --script is the contest file\n" }
+    option = each("--svg", "--script")
+    expect run_command("village {option} ./village")
+      == CommandResult { exit_code: 2, stderr: "scoreboard: {option} is the contest file\n" }
     expect read_file("village") == village
   })
 }
 
 test "an output that can't be written is reported" with scenarios {
   with_tool(() => {
-    failed = run_command("village --script nowhere/host")
-    expect failed.exit_code == 3 and failed.stderr.contains("the script wasn't written")
+    (option, output) = each(("--svg", "animation"), ("--script", "script"))
+    failed = run_command("village {option} nowhere/out")
+    expect failed.exit_code == 3 and failed.stderr.contains("the {output} wasn't written")
   })
 }
 
 test "a spoiled ballot is reported, and nothing is made" with scenarios {
   with_tool(() => {
-    expect run_command("spoiled --script host") == CommandResult {
+    expect run_command("spoiled --svg show --script host") == CommandResult {
       exit_code: 1,
       stderr: """
         scoreboard: line 17: The Vicar gives the mark 7, which isn't on the `points:` line
@@ -54,7 +73,7 @@ test "a spoiled ballot is reported, and nothing is made" with scenarios {
         """,
     }
 
-    expect read_file("host") is none
+    expect read_file("show") is none and read_file("host") is none
   })
 }
 

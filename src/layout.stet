@@ -1,0 +1,63 @@
+// Where things are on the screen.
+import ./smil { Point }
+
+pub const screen_width = 1920.0
+pub const screen_height = 1080.0
+
+pub data Area { left: F64, top: F64, width: F64, height: F64 }
+
+pub const board_area = Area { left: 40.0, top: 150.0, width: 1360.0, height: 850.0 }
+
+// A row is drawn in units of its own, in which it's this high, and is then scaled to fit.
+pub const row_height = 100.0
+const min_row_width = 1100.0
+const max_scale = 1.2
+
+// The board fills one column after another, from the top.
+pub data Grid { rows_per_column: Size, row_width: F64, scale: F64, origin: Point }
+
+// Uses as many columns as make the rows largest.
+pub fn Grid.new(entry_count: Size) -> Grid {
+  grids = List.filled_by(entry_count, index => grid_with(index + 1, entry_count))
+  grids.max_by(grid => grid.scale) else panic("a contest has entries")
+}
+
+fn grid_with(columns: Size, entry_count: Size) -> Grid {
+  rows_per_column = entry_count.ceil_div(columns)
+  column_width = board_area.width / F64(columns)
+  column_height = F64(rows_per_column) * row_height
+  scale = min(max_scale, min(board_area.height / column_height, column_width / min_row_width))
+  top = board_area.top + (board_area.height - column_height * scale) / 2.0
+  Grid {
+    rows_per_column,
+    row_width: column_width / scale,
+    scale,
+    origin: Point { x: board_area.left, y: top },
+  }
+}
+
+// The top left of the row at `position`, in row units.
+pub fn Grid.corner(self, position: Size) -> Point {
+  Point {
+    x: F64(position / @rows_per_column) * @row_width,
+    y: F64(position % @rows_per_column) * row_height,
+  }
+}
+
+pub fn Grid.on_screen(self, position: Size, within_row: Point) -> Point {
+  corner = @corner(position)
+  Point {
+    x: @origin.x + (corner.x + within_row.x) * @scale,
+    y: @origin.y + (corner.y + within_row.y) * @scale,
+  }
+}
+
+test "every row is inside the board's area" {
+  count = each(2, 8, 15, 26, 100, 1000)
+  grid = Grid(count)
+  for position in 0..count {
+    far = grid.on_screen(position, Point { x: grid.row_width, y: row_height })
+    expect far.x < board_area.left + board_area.width + 0.01
+    expect far.y < board_area.top + board_area.height + 0.01
+  }
+}

@@ -1,0 +1,34 @@
+// Fits text into a space. The viewer chooses the font, so widths are estimates that err on the wide
+// side.
+import markup
+import unicode
+import ./smil { Point }
+
+pub type Anchor = start | middle | end
+
+// In multiples of the font size, for a bold sans-serif.
+fn width(text: Str) -> F64 {
+  text.char_list().sum(c => match c {
+    ' ' | 'i' | 'j' | 'l' | 'I' | '.' | ',' | '\'' => 0.36
+    'f' | 'r' | 't' => 0.48
+    'm' | 'w' | 'M' | 'W' | '@' | '%' => 1.1
+    'A'..='Z' | '&' => 0.82
+    else => F64(unicode.char_width(c)) * 0.7
+  })
+}
+
+// Draws one line that's centered vertically on `at`, and shrinks it if it's wider than `room`.
+pub fn line(text: Str, at: Point, anchor: Anchor, size: F64, room: F64, color: Str) -> Html {
+  fitted = smil.number(if width(text) * size > room { room / width(text) } else { size })
+  x = smil.number(at.x)
+  y = smil.number(at.y)
+  """
+    <text x="{x}" y="{y}" dy=".35em" font-size="{fitted}" text-anchor="{anchor}" fill="{color}">{text}</text>
+    """
+}
+
+test "a name that's too long is shrunk, and never cut" {
+  name = "W".repeat(40)
+  drawn = line(name, Point { x: 0.0, y: 0.0 }, :start, 50.0, 440.0, "red").text()
+  expect drawn.contains(`font-size="10"`) and drawn.contains(name)
+}

@@ -1,0 +1,67 @@
+// Plays an animation from its markup alone, to find the text that the audience would see.
+import html
+
+pub data Label { text: Text, x: F64, y: F64 }
+
+// How an open element is placed on the screen, apart from its own transform.
+data Layer { x: F64 = 0.0, y: F64 = 0.0, scale: F64 = 1.0, is_visible: Bool = true }
+
+fn numbers(text: Str) -> List<F64> {
+  text.split_in(separators).filter_map(word => word.to_float())
+}
+
+const separators = ascii_set(" ;()MQms")
+
+fn attribute(tag: html.Tag, name: Str) -> List<F64> { numbers(tag.get(name) else "") }
+
+// `transform` is a translation, a scale, or both in that order.
+fn Layer.transformed(self, transform: Str) -> Layer {
+  values = numbers(transform)
+  var layer = copy self
+  if transform.starts_with("translate") {
+    layer.x += values[0] * @scale
+    layer.y += values[1] * @scale
+  }
+
+  if transform.contains("scale") { layer.scale *= values[values.size - 1] }
+  layer
+}
+
+// Movement is taken to be done as soon as it begins. A time of none is a viewer that can't animate.
+pub fn labels_at(svg: [html.Token], time: Duration?) -> List<Label> {
+  now = F64(time?.ms() else -1)
+  var layers = [Layer {}] + List<Layer>(), labels = List<Label>(), text_at: List<F64> = []
+  for token in svg {
+    top = layers.size - 1
+    layer = layers[top]
+    match token {
+      :start(tag) if tag.name == "g" => {
+        placed = layer.transformed(tag.get("transform") else "")
+        layers.push(Layer {
+          ..placed,
+          is_visible: layer.is_visible and tag.get("display") != "none",
+        })
+      }
+      :start(tag) if tag.name == "text" => text_at = attribute(tag, "x") + attribute(tag, "y")
+      :start(tag) if attribute(tag, "begin").any(begin => begin <= now) => {
+        parent = layers[top - 1]
+        if tag.name == "set" and attribute(tag, "end").all(end => now < end) {
+          layers[top].is_visible = parent.is_visible and tag.get("to") != "none"
+        } else if tag.get("type") == "translate" {
+          values = attribute(tag, "values")
+          layers[top].x = parent.x + values[2] * parent.scale
+          layers[top].y = parent.y + values[3] * parent.scale
+        }
+      }
+      :text(text) if layer.is_visible and not text_at.is_empty() => {
+        x = layer.x + text_at[0] * layer.scale
+        labels.push(Label { text, x, y: layer.y + text_at[1] * layer.scale })
+      }
+      :end(name) if name == "g" => layers.truncate(top)
+      :end(_) => text_at.clear()
+      else => {}
+    }
+  }
+
+  labels
+}
