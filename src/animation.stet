@@ -2,19 +2,18 @@
 import markup
 import ./board { Row }
 import ./contest { Contest }
-import ./layout { Grid, row_height, screen_height, screen_width }
+import ./jury_panel
+import ./layout { Area, Grid, row_height, screen_height, screen_width }
 import ./lettering
+import ./palette
 import ./show { Show }
 import ./smil { Period, Point }
 import ./timeline { Timeline }
 
-const white = "#f6f4ff"
-const muted = "#a9a6d4"
-const gold = "#ffd24a"
-
 // Across a row, in its own units: the place, and then the entry's card.
 const card_left = 100.0
 const card_right_margin = 14.0
+const card_radius = 14.0
 const total_room = 130.0
 const row_middle = 50.0
 
@@ -31,12 +30,22 @@ pub fn draw(contest: Contest, played: Show, timeline: Timeline) -> Text {
 
   grid = Grid(contest.entries.size)
   places = List.filled_by(contest.entries.size, position => place_label(grid, changes, position))
-  cards =
-    List.filled_by(contest.entries.size, entry => card(contest, grid, timeline, changes, entry))
+  cards = List.filled_by(
+    contest.entries.size,
+    entry => card(contest, played, timeline, grid, changes, entry),
+  )
   center = screen_width / 2.0
-  title = lettering.line(contest.title, Point { x: center, y: 78.0 }, :middle, 64.0, 1800.0, white)
+  title = lettering.line(
+    contest.title,
+    Point { x: center, y: 78.0 },
+    :middle,
+    64.0,
+    1800.0,
+    palette.white,
+  )
   rule = "Ties: {contest.describe_tie_rule()}"
-  footer = lettering.line(rule, Point { x: center, y: 1040.0 }, :middle, 24.0, 1800.0, muted)
+  footer =
+    lettering.line(rule, Point { x: center, y: 1040.0 }, :middle, 24.0, 1800.0, palette.muted)
 
   svg: Html = """
     <svg xmlns="http://www.w3.org/2000/svg" viewBox="0 0 {screen_width} {screen_height}" style="background:#0d0b2b" font-family="'Trebuchet MS', Helvetica, Arial, sans-serif" font-weight="bold">
@@ -47,6 +56,7 @@ pub fn draw(contest: Contest, played: Show, timeline: Timeline) -> Text {
     {footer}
     <g transform="translate({grid.origin.pair()}) scale({grid.scale})">
     {places}{cards}</g>
+    {jury_panel.draw(contest, played, timeline, grid)}
     </svg>
 
     """
@@ -71,31 +81,54 @@ fn place_label(grid: Grid, changes: [Change], position: Size) -> Html {
       :middle,
       44.0,
       card_left - 14.0,
-      if place == 1 { gold } else { muted },
+      if place == 1 { palette.gold } else { palette.muted },
     )
   })
 }
 
-// Stepping by the golden angle keeps the colors apart, however many entries there are.
-fn color(entry: Size) -> Text { "hsl({(entry * 137 + 200) % 360},80%,64%)" }
+// Each mark lights up its entry's card as it lands, and stays on it for the rest of the turn.
+fn badges(contest: Contest, played: Show, timeline: Timeline, grid: Grid, entry: Size) -> Html {
+  var drawn: Html = ""
+  for slot, turn in played.turns {
+    mark = turn.ballot.marks[entry]
+    step = contest.scale.find(mark) else continue  // The judge passed this entry over.
+    landing = timeline.landing(slot, step)
+    fade = smil.tween("opacity", 0.6, 0.12, Period { start: landing, length: timeline.pace })
+    badge: Html = """
+      <g opacity="0">{fade}{card_area(grid).rect(card_radius, palette.of_entry(entry))}</g>
+      <g transform="translate({grid.badge().pair()})">{jury_panel.chip(contest, mark)}</g>
+      """
+    drawn.add(smil.shown(landing, timeline.turn_start(slot + 1), badge))
+  }
 
-fn position_of(rows: [Row], entry: Size) -> Size {
-  rows.find_where(row => row.entry == entry) else panic("every entry has a row")
+  drawn
 }
 
-fn card(contest: Contest, grid: Grid, timeline: Timeline, changes: [Change], entry: Size) -> Html {
-  right = grid.row_width - card_right_margin
-  width = smil.number(right - card_left)
+fn card_area(grid: Grid) -> Area {
+  width = grid.row_width - card_left - card_right_margin
+  Area { left: card_left, top: 6.0, width, height: row_height - 12.0 }
+}
+
+fn card(
+  contest: Contest,
+  played: Show,
+  timeline: Timeline,
+  grid: Grid,
+  changes: [Change],
+  entry: Size,
+) -> Html {
+  width = card_area(grid).width
+  right = card_left + width
 
   // A full bar is a top mark from every judge. Scaling by the winner's total would give it away.
   bar_per_point = (width - 60.0) / F64(contest.top_mark()) / F64(contest.ballots.size)
 
-  start = position_of(changes[0].rows, entry)
+  start = board.position_of(changes[0].rows, entry)
   var position = start, points = 0
   var totals = List<(Duration, Int)>(), slides = List<Html>(), growth = List<Html>()
   for change in changes {
     period = Period { start: change.time, length: timeline.slide() }
-    new_position = position_of(change.rows, entry)
+    new_position = board.position_of(change.rows, entry)
     new_points = change.rows[new_position].points
     if new_position != position {
       slides.push(smil.slide(grid.corner(position), grid.corner(new_position), period))
@@ -113,8 +146,14 @@ fn card(contest: Contest, grid: Grid, timeline: Timeline, changes: [Change], ent
   }
 
   name_at = Point { x: card_left + 36.0, y: row_middle - 4.0 }
-  name =
-    lettering.line(contest.entries[entry], name_at, :start, 44.0, width - total_room - 170.0, white)
+  name = lettering.line(
+    contest.entries[entry],
+    name_at,
+    :start,
+    44.0,
+    width - total_room - 170.0,
+    palette.white,
+  )
   total = smil.changing(totals, value => {
     lettering.line(
       "{value}",
@@ -122,15 +161,16 @@ fn card(contest: Contest, grid: Grid, timeline: Timeline, changes: [Change], ent
       :end,
       54.0,
       total_room,
-      white,
+      palette.white,
     )
   })
 
   """
     <g transform="translate({grid.corner(start).pair()})">
-    {slides}<rect x="{card_left}" y="6" width="{width}" height="{row_height - 12.0}" rx="14" fill="#231f5c" stroke="#463f96" stroke-width="2"/>
-    <rect x="{card_left + 12.0}" y="18" width="10" height="64" rx="5" fill="{color(entry)}"/>
-    <rect x="{card_left + 36.0}" y="79" width="0" height="7" rx="3.5" fill="{color(entry)}">{growth}</rect>
+    {slides}<g stroke="{palette.edge}" stroke-width="2">{card_area(grid).rect(card_radius, palette.card)}</g>
+    {badges(contest, played, timeline, grid, entry)}
+    <rect x="{card_left + 12.0}" y="18" width="10" height="64" rx="5" fill="{palette.of_entry(entry)}"/>
+    <rect x="{card_left + 36.0}" y="79" width="0" height="7" rx="3.5" fill="{palette.of_entry(entry)}">{growth}</rect>
     {name}
     {total}</g>
 

@@ -26,29 +26,57 @@ fn read_board(labels: [Label]) -> List<Text> {
   })
 }
 
-fn model_rows(contest: Contest, awards: [Award]) -> List<Text> {
-  rows = samples.model_board(contest, awards)
+// The board for `counted`, with a chip on the row of each of `chips`.
+fn model_rows(contest: Contest, counted: [Award], chips: [Award]) -> List<Text> {
+  rows = samples.model_board(contest, counted)
   rows.map(((place, entry, points)) => {
     shared = if rows.count(row => row.0 == place) > 1 { "=" } else { "" }
-    "{shared}{place} | Entry {entry} | {points}"
+    chip = chips.filter(award => award.entry == entry).map(award => "{award.mark} | ").join("")
+    "{shared}{place} | Entry {entry} | {chip}{points}"
   })
 }
 
-test "the board on screen matches the model before and after every mark" (sample: Sample) {
+fn Staged.board_at(self, time: Duration?) -> List<Text> { read_board(player.labels_at(@svg, time)) }
+
+fn Staged.panel_at(self, time: Duration?) -> Text {
+  on_panel = player.labels_at(@svg, time).filter(it => it.x > layout.panel_area.left)
+  on_panel.sorted_by(it => (it.y, it.x)).map(it => it.text).join(" ")
+}
+
+test "each mark flies to its entry, and the board matches the model throughout" (sample: Sample) {
   contest = sample.contest()
   staged = stage(contest)
-  var expected = model_rows(contest, [])
-  expect read_board(player.labels_at(staged.svg, none)) == expected
+  timeline = staged.timeline
+  var counted = List<Award>()
+  expect staged.board_at(none) == model_rows(contest, [], [])
   for slot in 0..staged.ballots.size {
+    var chips = List<Award>()
+    expect staged.board_at(timeline.turn_start(slot)) == model_rows(contest, counted, chips)
     for step, mark in contest.scale {
-      landing = staged.timeline.landing(slot, step)
-      expect read_board(player.labels_at(staged.svg, landing - 1ms)) == expected
-      expected = model_rows(contest, samples.awards_until(staged.ballots, slot, mark))
-      expect read_board(player.labels_at(staged.svg, landing)) == expected
+      expect staged.board_at(timeline.launch(slot, step) - 1ms)
+        == model_rows(contest, counted, chips)
+
+      // The chip reaches its row first, and then the board changes.
+      awards = samples.awards_until(staged.ballots, slot, mark)
+      chips = awards.filter(award => award.slot == slot)
+      expect staged.board_at(timeline.landing(slot, step) - 1ms)
+        == model_rows(contest, counted, chips)
+      counted = awards
+      expect staged.board_at(timeline.landing(slot, step)) == model_rows(contest, counted, chips)
     }
   }
 
-  expect read_board(player.labels_at(staged.svg, 24h)) == expected
+  expect staged.board_at(24h) == model_rows(contest, counted, [])
+}
+
+test "the panel names each judge in turn, with a full rack of marks" (sample: Sample) {
+  staged = stage(sample.contest())
+  rack = sample.scale.marks.sorted().map(mark => "{mark}").join(" ")
+  expect staged.panel_at(none).ends_with(" voted")
+  for slot, ballot in staged.ballots {
+    expect staged.panel_at(staged.timeline.turn_start(slot))
+      == "Judge {slot + 1} of {sample.judges} {ballot.judge} {rack}"
+  }
 }
 
 test "names are shown as they were written, and never run as markup" {

@@ -12,6 +12,10 @@ pub type Merit = (Int, List<List<Int>>)
 // Places count from 1. Entries that share one are followed by a gap, as in 1, 1, 3.
 pub data Row { entry: Size, points: Int, place: Int }
 
+pub fn position_of(rows: [Row], entry: Size) -> Size {
+  rows.find_where(row => row.entry == entry) else panic("every entry has a row")
+}
+
 pub fn points(card: [Mark]) -> Int {
   claim result == card.sum()
 

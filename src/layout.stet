@@ -1,4 +1,5 @@
 // Where things are on the screen.
+import markup
 import ./smil { Point }
 
 pub const screen_width = 1920.0
@@ -7,6 +8,18 @@ pub const screen_height = 1080.0
 pub data Area { left: F64, top: F64, width: F64, height: F64 }
 
 pub const board_area = Area { left: 40.0, top: 150.0, width: 1360.0, height: 850.0 }
+pub const panel_area = Area { left: 1420.0, top: 150.0, width: 460.0, height: 850.0 }
+
+// A strip across the area, with a margin at each side.
+pub fn Area.band(self, offset: F64, height: F64) -> Area {
+  Area { left: @left + 30.0, top: @top + offset, width: @width - 60.0, height }
+}
+
+pub fn Area.rect(self, radius: F64, fill: Str) -> Html {
+  """
+    <rect x="{@left}" y="{@top}" width="{smil.number(@width)}" height="{@height}" rx="{radius}" fill="{fill}"/>
+    """
+}
 
 // A row is drawn in units of its own, in which it's this high, and is then scaled to fit.
 pub const row_height = 100.0
@@ -49,6 +62,33 @@ pub fn Grid.on_screen(self, position: Size, within_row: Point) -> Point {
   Point {
     x: @origin.x + (corner.x + within_row.x) * @scale,
     y: @origin.y + (corner.y + within_row.y) * @scale,
+  }
+}
+
+// Where a mark lands within a row, which is just left of the total.
+pub fn Grid.badge(self) -> Point { Point { x: @row_width - 220.0, y: row_height / 2.0 } }
+
+// Square cells that fill an area from its top, in rows that are centered.
+pub data Rack { area: Area, count: Size, columns: Size, cell: F64 }
+
+const max_cell = 150.0
+
+pub fn Rack.new(area: Area, count: Size) -> Rack {
+  racks = List.filled_by(count, index => {
+    columns = index + 1
+    cell = min(area.width / F64(columns), area.height / F64(count.ceil_div(columns)))
+    Rack { area, count, columns, cell: min(cell, max_cell) }
+  })
+
+  racks.max_by(rack => rack.cell) else panic("a ballot has a mark")
+}
+
+pub fn Rack.center(self, index: Size) -> Point {
+  row = index / @columns
+  in_row = min(@columns, @count - row * @columns)
+  Point {
+    x: @area.left + @area.width / 2.0 + (F64(index % @columns) - F64(in_row - 1) / 2.0) * @cell,
+    y: @area.top + (F64(row) + 0.5) * @cell,
   }
 }
 

@@ -2,6 +2,8 @@
 // side.
 import markup
 import unicode
+import unicode/wrapping
+import ./layout { Area }
 import ./smil { Point }
 
 pub type Anchor = start | middle | end
@@ -25,6 +27,37 @@ pub fn line(text: Str, at: Point, anchor: Anchor, size: F64, room: F64, color: S
   """
     <text x="{x}" y="{y}" dy=".35em" font-size="{fitted}" text-anchor="{anchor}" fill="{color}">{text}</text>
     """
+}
+
+const line_spacing = 1.2
+
+// Draws text in the middle of `area`, wrapped at its spaces, and no larger than `max_size`.
+pub fn block(text: Str, area: Area, max_size: F64, color: Str) -> Html {
+  var size = max_size
+  loop {
+    lines = wrapping.at_spaces(text, area.width / size, width)
+    height = F64(lines.size) * size * line_spacing
+    if height > area.height or lines.any(it => width(it) * size > area.width) {
+      size *= 0.92
+      continue
+    }
+
+    top = area.top + (area.height - height) / 2.0
+    return Html.join(List.filled_by(lines.size, index => {
+      at = Point {
+        x: area.left + area.width / 2.0,
+        y: top + (F64(index) + 0.5) * size * line_spacing,
+      }
+
+      line(lines[index], at, :middle, size, area.width, color)
+    }))
+  }
+}
+
+test "a block wraps at spaces, and never inside a word" {
+  area = Area { left: 0.0, top: 0.0, width: 200.0, height: 200.0 }
+  drawn = block("Llanfairpwllgwyngyll Choral Society", area, 60.0, "red").text()
+  expect drawn.contains(">Llanfairpwllgwyngyll<") and drawn.contains(">Choral Society<")
 }
 
 test "a name that's too long is shrunk, and never cut" {

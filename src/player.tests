@@ -47,6 +47,10 @@ pub fn labels_at(svg: [html.Token], time: Duration?) -> List<Label> {
         parent = layers[top - 1]
         if tag.name == "set" and attribute(tag, "end").all(end => now < end) {
           layers[top].is_visible = parent.is_visible and tag.get("to") != "none"
+        } else if tag.name == "animatemotion" {
+          path = attribute(tag, "path")
+          layers[top].x += path[path.size - 2] * parent.scale
+          layers[top].y += path[path.size - 1] * parent.scale
         } else if tag.get("type") == "translate" {
           values = attribute(tag, "values")
           layers[top].x = parent.x + values[2] * parent.scale

@@ -57,3 +57,19 @@ pub fn tween(attribute: Literal, from: F64, to: F64, period: Period) -> Html {
   values = "values=\"{number(from)};{number(to)}\""
   markup.any_html("<animate attributeName=\"{attribute}\" {values} {timing(period)} {eased}/>\n")
 }
+
+// Grows on the way, as if it came toward the audience.
+pub fn zoom(from: F64, to: F64, period: Period) -> Html {
+  values = "values=\"{number(from)};{number(max(from, to) * 1.35)};{number(to)}\""
+  markup.any_html(
+    "<animateTransform attributeName=\"transform\" type=\"scale\" {values} {timing(period)}/>"
+  )
+}
+
+// Throws the element from the origin to `to`.
+pub fn arc(to: Point, period: Period) -> Html {
+  peak = Point { x: to.x / 2.0, y: min(to.y, 0.0) - 160.0 }
+  markup.any_html(
+    "<animateMotion path=\"M0 0 Q{peak.pair()} {to.pair()}\" {timing(period)} {eased}/>"
+  )
+}
