@@ -2,18 +2,16 @@
 import markup
 import ./board { Row }
 import ./contest { Contest }
+import ./finale
 import ./jury_panel
-import ./layout { Area, Grid, row_height, screen_height, screen_width }
+import ./layout { Grid, card_left, card_radius, screen_height, screen_width }
 import ./lettering
 import ./palette
 import ./show { Show }
 import ./smil { Period, Point }
 import ./timeline { Timeline }
 
-// Across a row, in its own units: the place, and then the entry's card.
-const card_left = 100.0
-const card_right_margin = 14.0
-const card_radius = 14.0
+// In a row's own units.
 const total_room = 130.0
 const row_middle = 50.0
 
@@ -57,6 +55,7 @@ pub fn draw(contest: Contest, played: Show, timeline: Timeline) -> Text {
     <g transform="translate({grid.origin.pair()}) scale({grid.scale})">
     {places}{cards}</g>
     {jury_panel.draw(contest, played, timeline, grid)}
+    {finale.draw(contest, played.ending(), grid, timeline.finale())}
     </svg>
 
     """
@@ -95,18 +94,13 @@ fn badges(contest: Contest, played: Show, timeline: Timeline, grid: Grid, entry:
     landing = timeline.landing(slot, step)
     fade = smil.tween("opacity", 0.6, 0.12, Period { start: landing, length: timeline.pace })
     badge: Html = """
-      <g opacity="0">{fade}{card_area(grid).rect(card_radius, palette.of_entry(entry))}</g>
+      <g opacity="0">{fade}{grid.card().rect(card_radius, palette.of_entry(entry))}</g>
       <g transform="translate({grid.badge().pair()})">{jury_panel.chip(contest, mark)}</g>
       """
     drawn.add(smil.shown(landing, timeline.turn_start(slot + 1), badge))
   }
 
   drawn
-}
-
-fn card_area(grid: Grid) -> Area {
-  width = grid.row_width - card_left - card_right_margin
-  Area { left: card_left, top: 6.0, width, height: row_height - 12.0 }
 }
 
 fn card(
@@ -117,7 +111,7 @@ fn card(
   changes: [Change],
   entry: Size,
 ) -> Html {
-  width = card_area(grid).width
+  width = grid.card().width
   right = card_left + width
 
   // A full bar is a top mark from every judge. Scaling by the winner's total would give it away.
@@ -167,7 +161,7 @@ fn card(
 
   """
     <g transform="translate({grid.corner(start).pair()})">
-    {slides}<g stroke="{palette.edge}" stroke-width="2">{card_area(grid).rect(card_radius, palette.card)}</g>
+    {slides}<g stroke="{palette.edge}" stroke-width="2">{grid.card().rect(card_radius, palette.card)}</g>
     {badges(contest, played, timeline, grid, entry)}
     <rect x="{card_left + 12.0}" y="18" width="10" height="64" rx="5" fill="{palette.of_entry(entry)}"/>
     <rect x="{card_left + 36.0}" y="79" width="0" height="7" rx="3.5" fill="{palette.of_entry(entry)}">{growth}</rect>

@@ -79,6 +79,21 @@ test "the panel names each judge in turn, with a full rack of marks" (sample: Sa
   }
 }
 
+test "the model's winners are announced, and not before the last mark is in" (sample: Sample) {
+  contest = sample.contest()
+  staged = stage(contest)
+  finale = staged.timeline.finale()
+  for second in 0..finale.seconds() { expect not staged.panel_at(1s * second).contains("WINNER") }
+  expect not staged.panel_at(each(none, some(finale - 1ms))).contains("WINNER")
+
+  rows = samples.model_board(contest, samples.awards_until(staged.ballots, sample.judges, 0))
+  panel = staged.panel_at(finale)
+  expect panel.starts_with(if rows[1].0 == 1 { "THE WINNERS " } else { "THE WINNER " })
+  for (place, entry, _) in rows { expect panel.contains("Entry {entry}") == (place == 1) }
+  expect panel.contains(" {rows[0].2} point")
+  expect panel.contains("tie rule") == (rows[1].0 != 1 and rows[0].2 == rows[1].2)
+}
+
 test "names are shown as they were written, and never run as markup" {
   name = `</text><script>alert("R&B")</script>`
   plain = samples.random_contest(1, 3, 1, [1], [:shared_place])

@@ -23,6 +23,8 @@ pub fn Area.rect(self, radius: F64, fill: Str) -> Html {
 
 // A row is drawn in units of its own, in which it's this high, and is then scaled to fit.
 pub const row_height = 100.0
+pub const card_left = 100.0  // The place is shown to the left of the entry's card.
+pub const card_radius = 14.0
 const min_row_width = 1100.0
 const max_scale = 1.2
 
@@ -62,6 +64,16 @@ pub fn Grid.on_screen(self, position: Size, within_row: Point) -> Point {
   Point {
     x: @origin.x + (corner.x + within_row.x) * @scale,
     y: @origin.y + (corner.y + within_row.y) * @scale,
+  }
+}
+
+// An entry's card, within its row.
+pub fn Grid.card(self) -> Area {
+  Area {
+    left: card_left,
+    top: 6.0,
+    width: @row_width - card_left - 14.0,
+    height: row_height - 12.0,
   }
 }
 
