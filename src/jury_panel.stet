@@ -10,6 +10,7 @@ import ./smil { Period, Point }
 import ./timeline { Timeline }
 
 const chip_radius = 40.0
+const chip_style = lettering.Style { anchor: :middle, size: 44.0, color: palette.ink }
 
 const caption_area = panel_area.band(30.0, 50.0)
 const name_area = panel_area.band(90.0, 200.0)
@@ -19,7 +20,7 @@ const progress_area = panel_area.band(802.0, 12.0)
 // A mark as a disc around the origin, in a row's units.
 pub fn chip(contest: Contest, mark: Mark) -> Html {
   fill = if mark == contest.top_mark() { palette.gold } else { palette.white }
-  digits = lettering.line("{mark}", Point { x: 0.0, y: 0.0 }, :middle, 44.0, 68.0, palette.ink)
+  digits = lettering.line("{mark}", Point { x: 0.0, y: 0.0 }, 68.0, chip_style)
   "<circle r=\"{chip_radius}\" fill=\"{fill}\"/>{digits}"
 }
 

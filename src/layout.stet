@@ -7,6 +7,8 @@ pub const screen_height = 1080.0
 
 pub data Area { left: F64, top: F64, width: F64, height: F64 }
 
+pub const title_area = Area { left: 60.0, top: 20.0, width: 1800.0, height: 116.0 }
+pub const footer_area = Area { left: 60.0, top: 1010.0, width: 1800.0, height: 60.0 }
 pub const board_area = Area { left: 40.0, top: 150.0, width: 1360.0, height: 850.0 }
 pub const panel_area = Area { left: 1420.0, top: 150.0, width: 460.0, height: 850.0 }
 

@@ -7,6 +7,7 @@ import ./layout { Area }
 import ./smil { Point }
 
 pub type Anchor = start | middle | end
+pub data Style { anchor: Anchor, size: F64, color: Str }
 
 // In multiples of the font size, for a bold sans-serif.
 fn width(text: Str) -> F64 {
@@ -20,12 +21,12 @@ fn width(text: Str) -> F64 {
 }
 
 // Draws one line that's centered vertically on `at`, and shrinks it if it's wider than `room`.
-pub fn line(text: Str, at: Point, anchor: Anchor, size: F64, room: F64, color: Str) -> Html {
-  fitted = smil.number(if width(text) * size > room { room / width(text) } else { size })
+pub fn line(text: Str, at: Point, room: F64, style: Style) -> Html {
+  size = smil.number(min(style.size, room / width(text)))
   x = smil.number(at.x)
   y = smil.number(at.y)
   """
-    <text x="{x}" y="{y}" dy=".35em" font-size="{fitted}" text-anchor="{anchor}" fill="{color}">{text}</text>
+    <text x="{x}" y="{y}" dy=".35em" font-size="{size}" text-anchor="{style.anchor}" fill="{style.color}">{text}</text>
     """
 }
 
@@ -49,7 +50,7 @@ pub fn block(text: Str, area: Area, max_size: F64, color: Str) -> Html {
         y: top + (F64(index) + 0.5) * size * line_spacing,
       }
 
-      line(lines[index], at, :middle, size, area.width, color)
+      line(lines[index], at, area.width, Style { anchor: :middle, size, color })
     }))
   }
 }
@@ -62,6 +63,7 @@ test "a block wraps at spaces, and never inside a word" {
 
 test "a name that's too long is shrunk, and never cut" {
   name = "W".repeat(40)
-  drawn = line(name, Point { x: 0.0, y: 0.0 }, :start, 50.0, 440.0, "red").text()
+  style = Style { anchor: :start, size: 50.0, color: "red" }
+  drawn = line(name, Point { x: 0.0, y: 0.0 }, 440.0, style).text()
   expect drawn.contains(`font-size="10"`) and drawn.contains(name)
 }
