@@ -69,6 +69,16 @@ test "each mark flies to its entry, and the board matches the model throughout" 
   expect staged.board_at(24h) == model_rows(contest, counted, [])
 }
 
+test "a card that overtakes is drawn last, until it has arrived" {
+  plain = samples.random_contest(1, 3, 1, [1], [:performed_first])
+  ballot = contest.Ballot { judge: "Ann", fixed_slot: none, marks: [0, 1, 0] }
+  staged = stage(Contest { ..plain, ballots: [ballot] })
+  landing = staged.timeline.landing(0, 0)
+  (time, top_card) = each((landing, "Entry 1"), (landing + staged.timeline.slide(), "Entry 2"))
+  labels = player.labels_at(staged.svg, time)
+  expect labels.last_where(it => it.text.starts_with("Entry"))?.text == top_card
+}
+
 test "the panel names each judge in turn, with a full rack of marks" (sample: Sample) {
   staged = stage(sample.contest())
   rack = sample.scale.marks.sorted().map(mark => "{mark}").join(" ")

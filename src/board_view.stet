@@ -40,7 +40,7 @@ pub fn draw(contest: Contest, played: Show, timeline: Timeline, grid: Grid) -> H
   cards = List.filled_by(contest.entries.size, entry => view.moving_card(entry))
   """
     <g transform="translate({grid.origin.pair()}) scale({grid.scale})">
-    {places}{cards}</g>
+    {places}{cards}{view.climbers()}</g>
     """
 }
 
@@ -90,6 +90,34 @@ fn View.moving_card(self, entry: Size) -> Html {
     {smil.changing(totals, value => @total(value))}</g>
 
     """
+}
+
+// An SVG can't restack its elements, so a card that's overtaking could slide behind the others. A
+// copy of it rides on top until it arrives.
+fn View.climbers(self) -> List<Html> {
+  var drawn = List<Html>()
+  for index in 1..@changes.size {
+    before = @changes[index - 1].rows
+    period = Period { start: @changes[index].time, length: @timeline.slide() }
+    for position, row in @changes[index].rows {
+      from = board.position_of(before, row.entry)
+      gain = Mark(row.points - before[from].points)
+      if gain == 0 or position >= from { continue }
+
+      slide = smil.slide(@grid.corner(from), @grid.corner(position), period)
+      face = [
+        @blank_card(),
+        @badge(row.entry, gain, period.start),
+        @name(row.entry),
+        @total(row.points),
+      ]
+      drawn.push(
+        smil.shown(period.start, period.start + period.length, "<g>{slide}{Html.join(face)}</g>")
+      )
+    }
+  }
+
+  drawn
 }
 
 // A full bar is a top mark from every judge. Scaling by the winner's total would give it away.

@@ -59,7 +59,9 @@ pub fn labels_at(svg: [html.Token], time: Duration?) -> List<Label> {
       }
       :text(text) if layer.is_visible and not text_at.is_empty() => {
         x = layer.x + text_at[0] * layer.scale
-        labels.push(Label { text, x, y: layer.y + text_at[1] * layer.scale })
+        label = Label { text, x, y: layer.y + text_at[1] * layer.scale }
+        labels.retain(below => below != label)  // An exact copy hides the one below it.
+        labels.push(label)
       }
       :end(name) if name == "g" => layers.truncate(top)
       :end(_) => text_at.clear()
