@@ -12,11 +12,11 @@ pub data Style { anchor: Anchor, size: F64, color: Str }
 // In multiples of the font size, for a bold sans-serif.
 fn width(text: Str) -> F64 {
   text.char_list().sum(c => match c {
-    ' ' | 'i' | 'j' | 'l' | 'I' | '.' | ',' | '\'' => 0.36
-    'f' | 'r' | 't' => 0.48
+    ' ' | 'i' | 'j' | 'l' | 'I' | '.' | ',' | '\'' => 0.32
+    'f' | 'r' | 't' => 0.42
     'm' | 'w' | 'M' | 'W' | '@' | '%' => 1.1
-    'A'..='Z' | '&' => 0.82
-    else => F64(unicode.char_width(c)) * 0.7
+    'A'..='Z' | '&' => 0.78
+    else => F64(unicode.char_width(c)) * 0.62
   })
 }
 
