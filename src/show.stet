@@ -30,6 +30,14 @@ pub spec fn read_out(ballots: [Ballot], slot: Int, mark: Int, entry: Int) -> Int
   total(ballots[..slot], entry) + if given <= mark { given } else { 0 }
 }
 
+// Every entry has exactly one row, and no row is above one with more points.
+pub spec fn is_whole_board(contest: Contest, rows: [Row]) -> Bool {
+  rows.size == contest.entries.size
+    and rows.all(row => row.entry < contest.entries.size)
+    and rows.all_distinct(row => row.entry)
+    and rows.sorted((a, b) => a.points > b.points)
+}
+
 pub spec fn wins_outright(contest: Contest, winner: Int) -> Bool {
   every rival in 0..contest.entries.size {
     rival == winner or total(contest.ballots, rival) < total(contest.ballots, winner)
@@ -63,7 +71,7 @@ fn merits(contest: Contest, cards: [board.Card]) -> List<board.Merit> {
 
 fn frame(contest: Contest, slot: Size, mark: Mark) -> Frame {
   require slot < contest.ballots.size
-  claim result.mark == mark and result.rows.size == contest.entries.size
+  claim result.mark == mark and is_whole_board(contest, result.rows)
   claim every row in result.rows {
     row.points == read_out(contest.ballots, slot, mark, row.entry)
   }
@@ -96,6 +104,12 @@ pub fn play(contest: Contest, order: [Size]) -> Show {
   // Every ballot is revealed once and unchanged, and in its slot if that's fixed.
   claim is_permutation(result.turns.map(it => it.ballot), contest.ballots)
   claim lineup.keeps_fixed_slots(result.turns.map(it => it.ballot))
+
+  // Each turn has a frame for each mark, and each frame shows every entry in order of points.
+  claim every it in result.turns {
+    it.frames.size == contest.scale.size
+      and every shown in it.frames { is_whole_board(contest, shown.rows) }
+  }
 
   // The last frame has the contest's totals, whatever the order.
   claim every row in result.ending().rows { row.points == total(contest.ballots, row.entry) }
