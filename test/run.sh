@@ -18,10 +18,16 @@ expect_text() {
 }
 
 cp "$(dirname "$0")/../examples/village.txt" village.txt
-expect_exit 0 "$PROGRAM" village.txt --script host.txt
+expect_exit 0 "$PROGRAM" village.txt --svg show.svg --script host.txt
+expect_text show.svg '<svg'
 expect_text host.txt DECIDED
 ls -l host.txt > mode
 expect_text mode -rw-------
+
+# A link is another name for the ballots, which mustn't be overwritten.
+ln -s village.txt link.txt
+expect_exit 2 "$PROGRAM" village.txt --svg link.txt
+expect_text err 'is the contest file'
 
 sed '$d' village.txt > spoiled.txt
 expect_exit 1 "$PROGRAM" spoiled.txt

@@ -1,0 +1,51 @@
+#!/usr/bin/env python3
+# Runs large contests through the built program. The SVG has to be well-formed XML, and the script
+# has to read out every ballot once, keep the fixed slots and end with the right totals.
+import os
+import random
+import re
+import subprocess
+from xml.etree import ElementTree
+
+
+def check(entry_count, judge_count, marks):
+    rng = random.Random(entry_count)
+    entries = [f'R&B <"Band"> №{n}' for n in range(entry_count)]
+    ballots = {f"Jury {n}": dict(zip(marks, rng.sample(entries, len(marks)))) for n in range(judge_count)}
+    fixed = {"Jury 0": judge_count, "Jury 1": 5}
+
+    lines = ["title: Odd \uffff title", f"points: {' '.join(map(str, marks))}", "ties: countback, shared place"]
+    lines += [f"entry: {name}" for name in entries]
+    for judge, ballot in ballots.items():
+        lines.append(f"judge: {judge}")
+        if judge in fixed:
+            lines.append(f"slot: {fixed[judge]}")
+        lines += [f"{mark} {name}" for mark, name in ballot.items()]
+    with open("contest.txt", "w", encoding="utf-8") as file:
+        file.write("\n".join(lines))
+
+    command = [os.environ["PROGRAM"], "contest.txt", "--svg", "show.svg"]
+    script = subprocess.run(command, check=True, stdout=subprocess.PIPE, encoding="utf-8").stdout
+    assert ElementTree.parse("show.svg").getroot().tag == "{http://www.w3.org/2000/svg}svg"
+
+    heard = []
+    for slot, turn in enumerate(script.split("  JUDGE ")[1:], 1):
+        judge = re.search(r"Jury \d+", turn)[0]
+        assert fixed.get(judge, slot) == slot
+        cues = re.findall(r"([\d,]+) points? to (.*)", turn)
+        heard.append((judge, {int(mark.replace(",", "")): name for mark, name in cues}))
+    assert len(heard) == judge_count and dict(heard) == ballots
+
+    totals = dict.fromkeys(entries, 0)
+    for ballot in ballots.values():
+        for mark, name in ballot.items():
+            totals[name] += mark
+    table = re.findall(r"^ +\d+\.  (.*?) +(\d+)$", script, re.MULTILINE)
+    assert {name: int(points) for name, points in table} == totals
+    assert script.count("DECIDED") == 1
+
+
+douze = [12, 10, 8, 7, 6, 5, 4, 3, 2, 1]
+check(26, 18, douze)  # The most free judges that the exact search takes.
+check(40, 200, douze)
+check(5, 19, [4294967295, 4294967294, 1])  # The largest marks.
