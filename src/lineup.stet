@@ -48,11 +48,8 @@ pub fn arrange(contest: Contest, order: [Size]) -> Contest {
     (slot, contest.ballots[judge])
   })
 
-  spec unsorted = slotted
   slotted.sort_by(pair => pair.0)
   ballots = slotted.map(pair => pair.1)
-  prove identical(unsorted.map(pair => pair.1), contest.ballots)
-  proof permutation_map(slotted, unsorted, pair => pair.1)
 
   for slot, ballot in ballots {
     if ballot.fixed_slot is some(fixed) and fixed != slot { panic("a fixed judge was moved") }

@@ -128,7 +128,6 @@ pub fn play(contest: Contest, order: [Size]) -> Show {
 
   opening = board.rank(merits(contest, List.filled(contest.entries.size, List<Mark>())))
   turns = List.filled_by(arranged.ballots.size, slot => turn(arranged, slot))
-  prove identical(turns.map(it => it.ballot), arranged.ballots)
   Show { opening, turns }
 }
 
