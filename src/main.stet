@@ -52,12 +52,13 @@ fn run(options: Options) {
 fn refuse_overlap(first: cli.File?, second: cli.File?, message: Str) {
   (some(a), some(b)) = (first, second) else return
 
-  // `is_within` also catches two spellings of a file that doesn't exist yet.
-  is_same = (io.is_same_file(a.path(), b.path()) or io.is_within(a.path(), b.path())) catch e {
-    fail Failure.unusable("{e}")
-  }
-
+  is_same = is_same_place(a.path(), b.path()) catch e { fail Failure.unusable("{e}") }
   if is_same { fail Failure.unusable(message) }
+}
+
+// `is_within` also catches two spellings of a file that doesn't exist yet.
+fn is_same_place(a: Path, b: Path) -> Bool {
+  io.is_same_file(a, b) or (io.is_within(a, b) and io.is_within(b, a))
 }
 
 fn write_script(output: cli.File?, text: Str) {

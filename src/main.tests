@@ -37,6 +37,13 @@ test "the script never takes the animation's place" with scenarios {
   })
 }
 
+test "a folder isn't taken for a file that's inside it" with scenarios {
+  with_tool(() => {
+    failed = run_command("village --svg . --script host")
+    expect failed.exit_code == 3 and failed.stderr.contains("the animation wasn't written")
+  })
+}
+
 test "the pace sets the times, within its range" with scenarios {
   with_tool(() => {
     expect run_command("village --pace 1s").stdout.contains("the result is open until 1:30")
