@@ -18,3 +18,24 @@
 5. A spoiled ballot is never counted, repaired or skipped: the host is told, and nothing is made.
 6. No other order of the judges would have kept the result open longer.
 7. The animation and the host's script tell the same story at the same times.
+
+## Other rules
+- A judge's marks are read out from the lowest to the highest, and the board is reordered after
+  each. Equal marks, as in `points: 3 1 1`, arrive together.
+- A rival can still get the top mark from each unread ballot, and from the one that's being read
+  unless it has had its mark from that judge.
+- A lead that a rival could only equal is still open, even if the tie rule would favor the leader.
+  So a final tie on points is decided only at the end.
+- The tie rule sees only the marks that have been read out. It also orders the opening board, where
+  all have 0. Entries that share a place are listed in the order that they performed.
+- A lead change is a whole ballot, after the first, that puts an entry in first place or a share of
+  it that wasn't there before.
+- The animation names the winner only after the last mark, even if the result was decided sooner. A
+  viewer that can't animate shows the opening board.
+- A saved script can be read only by its owner.
+- Names match whatever their case and spacing. No two entries, or two judges, may have the same one.
+- A contest has at least two entries and one judge. A mark is a whole number from 1 to 4,294,967,295.
+- Ballots are checked only once the rest of the file is right.
+- The pace is from 100ms to 60s.
+- An output may not be the contest file or the other output. Otherwise it replaces what's there. The
+  animation is saved first, so it may be new even though the exit code is 3.
