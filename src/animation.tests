@@ -81,7 +81,7 @@ test "a card that overtakes is drawn last, until it has arrived" {
 
 test "the panel names each judge in turn, with a full rack of marks" (sample: Sample) {
   staged = stage(sample.contest())
-  rack = sample.scale.marks.sorted().map(mark => "{mark}").join(" ")
+  rack = sample.marks().sorted().map(mark => "{mark}").join(" ")
   expect staged.panel_at(none).ends_with(" voted")
   for slot, ballot in staged.ballots {
     expect staged.panel_at(staged.timeline.turn_start(slot))

@@ -8,6 +8,8 @@ pub table Scale | marks: List<Mark> {
   approval      | [1, 1]
   podium        | [3, 2, 1]
   top_heavy     | [4, 1, 1]
+  twin_top      | [3, 3, 1]
+  spread        | [9, 5, 2, 1]
 }
 
 pub table Rule | steps: List<TieBreak> {
@@ -18,13 +20,16 @@ pub table Rule | steps: List<TieBreak> {
   judges       | [:most_judges, :countback, :performed_last]
 }
 
-pub type EntryCount = Int where 3 <= it <= 5
+pub type EntryCount = Int where 2 <= it <= 5
 pub type JudgeCount = Int where 1 <= it <= 6
 
 pub data Sample { seed: u32, entries: EntryCount, judges: JudgeCount, scale: Scale, rule: Rule }
 
+// A ballot can't have more marks than there are entries.
+pub fn Sample.marks(self) -> List<Mark> { copy @scale.marks.first_items(@entries) }
+
 pub fn Sample.contest(self) -> Contest {
-  random_contest(@seed, @entries, @judges, @scale.marks, @rule.steps)
+  random_contest(@seed, @entries, @judges, @marks(), @rule.steps)
 }
 
 // About a quarter of the judges have a fixed slot.
