@@ -1,3 +1,4 @@
+import ./large_jury { LargeSample }
 import ./samples
 
 test "a jury that's too large for the exact search still keeps its fixed slots" {
@@ -7,4 +8,14 @@ test "a jury that's too large for the exact search still keeps its fixed slots" 
   order = choose_order(contest, work_budget: 100_000)
   expect order.sorted() == List.filled_by(30, judge => Size(judge))
   for slot, judge in order { expect (contest.ballots[judge].fixed_slot else slot) == slot }
+}
+
+test "a large jury's decision is as late as any order could make it" (sample: LargeSample) {
+  contest = sample.contest()
+  expect lineup.free_judges(contest.ballots).size > exact_search.max_free_judges
+
+  order = choose_order(contest, work_budget: each(0, 100_000))
+  expect order.sorted() == List.filled_by(contest.ballots.size, judge => Size(judge))
+  for slot, judge in order { expect (contest.ballots[judge].fixed_slot else slot) == slot }
+  expect samples.model_suspense(contest, order).0 == large_jury.most_open_frames(contest)
 }
