@@ -49,8 +49,11 @@ and has to end with one of the last three:
 The search wants the latest decision, then the most lead changes, and then the closest race. With up
 to 16 judges whose slots are free, it finds the best of all orders. With more, the decision is still
 as late as it can be, but another order may have more lead changes. The same file always gives the
-same show. 26 entries and 40 judges take under two seconds, and 100 entries and 1,000 judges about
-four.
+same show.
+
+With `points: 12 10 8 7 6 5 4 3 2 1`, 26 entries and 40 judges take about two seconds, and 100
+entries and 1,000 judges about five. Ties for the lead slow a large jury down: 1,000 judges with
+`points: 1` take 10 to 15 seconds, and up to a minute if 100 entries keep drawing level.
 
 ## What's proved, and what's tested
 The script and the SVG are both made from one list of frames. These are **proved** of that list,

@@ -4,8 +4,9 @@ import ./exact_search
 import ./lineup
 import ./wide_search
 
-// `work_budget` is how many marks the wide search may add up, and the default takes about a second.
-// It's a count and not a time, so that a slow machine finds the same order.
+// `work_budget` is how many marks the wide search may add up, and the default takes about a second,
+// apart from settling ties. It's a count and not a time, so that a slow machine finds the same
+// order.
 pub fn choose_order(contest: Contest, work_budget: Size = 300_000_000) -> List<Size> {
   if lineup.free_judges(contest.ballots).size <= exact_search.max_free_judges {
     return exact_search.best_order(contest)

@@ -81,9 +81,7 @@ pub fn of_turn(
   open_frames = if after.is_open {
     contest.scale.size
   } else if before.is_open {
-    contest.scale.partition_point(
-      mark => is_open_at(contest, sums, after.ballots_read, judge, mark)
-    )
+    open_frames_in_turn(contest, sums, before.ballots_read, judge)
   } else {
     0
   }
@@ -93,6 +91,11 @@ pub fn of_turn(
     lead_changes: Int(is_lead_change(before.ballots_read, before.leaders, after.leaders)),
     gaps: i128(after.margin) * after.ballots_read,
   }
+}
+
+// `sums` is the totals before the turn.
+pub fn open_frames_in_turn(contest: Contest, sums: [Int], slot: Size, judge: Size) -> Size {
+  contest.scale.partition_point(mark => is_open_at(contest, sums, slot + 1, judge, mark))
 }
 
 fn is_open_at(contest: Contest, sums: [Int], ballots_begun: Size, judge: Size, mark: Mark) -> Bool {

@@ -50,14 +50,34 @@ fn latest_decision(contest: Contest) -> Candidate {
   deciding_place = holders[..deciding_slot].count(holder => holder is none)
   for chase in chases {
     if chase.suspense.open_frames / contest.scale.size < deciding_slot { continue }
-    for place in 0..free.size {
-      var moved = copy chase.free
-      moved.insert(deciding_place, moved.remove(place))
-      best.keep_better(candidate(contest, moved))
-    }
+    place = best_to_move(contest, chase.free, deciding_slot, deciding_place)
+    var moved = copy chase.free
+    moved.insert(deciding_place, moved.remove(place))
+    best.keep_better(candidate(contest, moved))
   }
 
   best
+}
+
+// Returns the place in `free` of the judge who would keep the turn in `slot` open longest, if they
+// were moved to `place`, which is that slot's. It measures only that turn, since a whole order for
+// each of 1,000 judges takes half a minute.
+fn best_to_move(contest: Contest, free: [Size], slot: Size, place: Size) -> Size {
+  order = lineup.around_fixed(contest.ballots, free)
+  var through_slot = suspense.no_points(contest)
+  for judge in order[..=slot] {
+    suspense.add_ballot(edit through_slot, contest.ballots[judge].marks)
+  }
+
+  open_frames = List.filled_by(free.size, from => {
+    // A judge who comes from an earlier place leaves a gap, and the one who was in `place` moves
+    // up.
+    left_out = contest.ballots[free[min(from, place)]].marks
+    sums = List.filled_by(left_out.size, entry => through_slot[entry] - left_out[entry])
+    suspense.open_frames_in_turn(contest, sums, slot, free[from])
+  })
+
+  open_frames.find_max_by(count => count) else panic("a free slot has a free judge")
 }
 
 // Simulated annealing: swaps two judges at a time, and puts up with a worse order less and less

@@ -8,11 +8,11 @@ import subprocess
 from xml.etree import ElementTree
 
 
-def check(entry_count, judge_count, marks):
+# Returns the processor time that the program took, and the slot in which the result was decided.
+def check(entry_count, judge_count, marks, fixed):
     rng = random.Random(entry_count)
     entries = [f'R&B <"Band"> №{n}' for n in range(entry_count)]
     ballots = {f"Jury {n}": dict(zip(marks, rng.sample(entries, len(marks)))) for n in range(judge_count)}
-    fixed = {"Jury 0": judge_count, "Jury 1": 5}
 
     lines = ["title: Odd \uffff title", f"points: {' '.join(map(str, marks))}", "ties: countback, shared place"]
     lines += [f"entry: {name}" for name in entries]
@@ -25,7 +25,9 @@ def check(entry_count, judge_count, marks):
         file.write("\n".join(lines))
 
     command = [os.environ["PROGRAM"], "contest.txt", "--svg", "show.svg"]
+    start = os.times().children_user
     script = subprocess.run(command, check=True, stdout=subprocess.PIPE, encoding="utf-8").stdout
+    seconds = os.times().children_user - start
     assert ElementTree.parse("show.svg").getroot().tag == "{http://www.w3.org/2000/svg}svg"
 
     heard = []
@@ -43,9 +45,18 @@ def check(entry_count, judge_count, marks):
     table = re.findall(r"^ +\d+\.  (.*?) +(\d+)$", script, re.MULTILINE)
     assert {name: int(points) for name, points in table} == totals
     assert script.count("DECIDED") == 1
+    return seconds, script.split("DECIDED")[0].count("  JUDGE ")
 
 
 douze = [12, 10, 8, 7, 6, 5, 4, 3, 2, 1]
-check(26, 18, douze)  # The most free judges that the exact search takes.
-check(40, 200, douze)
-check(5, 19, [4294967295, 4294967294, 1])  # The largest marks.
+check(26, 18, douze, {"Jury 0": 18, "Jury 1": 5})  # The most free judges that the exact search takes.
+check(40, 200, douze, {"Jury 0": 200, "Jury 1": 5})
+check(5, 19, [4294967295, 4294967294, 1], {"Jury 0": 19, "Jury 1": 5})  # The largest marks.
+
+# The size that README.md gives a time for. Choosing the judge who decides the result once took most
+# of half a minute. Fixing the last slots leaves no such choice, which gives a time to compare with
+# on any machine.
+free_seconds, slot = check(100, 1000, douze, {})
+fixed_seconds, _ = check(100, 1000, douze, {f"Jury {n}": 1000 - n for n in range(50)})
+assert slot > 990
+assert free_seconds < 3 * fixed_seconds, (free_seconds, fixed_seconds)
