@@ -26,9 +26,23 @@ pub data Contest {
   tie_rule: List<TieBreak>,
   ballots: List<Ballot>,
 }
-  where entries.size >= 2 and scale.size >= 1 and ballots.size >= 1 and ballots.all(ballot => {
-    ballot.marks.size == entries.size and ballot.marks.all(mark => mark <= scale[scale.size - 1])
+  where entries.size >= 2
+    and scale.size >= 1
+    and ballots.size >= 1
+    and ballots.all(ballot => {
+      ballot.marks.size == entries.size and ballot.marks.all(mark => mark <= scale[scale.size - 1])
+    })
+    and is_scale_of(scale, ballots)
+
+// A show reads out the scale's marks in order. It would skip any other mark, and have no entry to
+// name for one that a judge didn't give.
+fn is_scale_of(scale: [Mark], ballots: [Ballot]) -> Bool {
+  ballots.all(ballot => {
+    var given = ballot.marks.filter(mark => mark > 0).sorted()
+    given.dedup()
+    given == scale
   })
+}
 
 // The most that one ballot gives one entry.
 pub fn Contest.top_mark(self) -> Mark { @scale[@scale.size - 1] }

@@ -25,9 +25,66 @@ data Draft {
 
 type Checker { problems: List<Problem> = [] }
 
+// The numbers on a `points:` line.
+spec fn marks_on(points: Field) -> [Int] {
+  points.text.bytes.replace(",", " ").word_list().map(word => value_of_digits(word, 10))
+}
+
+// The ballot gives each of `marks` as often as it's listed, and gives nothing else.
+spec fn gives_just(given: [Mark], marks: [Int]) -> Bool {
+  every mark: Mark { mark == 0 or given.count_of(mark) == marks.count_of(mark) }
+}
+
+// Each vote went to the entry that it names, and there are no others.
+spec fn has_just_votes(given: [Mark], votes: [Vote], entries: [Field]) -> Bool {
+  given.size == entries.size
+    and given.count(mark => mark > 0) == votes.size
+    and every vote in votes {
+      any at, entry in entries {
+        unicode.name_key(entry.text) == unicode.name_key(vote.entry) and given[at] == vote.mark
+      }
+    }
+}
+
+// The slot that a paper asks for, counting from 0.
+spec fn slot_on(paper: Paper, judge_count: Int) -> Int? {
+  word = (try paper.slots.first()).text.bytes.lower_ascii()
+  if word == "first" { return 0 }
+  if word == "last" { return judge_count - 1 }
+  (try parsed_int(paper.slots[0].text)) - 1
+}
+
 pub fn parse(source: Str) -> Contest {
-  var checker = Checker {}
-  draft = checker.read_lines(source)
+  spec written = read_lines(source).0
+
+  // No line was passed over as unreadable, and each entry and each judge was kept.
+  claim if succeeds { read_lines(source).1.problems.is_empty() }
+  claim if succeeds { result.entries == written.entries.map(entry => entry.text) }
+  claim if succeeds {
+    result.ballots.map(it => it.judge) == written.papers.map(it => it.judge.text)
+  }
+
+  // Each ballot gives just the marks on the `points:` line, and just as its judge wrote them.
+  claim if succeeds {
+    written.points.size == 1
+      and every ballot in result.ballots { gives_just(ballot.marks, marks_on(written.points[0])) }
+  }
+
+  claim if succeeds {
+    result.ballots.size == written.papers.size and every judge, ballot in result.ballots {
+      has_just_votes(ballot.marks, written.papers[judge].votes, written.entries)
+    }
+  }
+
+  // A judge's slot is fixed just if they asked for one, and it's the one that they asked for.
+  claim if succeeds {
+    every judge, ballot in result.ballots {
+      ballot.fixed_slot == slot_on(written.papers[judge], written.papers.size)
+    }
+  }
+
+  (draft, so_far) = read_lines(source)
+  var checker = copy so_far
   title = checker.only("title", draft.titles)
   marks = checker.read_marks(checker.only("points", draft.points))
   tie_rule = checker.read_tie_rule(checker.only("ties", draft.ties))
@@ -46,8 +103,27 @@ pub fn parse(source: Str) -> Contest {
   // reported again for every judge.
   checker.stop_if_any_problem()
 
+  prove draft.points.size == 1 and marks == marks_on(draft.points[0])
   var ballots = List<Ballot>()
-  for paper in draft.papers {
+  for done, paper in draft.papers {
+    invariant ballots.size == done
+    invariant every judge, it in ballots { it.judge == draft.papers[judge].judge.text }
+    invariant if checker.problems.is_empty() {
+      every it in ballots { gives_just(it.marks, marks_on(draft.points[0])) }
+    }
+
+    invariant if checker.problems.is_empty() {
+      every judge, it in ballots {
+        has_just_votes(it.marks, draft.papers[judge].votes, draft.entries)
+      }
+    }
+
+    invariant if checker.problems.is_empty() {
+      every judge, it in ballots {
+        it.fixed_slot == slot_on(draft.papers[judge], draft.papers.size)
+      }
+    }
+
     ballot = Ballot {
       judge: paper.judge.text,
       fixed_slot: checker.read_slot(paper, draft.papers.size, ballots),
@@ -79,15 +155,15 @@ fn Checker.stop_if_any_problem(self) {
   fail Rejected { problems: @problems.sorted_by(problem => problem.line else 0) }
 }
 
-fn Checker.read_lines(edit self, source: Str) -> Draft {
-  var draft = Draft {}
+fn read_lines(source: Str) -> (Draft, Checker) {
+  var draft = Draft {}, checker = Checker {}
   for index, written in source.trim_prefix("\u{feff}").lines() {
     text = unicode.words(written).join(" ")
     if text.is_empty() or text.starts_with("#") { continue }
-    @read_line(edit draft, index + 1, text)
+    checker.read_line(edit draft, index + 1, text)
   }
 
-  draft
+  (draft, checker)
 }
 
 fn Checker.read_line(edit self, edit draft: Draft, line: Size, text: Str) {
@@ -135,6 +211,12 @@ fn Checker.read_mark(edit self, line: Size, word: Str) -> Mark? {
 
 // Returns the marks that every judge has to give, with any repeats.
 fn Checker.read_marks(edit self, points: Field?) -> List<Mark> {
+  claim @problems.size >= old @problems.size
+  claim every mark in result { mark > 0 }
+  claim if @problems.size == old @problems.size and points is some(line) {
+    result == marks_on(line)
+  }
+
   field = points else return []
   words = field.text.replace(",", " ")
   if words.is_blank() { @report(field.line, "there are no marks") }
@@ -164,6 +246,10 @@ fn Checker.read_tie_rule(edit self, ties: Field?) -> List<TieBreak> {
 
 // Returns each name's position, by its key.
 fn Checker.index_names(edit self, kind: Str, names: [Field]) -> Map<Text, Size> {
+  claim @problems.size >= old @problems.size
+  claim if @problems.size == old @problems.size { result.size == names.size }
+  claim every key, at in result { at < names.size and unicode.name_key(names[at].text) == key }
+
   var positions = Map<Text, Size>()
   for position, name in names {
     first = positions.get_or_insert(unicode.name_key(name.text), position)
@@ -176,6 +262,9 @@ fn Checker.index_names(edit self, kind: Str, names: [Field]) -> Map<Text, Size> 
 }
 
 fn Checker.read_slot(edit self, paper: Paper, judge_count: Size, earlier: [Ballot]) -> Size? {
+  claim @problems.size >= old @problems.size
+  claim if @problems.size == old @problems.size { result == slot_on(paper, judge_count) }
+
   if paper.slots.is_empty() { return none }
   field = try @only("slot", paper.slots)
   number = match field.text.lower_ascii() {
@@ -203,9 +292,45 @@ fn Checker.read_votes(
   marks: [Mark],
   entry_ids: Map<Text, Size>,
 ) -> List<Mark> {
+  proved require every mark in marks { mark > 0 }
+  claim @problems.size >= old @problems.size and result.size == entry_ids.size
+  claim if @problems.size == old @problems.size {
+    every mark: Mark { mark == 0 or result.count_of(mark) == marks.count_of(mark) }
+  }
+
+  claim if @problems.size == old @problems.size {
+    result.count(mark => mark > 0) == paper.votes.size
+  }
+
+  claim if @problems.size == old @problems.size {
+    every vote in paper.votes {
+      entry_ids.get(unicode.name_key(vote.entry)) is some(at)
+        and at < result.size
+        and result[at] == vote.mark
+    }
+  }
+
   judge = paper.judge.text
   var given = List.filled(entry_ids.size, Mark(0)), unused = copy marks
-  for vote in paper.votes {
+  for done, vote in paper.votes {
+    invariant @problems.size >= old @problems.size and given.size == entry_ids.size
+    invariant every mark in unused { mark > 0 }
+    invariant if @problems.size == old @problems.size {
+      every mark: Mark {
+        mark == 0 or given.count_of(mark) + unused.count_of(mark) == marks.count_of(mark)
+      }
+    }
+
+    invariant if @problems.size == old @problems.size { given.count(mark => mark > 0) == done }
+    invariant if @problems.size == old @problems.size {
+      every it in paper.votes[..done] {
+        entry_ids.get(unicode.name_key(it.entry)) is some(at)
+          and at < given.size
+          and given[at] == it.mark
+          and it.mark > 0
+      }
+    }
+
     if unused.find(vote.mark) is some(at) {
       _ = unused.remove(at)
     } else if marks.has(vote.mark) {

@@ -1,3 +1,5 @@
+import ./samples { Sample }
+
 const valid = """
   title: Fete
   points: 3 1
@@ -109,4 +111,18 @@ test "a damaged file is rejected, or still has whole ballots" (position: u16, ne
   for ballot in contest.ballots {
     expect ballot.marks.filter(mark => mark > 0).sorted() == [1, 3]
   }
+}
+
+test "any sound contest is accepted, and read as it was written" (sample: Sample) {
+  contest = sample.contest()
+  expect parse(samples.file_lines(contest).join("\n")) == contest
+}
+
+test "a file is rejected if any line of a ballot is lost or repeated" (sample: Sample, pick: u8) {
+  var lines = samples.file_lines(sample.contest())
+  line_numbers = List.filled_by(lines.size, at => at)
+  in_ballots = line_numbers.filter(at => lines[at][0].is_digit() or lines[at].starts_with("judge:"))
+  at = in_ballots[Int(pick) % in_ballots.size]
+  if each(true, false) { lines.remove(at) } else { lines.insert(at, lines[at]) }
+  expect parse(lines.join("\n")) fails Rejected { .. }
 }

@@ -171,3 +171,24 @@ pub fn allowed_orders(contest: Contest) -> List<List<Size>> {
 
   orders
 }
+
+// Writes the contest as an organizer would, with each ballot's votes in the order of the entries.
+pub fn file_lines(contest: Contest) -> List<Text> {
+  points = contest.ballots[0].marks.filter(mark => mark > 0).map(mark => "{mark}")
+  var lines: List<Text> = [
+    "title: {contest.title}",
+    "points: {points.join(" ")}",
+    "ties: {contest.tie_rule.map(step => step.words).join(", ")}",
+  ]
+
+  for name in contest.entries { lines.push("entry: {name}") }
+  for ballot in contest.ballots {
+    lines.push("judge: {ballot.judge}")
+    if ballot.fixed_slot is some(slot) { lines.push("slot: {slot + 1}") }
+    for entry, mark in ballot.marks {
+      if mark > 0 { lines.push("{mark} {contest.entries[entry]}") }
+    }
+  }
+
+  lines
+}

@@ -126,6 +126,11 @@ pub fn play(contest: Contest, order: [Size]) -> Show {
     total(arranged.ballots, entry) == total(contest.ballots, entry)
   }
 
+  prove every entry in 0..contest.entries.size {
+    read_out(arranged.ballots, contest.ballots.size - 1, contest.top_mark(), entry)
+      == total(contest.ballots, entry)
+  }
+
   opening = board.rank(merits(contest, List.filled(contest.entries.size, List<Mark>())))
   turns = List.filled_by(arranged.ballots.size, slot => turn(arranged, slot))
   Show { opening, turns }
