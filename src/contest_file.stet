@@ -1,4 +1,6 @@
 // Reads a contest file, and checks its ballots. README.md describes the format.
+part contest_file_terms
+
 import unicode
 import ./contest { Ballot, Contest, Mark, TieBreak }
 
@@ -25,40 +27,11 @@ data Draft {
 
 type Checker { problems: List<Problem> = [] }
 
-// The numbers on a `points:` line.
-spec fn marks_on(points: Field) -> [Int] {
-  points.text.bytes.replace(",", " ").word_list().map(word => value_of_digits(word, 10))
-}
-
-// The ballot gives each of `marks` as often as it's listed, and gives nothing else.
-spec fn gives_just(given: [Mark], marks: [Int]) -> Bool {
-  every mark: Mark { mark == 0 or given.count_of(mark) == marks.count_of(mark) }
-}
-
-// Each vote went to the entry that it names, and there are no others.
-spec fn has_just_votes(given: [Mark], votes: [Vote], entries: [Field]) -> Bool {
-  given.size == entries.size
-    and given.count(mark => mark > 0) == votes.size
-    and every vote in votes {
-      any at, entry in entries {
-        unicode.name_key(entry.text) == unicode.name_key(vote.entry) and given[at] == vote.mark
-      }
-    }
-}
-
-// The slot that a paper asks for, counting from 0.
-spec fn slot_on(paper: Paper, judge_count: Int) -> Int? {
-  word = (try paper.slots.first()).text.bytes.lower_ascii()
-  if word == "first" { return 0 }
-  if word == "last" { return judge_count - 1 }
-  (try parsed_int(paper.slots[0].text)) - 1
-}
-
 pub fn parse(source: Str) -> Contest {
-  spec written = read_lines(source).0
+  spec written = read_lines(tidy_lines(source)).0
 
-  // No line was passed over as unreadable, and each entry and each judge was kept.
-  claim if succeeds { read_lines(source).1.problems.is_empty() }
+  // No entry, judge, slot or vote in the file was lost, so each judge has a ballot.
+  claim if succeeds { is_draft_of(written, tidy_lines(source)) }
   claim if succeeds { result.entries == written.entries.map(entry => entry.text) }
   claim if succeeds {
     result.ballots.map(it => it.judge) == written.papers.map(it => it.judge.text)
@@ -83,7 +56,7 @@ pub fn parse(source: Str) -> Contest {
     }
   }
 
-  (draft, so_far) = read_lines(source)
+  (draft, so_far) = read_lines(tidy_lines(source))
   var checker = copy so_far
   title = checker.only("title", draft.titles)
   marks = checker.read_marks(checker.only("points", draft.points))
@@ -155,18 +128,45 @@ fn Checker.stop_if_any_problem(self) {
   fail Rejected { problems: @problems.sorted_by(problem => problem.line else 0) }
 }
 
-fn read_lines(source: Str) -> (Draft, Checker) {
-  var draft = Draft {}, checker = Checker {}
+// Returns the lines that aren't blank or comments, with single spaces between their words.
+fn tidy_lines(source: Str) -> List<Field> {
+  var lines = List<Field>()
   for index, written in source.trim_prefix("\u{feff}").lines() {
     text = unicode.words(written).join(" ")
-    if text.is_empty() or text.starts_with("#") { continue }
-    checker.read_line(edit draft, index + 1, text)
+    if not text.is_empty() and not text.starts_with("#") {
+      lines.push(Field { line: index + 1, text })
+    }
+  }
+
+  lines
+}
+
+fn read_lines(lines: [Field]) -> (Draft, Checker) {
+  claim if result.1.problems.is_empty() { is_draft_of(result.0, lines) }
+
+  var draft = Draft {}, checker = Checker {}
+  for done, next in lines {
+    invariant if checker.problems.is_empty() { is_draft_of(draft, lines[..done]) }
+
+    checker.read_line(edit draft, next.line, next.text)
   }
 
   (draft, checker)
 }
 
 fn Checker.read_line(edit self, edit draft: Draft, line: Size, text: Str) {
+  claim @problems.size >= old @problems.size
+  claim if @problems.size == old @problems.size {
+    draft.points.map(it => it.text)
+        == (old draft).points.map(it => it.text) + value_of("points", text)
+      and draft.entries.map(it => it.text)
+        == (old draft).entries.map(it => it.text) + value_of("entry", text)
+      and draft.papers.flat_map(judge_and_votes)
+        == (old draft).papers.flat_map(judge_and_votes) + judge_or_vote(text)
+      and draft.papers.flat_map(judge_and_slots)
+        == (old draft).papers.flat_map(judge_and_slots) + judge_or_slot(text)
+  }
+
   if text.char_list().any(c => Int(c) < 0x20 or 0x7f <= Int(c) <= 0x9f) {
     return @report(line, "the line has a control character")
   }

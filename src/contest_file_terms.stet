@@ -1,0 +1,71 @@
+// The terms in which the claims say what a contest file means.
+part of contest_file
+
+// What follows `key:`, or nothing if it's another kind of line.
+spec fn value_of(key: [u8], line: [u8]) -> [[u8]] {
+  if line.size == 0 or line[0].is_digit() { return [] }
+  (start, some(rest)) = line.cut(':') else return []
+  if start.trim().lower_ascii() == key { [rest.trim()] } else { [] }
+}
+
+spec type Said = judge([u8]) | slot([u8]) | vote(Int, [u8])
+
+spec fn judge_or_vote(line: [u8]) -> [Said] {
+  if line.size > 0 and line[0].is_digit() {
+    (number, name) = line.cut(' ')
+    return [:vote(value_of_digits(number, 10), name else [])]
+  }
+
+  value_of("judge", line).map(name => Said.judge(name))
+}
+
+spec fn judge_or_slot(line: [u8]) -> [Said] {
+  value_of("judge", line).map(name => Said.judge(name))
+    + value_of("slot", line).map(word => Said.slot(word))
+}
+
+spec fn judge_and_votes(paper: Paper) -> [Said] {
+  [Said.judge(paper.judge.text)] + paper.votes.map(vote => Said.vote(vote.mark, vote.entry))
+}
+
+spec fn judge_and_slots(paper: Paper) -> [Said] {
+  [Said.judge(paper.judge.text)] + paper.slots.map(slot => Said.slot(slot.text))
+}
+
+// The draft has the file's points and entries, and each of its judges with the votes and the slot
+// that are written below them.
+spec fn is_draft_of(draft: Draft, lines: [Field]) -> Bool {
+  draft.points.map(it => it.text) == lines.flat_map(it => value_of("points", it.text))
+    and draft.entries.map(it => it.text) == lines.flat_map(it => value_of("entry", it.text))
+    and draft.papers.flat_map(judge_and_votes) == lines.flat_map(it => judge_or_vote(it.text))
+    and draft.papers.flat_map(judge_and_slots) == lines.flat_map(it => judge_or_slot(it.text))
+}
+
+// The numbers on a `points:` line.
+spec fn marks_on(points: Field) -> [Int] {
+  points.text.bytes.replace(",", " ").word_list().map(word => value_of_digits(word, 10))
+}
+
+// The ballot gives each of `marks` as often as it's listed, and gives nothing else.
+spec fn gives_just(given: [Mark], marks: [Int]) -> Bool {
+  every mark: Mark { mark == 0 or given.count_of(mark) == marks.count_of(mark) }
+}
+
+// Each vote went to the entry that it names, and there are no others.
+spec fn has_just_votes(given: [Mark], votes: [Vote], entries: [Field]) -> Bool {
+  given.size == entries.size
+    and given.count(mark => mark > 0) == votes.size
+    and every vote in votes {
+      any at, entry in entries {
+        unicode.name_key(entry.text) == unicode.name_key(vote.entry) and given[at] == vote.mark
+      }
+    }
+}
+
+// The slot that a paper asks for, counting from 0.
+spec fn slot_on(paper: Paper, judge_count: Int) -> Int? {
+  word = (try paper.slots.first()).text.bytes.lower_ascii()
+  if word == "first" { return 0 }
+  if word == "last" { return judge_count - 1 }
+  (try parsed_int(paper.slots[0].text)) - 1
+}
