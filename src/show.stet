@@ -3,6 +3,7 @@ import ./board { Row }
 import ./contest { Ballot, Contest, Mark, TieBreak }
 import ./decision { Prospect }
 import ./lineup
+import ./rules { Scene, scene, total }
 
 // The board once a judge's marks have been read out, from the lowest up to `mark`.
 pub data Frame {
@@ -18,18 +19,6 @@ pub data Turn { ballot: Ballot, frames: List<Frame> }
 
 pub data Show { opening: List<Row>, turns: List<Turn> }
 
-pub spec fn total(ballots: [Ballot], entry: Int) -> Int {
-  ballots.sum(ballot => ballot.marks.get(entry) else 0)
-}
-
-// What has been read out for an entry: the ballots before `slot`, and this one's marks up to
-// `mark`.
-pub spec fn read_out(ballots: [Ballot], slot: Int, mark: Int, entry: Int) -> Int {
-  if slot < 0 or slot >= ballots.size { return 0 }
-  given = ballots[slot].marks.get(entry) else 0
-  total(ballots[..slot], entry) + if given <= mark { given } else { 0 }
-}
-
 // Every entry has exactly one row, and no row is above one with more points.
 pub spec fn is_whole_board(contest: Contest, rows: [Row]) -> Bool {
   rows.size == contest.entries.size
@@ -38,27 +27,27 @@ pub spec fn is_whole_board(contest: Contest, rows: [Row]) -> Bool {
     and rows.sorted((a, b) => a.points > b.points)
 }
 
-pub spec fn wins_outright(contest: Contest, winner: Int) -> Bool {
-  every rival in 0..contest.entries.size {
-    rival == winner or total(contest.ballots, rival) < total(contest.ballots, winner)
+// The frame calls an entry uncatchable just if it has clinched the contest.
+pub spec fn is_called_right(now: Scene, uncatchable: Size?) -> Bool {
+  match uncatchable {
+    some(winner) => now.is_clinched_by(winner)
+    none => every entry in 0..now.entry_count { not now.is_clinched_by(entry) }
   }
 }
 
 // Reports whether the audience knows that an entry gets `given` once the judge has reached `mark`.
 // It only learns that an entry was passed over when the top mark goes to another.
 pub fn is_known(given: Mark, mark: Mark, top_mark: Mark) -> Bool {
-  0 < given <= mark or mark == top_mark
+  0 < given <= mark or mark >= top_mark
 }
 
 fn card(contest: Contest, slot: Size, mark: Mark, entry: Size) -> board.Card {
   require slot < contest.ballots.size, entry < contest.entries.size
-  claim result.sum() == read_out(contest.ballots, slot, mark, entry)
+  spec now = scene(contest, contest.ballots, slot, mark)
+  claim result.sum() == now.points(entry)
   claim result.size <= contest.ballots.size
-
-  // Whatever is on the unread ballots, the entry ends within these bounds.
-  claim result.sum() <= total(contest.ballots, entry)
-  claim total(contest.ballots, entry)
-    <= result.sum() + (contest.ballots.size - result.size) * contest.top_mark()
+  claim result.sum() + (contest.ballots.size - result.size) * contest.top_mark()
+    == now.best_case(entry)
 
   given = contest.ballots[slot].marks[entry]
   known = if is_known(given, mark, contest.top_mark()) { slot + 1 } else { slot }
@@ -71,12 +60,13 @@ fn merits(contest: Contest, cards: [board.Card]) -> List<board.Merit> {
 
 fn frame(contest: Contest, slot: Size, mark: Mark) -> Frame {
   require slot < contest.ballots.size
+  spec now = scene(contest, contest.ballots, slot, mark)
   claim result.mark == mark and is_whole_board(contest, result.rows)
-  claim every row in result.rows {
-    row.points == read_out(contest.ballots, slot, mark, row.entry)
+  claim every row in result.rows { row.points == now.points(row.entry) }
+  claim is_called_right(now, result.uncatchable)
+  claim if result.uncatchable is some(winner) {
+    now.is_safe_for(winner) and rules.wins_outright(contest.entries.size, contest.ballots, winner)
   }
-
-  claim if result.uncatchable is some(winner) { wins_outright(contest, winner) }
 
   cards = List.filled_by(contest.entries.size, entry => card(contest, slot, mark, entry))
   prospects = cards.map(it => {
@@ -87,7 +77,21 @@ fn frame(contest: Contest, slot: Size, mark: Mark) -> Frame {
   rows = board.rank(standings)
   top_tie_break =
     board.deciding_step(contest.tie_rule, standings[rows[0].entry], standings[rows[1].entry])
-  Frame { mark, rows, top_tie_break, prospects, uncatchable: decision.uncatchable(prospects) }
+  uncatchable = decision.uncatchable(prospects)
+  prove every entry, it in prospects {
+    it.points == now.points(entry) and it.points + it.within_reach == now.best_case(entry)
+  }
+
+  prove every entry in 0..contest.entries.size {
+    decision.is_out_of_reach(prospects, entry) == now.is_clinched_by(entry)
+  }
+
+  if uncatchable is some(winner) {
+    proof rules.a_clinch_is_safe(now, winner)
+  }
+
+  prove now.could_be(contest.ballots)
+  Frame { mark, rows, top_tie_break, prospects, uncatchable }
 }
 
 fn turn(contest: Contest, slot: Size) -> Turn {
@@ -101,9 +105,11 @@ fn turn(contest: Contest, slot: Size) -> Turn {
 
 // Reveals the contest's ballots in `order`, which lists the judge for each slot.
 pub fn play(contest: Contest, order: [Size]) -> Show {
+  spec revealed = result.turns.map(it => it.ballot)
+
   // Every ballot is revealed once and unchanged, and in its slot if that's fixed.
-  claim is_permutation(result.turns.map(it => it.ballot), contest.ballots)
-  claim lineup.keeps_fixed_slots(result.turns.map(it => it.ballot))
+  claim is_permutation(revealed, contest.ballots)
+  claim lineup.keeps_fixed_slots(revealed)
 
   // Each turn has a frame for each mark, and each frame shows every entry in order of points.
   claim every it in result.turns {
@@ -114,10 +120,28 @@ pub fn play(contest: Contest, order: [Size]) -> Show {
   // The last frame has the contest's totals, whatever the order.
   claim every row in result.ending().rows { row.points == total(contest.ballots, row.entry) }
 
-  // An entry that any frame calls uncatchable goes on to win, without needing the tie rule.
+  // A frame calls an entry uncatchable just if its lead exceeds what any rival can still get.
+  claim every slot, it in result.turns {
+    every shown in it.frames {
+      is_called_right(scene(contest, revealed, slot, shown.mark), shown.uncatchable)
+    }
+  }
+
+  // That entry would win however the unread marks were cast, and so it does win, without needing
+  // the tie rule.
+  claim every slot, it in result.turns {
+    every shown in it.frames {
+      if shown.uncatchable is some(winner) {
+        scene(contest, revealed, slot, shown.mark).is_safe_for(winner)
+      }
+    }
+  }
+
   claim every it in result.turns {
     every shown in it.frames {
-      if shown.uncatchable is some(winner) { wins_outright(contest, winner) }
+      if shown.uncatchable is some(winner) {
+        rules.wins_outright(contest.entries.size, contest.ballots, winner)
+      }
     }
   }
 
@@ -127,12 +151,20 @@ pub fn play(contest: Contest, order: [Size]) -> Show {
   }
 
   prove every entry in 0..contest.entries.size {
-    read_out(arranged.ballots, contest.ballots.size - 1, contest.top_mark(), entry)
+    scene(arranged, arranged.ballots, contest.ballots.size - 1, contest.top_mark()).points(entry)
       == total(contest.ballots, entry)
   }
 
   opening = board.rank(merits(contest, List.filled(contest.entries.size, List<Mark>())))
   turns = List.filled_by(arranged.ballots.size, slot => turn(arranged, slot))
+  prove turns.map(it => it.ballot) == arranged.ballots
+  prove every slot, it in turns {
+    every shown in it.frames {
+      scene(contest, turns.map(each => each.ballot), slot, shown.mark)
+        == scene(arranged, arranged.ballots, slot, shown.mark)
+    }
+  }
+
   Show { opening, turns }
 }
 

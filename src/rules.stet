@@ -1,0 +1,96 @@
+// The rules of the show, in the terms that the claims use. Nothing here is built, and it calls none
+// of the code that it judges.
+import ./contest { Ballot, Contest }
+
+// A point in the show: the judges before `slot` have finished, and its own judge has read out their
+// marks up to `mark`. The ballots are in the order that they're revealed.
+pub spec data Scene { entry_count: Int, top_mark: Int, ballots: [Ballot], slot: Int, mark: Int }
+
+pub spec fn scene(contest: Contest, ballots: [Ballot], slot: Int, mark: Int) -> Scene {
+  top_mark = contest.scale[contest.scale.size - 1]
+  Scene { entry_count: contest.entries.size, top_mark, ballots, slot, mark }
+}
+
+pub spec fn mark_for(ballot: Ballot, entry: Int) -> Int { ballot.marks.get(entry) else 0 }
+
+pub spec fn total(ballots: [Ballot], entry: Int) -> Int {
+  ballots.sum(ballot => mark_for(ballot, entry))
+}
+
+pub spec fn wins_outright(entry_count: Int, ballots: [Ballot], winner: Int) -> Bool {
+  0 <= winner < entry_count and every rival in 0..entry_count {
+    rival == winner or total(ballots, rival) < total(ballots, winner)
+  }
+}
+
+// The mark that this turn's judge has read out for an entry, or 0 if there's none yet.
+pub spec fn Scene.heard_in_turn(self, entry: Int) -> Int {
+  ballot = @ballots.get(@slot) else return 0
+  if mark_for(ballot, entry) <= @mark { mark_for(ballot, entry) } else { 0 }
+}
+
+// All the points that have been read out for an entry.
+pub spec fn Scene.points(self, entry: Int) -> Int {
+  if @slot < 0 or @slot >= @ballots.size { return 0 }
+  total(@ballots[..@slot], entry) + @heard_in_turn(entry)
+}
+
+// What an entry would end with if it got every top mark that could still go to it.
+pub spec fn Scene.best_case(self, entry: Int) -> Int {
+  this_turn = if @mark < @top_mark and @heard_in_turn(entry) == 0 { @top_mark } else { 0 }
+  @points(entry) + this_turn + (@ballots.size - @slot - 1) * @top_mark
+}
+
+// The leader's margin over each rival exceeds all that the rival can still be awarded.
+pub spec fn Scene.is_clinched_by(self, leader: Int) -> Bool {
+  0 <= leader < @entry_count
+    and every rival in 0..@entry_count { rival == leader or @best_case(rival) < @points(leader) }
+}
+
+// For all that the audience has heard, the judges could have cast `other`. Its unread marks can be
+// anything up to the top mark, which covers every sound ballot and many spoiled ones.
+pub spec fn Scene.could_be(self, other: [Ballot]) -> Bool {
+  0 <= @slot < @ballots.size and other.size == @ballots.size and every entry in 0..@entry_count {
+    (every ballot in other { mark_for(ballot, entry) <= @top_mark })
+      and (every slot in 0..@slot {
+        mark_for(other[slot], entry) == mark_for(@ballots[slot], entry)
+      })
+      and Scene { ..self, ballots: other }.heard_in_turn(entry) == @heard_in_turn(entry)
+  }
+}
+
+// No way of casting the unread marks would overturn the lead, or even draw level with it.
+pub spec fn Scene.is_safe_for(self, leader: Int) -> Bool {
+  every other: List<Ballot> {
+    if @could_be(other) { wins_outright(@entry_count, other, leader) }
+  }
+}
+
+pub proof fn a_clinch_is_safe(now: Scene, leader: Int) {
+  require now.is_clinched_by(leader)
+  claim now.is_safe_for(leader)
+
+  prove every other: List<Ballot> {
+    if now.could_be(other) { wins_outright(now.entry_count, other, leader) }
+  } by {
+    prove every entry in 0..now.entry_count {
+      now.points(entry) <= total(other, entry) <= now.best_case(entry)
+    } by {
+      total_is_in_reach(now, other, entry)
+    }
+  }
+}
+
+proof fn total_is_in_reach(now: Scene, other: [Ballot], entry: Int) {
+  require now.could_be(other), 0 <= entry < now.entry_count
+  claim now.points(entry) <= total(other, entry) <= now.best_case(entry)
+
+  (earlier, unread) = (other[..now.slot], other[now.slot + 1..])
+  prove earlier.map(it => mark_for(it, entry))
+    == now.ballots[..now.slot].map(it => mark_for(it, entry))
+  prove total(earlier, entry) == total(now.ballots[..now.slot], entry)
+  prove total(other, entry)
+    == total(earlier, entry) + mark_for(other[now.slot], entry) + total(unread, entry)
+  sum_bounds(unread, it => mark_for(it, entry), 0, now.top_mark)
+  prove 0 <= total(unread, entry) <= (now.ballots.size - now.slot - 1) * now.top_mark
+}
