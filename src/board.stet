@@ -1,5 +1,8 @@
 // Puts the entries in order, by their points and then by the organizer's tie rule.
+part board_proofs
+
 import ./contest { Mark, TieBreak }
+import ./ties { Tally }
 
 // The marks that have been read out for one entry. Nothing here sees an unread mark, so the order
 // of a tie can't give one away.
@@ -22,13 +25,20 @@ pub fn points(card: [Mark]) -> Int {
   card.sum(mark => Int(mark))
 }
 
+pub spec fn tally(entry: Int, card: [Mark]) -> Tally {
+  Tally { entry, marks: card.filter(mark => mark > 0).map(mark => Int(mark)) }
+}
+
 pub fn merit(tie_rule: [TieBreak], entry: Size, card: [Mark]) -> Merit {
   claim result.0 == card.sum()
+  claim is_merit_of(result, tie_rule, tally(entry, card))
 
   (points(card), tie_rule.map(step => measure(step, entry, card)))
 }
 
 fn measure(step: TieBreak, entry: Size, card: [Mark]) -> List<Int> {
+  claim is_measure_of(result, step, tally(entry, card))
+
   match step {
     // With the highest marks first, the first difference is a mark that one entry has more of.
     :countback => card.filter(mark => mark > 0).map(mark => Int(mark)).sorted().reversed()
@@ -64,9 +74,15 @@ pub fn rank(merits: [Merit]) -> List<Row> {
     row.place == 1 + merits.count(other => other > merits[row.entry])
   }
 
-  // The rows are in order of place, and none is above one with more points.
+  // The rows are in order of place and then of entry, and none is above one that's ahead of it.
   claim every low in 0..result.size {
-    every high in 0..low { result[high].place <= result[low].place }
+    every high in 0..low {
+      (result[high].place, result[high].entry) < (result[low].place, result[low].entry)
+    }
+  }
+
+  claim every low in 0..result.size {
+    every high in 0..low { not (merits[result[low].entry] > merits[result[high].entry]) }
   }
 
   claim every low in 0..result.size {
@@ -76,6 +92,16 @@ pub fn rank(merits: [Merit]) -> List<Row> {
   var rows = List.filled_by(merits.size, entry => {
     Row { entry, points: merits[entry].0, place: 1 + merits.count(other => other > merits[entry]) }
   })
+
+  prove every a in merits {
+    every b in merits {
+      if a > b {
+        merits.count(other => other > a) < merits.count(other => other > b)
+      }
+    }
+  } by {
+    fewer_are_ahead(merits, a, b)
+  }
 
   rows.sort_by(row => row.place)
   rows

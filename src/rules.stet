@@ -1,14 +1,30 @@
 // The rules of the show, in the terms that the claims use. Nothing here is built, and it calls none
 // of the code that it judges.
-import ./contest { Ballot, Contest }
+import ./board { Row }
+import ./contest { Ballot, Contest, TieBreak }
+import ./ties { Tally }
 
 // A point in the show: the judges before `slot` have finished, and its own judge has read out their
 // marks up to `mark`. The ballots are in the order that they're revealed.
-pub spec data Scene { entry_count: Int, top_mark: Int, ballots: [Ballot], slot: Int, mark: Int }
+pub spec data Scene {
+  entry_count: Int,
+  top_mark: Int,
+  tie_rule: [TieBreak],
+  ballots: [Ballot],
+  slot: Int,
+  mark: Int,
+}
 
 pub spec fn scene(contest: Contest, ballots: [Ballot], slot: Int, mark: Int) -> Scene {
   top_mark = contest.scale[contest.scale.size - 1]
-  Scene { entry_count: contest.entries.size, top_mark, ballots, slot, mark }
+  Scene {
+    entry_count: contest.entries.size,
+    top_mark,
+    tie_rule: contest.tie_rule,
+    ballots,
+    slot,
+    mark,
+  }
 }
 
 pub spec fn mark_for(ballot: Ballot, entry: Int) -> Int { ballot.marks.get(entry) else 0 }
@@ -33,6 +49,39 @@ pub spec fn Scene.heard_in_turn(self, entry: Int) -> Int {
 pub spec fn Scene.points(self, entry: Int) -> Int {
   if @slot < 0 or @slot >= @ballots.size { return 0 }
   total(@ballots[..@slot], entry) + @heard_in_turn(entry)
+}
+
+pub spec fn Scene.tally(self, entry: Int) -> Tally {
+  if @slot < 0 or @slot >= @ballots.size { return Tally { entry, marks: [] } }
+  heard = @ballots[..@slot].map(ballot => mark_for(ballot, entry)) + [@heard_in_turn(entry)]
+  Tally { entry, marks: heard.filter(mark => mark > 0) }
+}
+
+pub spec fn Scene.is_ahead(self, a: Int, b: Int) -> Bool {
+  ties.is_ahead(@tie_rule, @tally(a), @tally(b))
+}
+
+pub spec fn Scene.place(self, entry: Int) -> Int {
+  1 + range_list(0, @entry_count).count(other => @is_ahead(other, entry))
+}
+
+// Every entry has one row, with the points that have been read out and the place that they earn. No
+// row is above one that's ahead of it, and those that share a place are in the order they
+// performed.
+pub spec fn Scene.is_shown_by(self, rows: [Row]) -> Bool {
+  rows.size == @entry_count
+    and rows.all_distinct(row => row.entry)
+    and (every row in rows {
+      row.entry < @entry_count
+        and row.points == @points(row.entry)
+        and row.place == @place(row.entry)
+    })
+    and every low in 0..rows.size {
+      every high in 0..low {
+        not @is_ahead(rows[low].entry, rows[high].entry)
+          and (rows[high].place, rows[high].entry) < (rows[low].place, rows[low].entry)
+      }
+    }
 }
 
 // What an entry would end with if it got every top mark that could still go to it.

@@ -45,6 +45,7 @@ fn card(contest: Contest, slot: Size, mark: Mark, entry: Size) -> board.Card {
   require slot < contest.ballots.size, entry < contest.entries.size
   spec now = scene(contest, contest.ballots, slot, mark)
   claim result.sum() == now.points(entry)
+  claim board.tally(entry, result) == now.tally(entry)
   claim result.size <= contest.ballots.size
   claim result.sum() + (contest.ballots.size - result.size) * contest.top_mark()
     == now.best_case(entry)
@@ -55,14 +56,45 @@ fn card(contest: Contest, slot: Size, mark: Mark, entry: Size) -> board.Card {
 }
 
 fn merits(contest: Contest, cards: [board.Card]) -> List<board.Merit> {
+  claim result.size == cards.size
+  claim every entry, it in result {
+    it.0 == cards[entry].sum()
+      and board.is_merit_of(it, contest.tie_rule, board.tally(entry, cards[entry]))
+  }
+
   List.filled_by(cards.size, entry => board.merit(contest.tie_rule, entry, cards[entry]))
+}
+
+proof fn merits_follow_the_rule(now: Scene, standings: [board.Merit]) {
+  require standings.size == now.entry_count
+  require every entry, it in standings { board.is_merit_of(it, now.tie_rule, now.tally(entry)) }
+  claim every a in 0..standings.size {
+    every b in 0..standings.size { (standings[a] > standings[b]) == now.is_ahead(a, b) }
+  }
+
+  claim every entry, it in standings {
+    now.place(entry) == 1 + standings.count(other => other > it)
+  }
+
+  prove every a in 0..standings.size {
+    every b in 0..standings.size { (standings[a] > standings[b]) == now.is_ahead(a, b) }
+  } by {
+    board.merits_compare(now.tie_rule, standings[a], now.tally(a), standings[b], now.tally(b))
+  }
+
+  prove every entry, it in standings {
+    now.place(entry) == 1 + standings.count(other => other > it)
+  } by {
+    prove standings.map(other => other > it)
+      == range_list(0, now.entry_count).map(other => now.is_ahead(other, entry))
+  }
 }
 
 fn frame(contest: Contest, slot: Size, mark: Mark) -> Frame {
   require slot < contest.ballots.size
   spec now = scene(contest, contest.ballots, slot, mark)
   claim result.mark == mark and is_whole_board(contest, result.rows)
-  claim every row in result.rows { row.points == now.points(row.entry) }
+  claim now.is_shown_by(result.rows)
   claim is_called_right(now, result.uncatchable)
   claim if result.uncatchable is some(winner) {
     now.is_safe_for(winner) and rules.wins_outright(contest.entries.size, contest.ballots, winner)
@@ -74,6 +106,7 @@ fn frame(contest: Contest, slot: Size, mark: Mark) -> Frame {
   })
 
   standings = merits(contest, cards)
+  proof merits_follow_the_rule(now, standings)
   rows = board.rank(standings)
   top_tie_break =
     board.deciding_step(contest.tie_rule, standings[rows[0].entry], standings[rows[1].entry])
@@ -92,6 +125,15 @@ fn frame(contest: Contest, slot: Size, mark: Mark) -> Frame {
 
   prove now.could_be(contest.ballots)
   Frame { mark, rows, top_tie_break, prospects, uncatchable }
+}
+
+fn opening_board(contest: Contest) -> List<Row> {
+  spec now = scene(contest, contest.ballots, 0, 0)
+  claim now.is_shown_by(result)
+
+  standings = merits(contest, List.filled(contest.entries.size, List<Mark>()))
+  proof merits_follow_the_rule(now, standings)
+  board.rank(standings)
 }
 
 fn turn(contest: Contest, slot: Size) -> Turn {
@@ -115,6 +157,16 @@ pub fn play(contest: Contest, order: [Size]) -> Show {
   claim every it in result.turns {
     it.frames.size == contest.scale.size
       and every shown in it.frames { is_whole_board(contest, shown.rows) }
+  }
+
+  // Those are the scale's marks in order. The opening board and every frame have the points that
+  // have been read out so far, and the places that those and the tie rule give.
+  claim every it in result.turns { it.frames.map(shown => shown.mark) == contest.scale }
+  claim scene(contest, revealed, 0, 0).is_shown_by(result.opening)
+  claim every slot, it in result.turns {
+    every shown in it.frames {
+      scene(contest, revealed, slot, shown.mark).is_shown_by(shown.rows)
+    }
   }
 
   // The last frame has the contest's totals, whatever the order.
@@ -155,7 +207,7 @@ pub fn play(contest: Contest, order: [Size]) -> Show {
       == total(contest.ballots, entry)
   }
 
-  opening = board.rank(merits(contest, List.filled(contest.entries.size, List<Mark>())))
+  opening = opening_board(arranged)
   turns = List.filled_by(arranged.ballots.size, slot => turn(arranged, slot))
   prove turns.map(it => it.ballot) == arranged.ballots
   prove every slot, it in turns {

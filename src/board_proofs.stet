@@ -1,0 +1,84 @@
+// Why comparing merits follows the tie rule.
+part of board
+
+spec fn is_descending(marks: [Int]) -> Bool {
+  every low in 0..marks.size {
+    every high in 0..low { marks[high] >= marks[low] }
+  }
+}
+
+spec fn is_measure_of(measured: [Int], step: TieBreak, tally: Tally) -> Bool {
+  match step {
+    :countback => is_descending(measured) and is_permutation(measured, tally.marks)
+    :most_judges => measured == [tally.marks.size]
+    :performed_first => measured == [-tally.entry]
+    :performed_last => measured == [tally.entry]
+    :shared_place => measured.size == 0
+  }
+}
+
+spec fn are_measures_of(measures: [List<Int>], rule: [TieBreak], tally: Tally) -> Bool {
+  measures.size == rule.size and every at, step in rule { is_measure_of(measures[at], step, tally) }
+}
+
+pub spec fn is_merit_of(it: Merit, rule: [TieBreak], tally: Tally) -> Bool {
+  it.0 == tally.marks.sum() and are_measures_of(it.1, rule, tally)
+}
+
+proof fn descending_lists_compare(a: [Int], b: [Int]) {
+  require is_descending(a), is_descending(b)
+  claim if a > b { ties.wins_countback(a, b) }
+  decreases a.size
+
+  if a.size > 0 and b.size > 0 and a[0] == b[0] {
+    descending_lists_compare(a[1..], b[1..])
+    prove every mark in a + b {
+      a.count_of(mark) - b.count_of(mark) == a[1..].count_of(mark) - b[1..].count_of(mark)
+    }
+  } else if a > b {
+    prove every mark in b { mark < a[0] }
+    prove b.count_of(a[0]) == 0 and a.count_of(a[0]) > 0
+  }
+}
+
+proof fn measures_compare(step: TieBreak, x: [Int], a: Tally, y: [Int], b: Tally) {
+  require is_measure_of(x, step, a), is_measure_of(y, step, b)
+  claim (x > y) == ties.favors(step, a, b)
+
+  if step == :countback {
+    descending_lists_compare(x, y)
+    descending_lists_compare(y, x)
+    prove ties.wins_countback(x, y) == ties.wins_countback(a.marks, b.marks)
+    prove not (ties.wins_countback(x, y) and ties.wins_countback(y, x))
+    prove x > y or y > x or x == y
+  }
+}
+
+proof fn rules_compare(rule: [TieBreak], x: [List<Int>], a: Tally, y: [List<Int>], b: Tally) {
+  require are_measures_of(x, rule, a), are_measures_of(y, rule, b)
+  claim (x > y) == ties.wins_tie(rule, a, b)
+
+  if rule.size > 0 {
+    measures_compare(rule[0], x[0], a, y[0], b)
+    measures_compare(rule[0], y[0], b, x[0], a)
+    rules_compare(rule[1..], x[1..], a, y[1..], b)
+  }
+}
+
+pub proof fn merits_compare(rule: [TieBreak], x: Merit, a: Tally, y: Merit, b: Tally) {
+  require is_merit_of(x, rule, a), is_merit_of(y, rule, b)
+  claim (x > y) == ties.is_ahead(rule, a, b)
+
+  rules_compare(rule, x.1, a, y.1, b)
+}
+
+proof fn fewer_are_ahead(merits: [Merit], a: Merit, b: Merit) {
+  require a > b
+  claim merits.count(other => other > a) + Int(merits.has(a)) <= merits.count(other => other > b)
+
+  if merits.size > 0 {
+    prove if merits[0] > a { merits[0] > b }
+    prove not (a > a)
+    fewer_are_ahead(merits[1..], a, b)
+  }
+}
