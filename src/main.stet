@@ -7,6 +7,7 @@ import io
 import system
 import ./animation
 import ./contest_file
+import ./lateness
 import ./script
 import ./search
 import ./show
@@ -32,6 +33,8 @@ fn run(options: Options) {
   contest = contest_file.parse(source) catch e { fail Failure.spoiled(e.problems) }
 
   played = show.play(contest, search.choose_order(contest))
+  if not lateness.is_latest(contest, played) { panic("another order is decided later") }
+
   timeline = Timeline {
     pace: options.pace,
     marks_per_turn: contest.scale.size,
