@@ -25,7 +25,38 @@ Options is cli.Cli { contest as "CONTEST", pace as "--pace TIME" }
 
 type Failure = unusable(Text) | spoiled(List<contest_file.Problem>) | not_written(Text)
 
+// Nothing is made unless the contest file was sound and the order passed its check.
+claim before io.save(_, _, _) {
+  contest_file.parse returned _ and lateness.is_latest returned true
+}
+
+claim before write_script(_, _) {
+  contest_file.parse returned _ and lateness.is_latest returned true
+}
+
+claim never uses files except [io.read_text, is_same_place, io.save, write_script]
+
+// What's checked is the show of the contest that was read.
+claim before lateness.is_latest(contest, played) {
+  (last contest_file.parse returned parsed and identical(parsed, contest))
+    and (last show.play(staged, _) returned shown and identical((staged, shown), (contest, played)))
+}
+
+// The animation and the script are both made from that show, with the same times.
+claim before animation.draw(contest, played, _) {
+  last lateness.is_latest(checked, shown) returned true
+    and identical((checked, shown), (contest, played))
+}
+
+claim before script.write(contest, played, timeline) {
+  (last lateness.is_latest(checked, shown) returned true
+      and identical((checked, shown), (contest, played)))
+    and every animation.draw(_, _, times) returned _ { times == timeline }
+}
+
 fn run(options: Options) {
+  claim if contest_file.parse failed _ { fails :spoiled(_) }
+
   source = io.read_text(options.contest.path()) catch e { fail Failure.unusable("{e}") }
   refuse_overlap(options.svg, options.contest, "--svg is the contest file")
   refuse_overlap(options.script, options.contest, "--script is the contest file")
@@ -82,6 +113,8 @@ fn report_problems(problems: [contest_file.Problem]) -> u8 {
 }
 
 fn main() -> u8 {
+  claim after contest_file.parse(_) failed _ { result == 1 and report_problems called }
+
   options = cli.read<Options>("scoreboard") catch e { return cli.report(e) }
   run(options) catch failure {
     return match failure {
