@@ -1,7 +1,7 @@
 import html
 import ./lineup
-import ./player { Label }
-import ./samples { Award, Sample }
+import ./player
+import ./samples { Award, Sample, model_rows }
 
 data Staged { ballots: List<contest.Ballot>, timeline: Timeline, svg: List<html.Token> }
 
@@ -12,36 +12,9 @@ fn stage(contest: Contest) -> Staged {
   Staged { ballots: order.map(judge => contest.ballots[judge]), timeline, svg }
 }
 
-// Reads a board of one column from the top, with each row's text from left to right.
-fn read_board(labels: [Label]) -> List<Text> {
-  area = layout.board_area
-  on_board =
-    labels.filter(it => it.x < area.left + area.width and area.top < it.y < area.top + area.height)
-  on_board.filter(it => it.text.starts_with("Entry")).sorted_by(it => it.y).map(name => {
-    on_board
-      .filter(it => (it.y - name.y).abs() < 20.0)
-      .sorted_by(it => it.x)
-      .map(it => it.text)
-      .join(" | ")
-  })
-}
+fn Staged.board_at(self, time: Duration?) -> List<Text> { player.board_at(@svg, time) }
 
-// The board for `counted`, with a chip on the row of each of `chips`.
-fn model_rows(contest: Contest, counted: [Award], chips: [Award]) -> List<Text> {
-  rows = samples.model_board(contest, counted)
-  rows.map(((place, entry, points)) => {
-    shared = if rows.count(row => row.0 == place) > 1 { "=" } else { "" }
-    chip = chips.filter(award => award.entry == entry).map(award => "{award.mark} | ").join("")
-    "{shared}{place} | Entry {entry} | {chip}{points}"
-  })
-}
-
-fn Staged.board_at(self, time: Duration?) -> List<Text> { read_board(player.labels_at(@svg, time)) }
-
-fn Staged.panel_at(self, time: Duration?) -> Text {
-  on_panel = player.labels_at(@svg, time).filter(it => it.x > layout.panel_area.left)
-  on_panel.sorted_by(it => (it.y, it.x)).map(it => it.text).join(" ")
-}
+fn Staged.panel_at(self, time: Duration?) -> Text { player.panel_at(@svg, time) }
 
 test "each mark flies to its entry, and the board matches the model throughout" (sample: Sample) {
   contest = sample.contest()

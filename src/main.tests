@@ -1,5 +1,9 @@
 // These tests run the real main on a simulated machine.
+import html
 import server/scenarios { CommandResult, read_file, run_command }
+import ./contest { Contest }
+import ./player
+import ./samples { Award, Sample, model_rows }
 
 const village: Str = embed "../examples/village.txt"
 
@@ -88,5 +92,54 @@ test "a missing file is reported" with scenarios {
   with_tool(() => {
     expect run_command("x")
       == CommandResult { exit_code: 2, stderr: "scoreboard: \"x\": no such file or folder\n" }
+  })
+}
+
+// Returns the time and the words of each line of a script that has a time.
+fn cues(script_text: Str) -> List<(Duration, Text)> {
+  script_text.lines().filter_map(line => {
+    (clock, words) = line.trim().cut(' ')
+    (minutes, seconds) = clock.cut(':')
+    (1m * (try minutes.to_int()) + 1s * (try seconds?.to_int()), Text((try words).trim()))
+  })
+}
+
+// This takes every time from the script's own text, so it needs no Timeline.
+fn expect_one_story(contest: Contest, script_text: Str, svg: [html.Token]) {
+  var slot = -1, heard = List<Award>()
+  for (time, words) in cues(script_text) {
+    before = model_rows(contest, heard, heard.filter(it => it.slot == slot))
+    expect player.board_at(svg, time - 1ms) == before
+    expect not player.panel_at(svg, time - 1ms).contains("WINNER")
+    if words.starts_with("JUDGE") {
+      slot += 1
+      name = words.cut_text(": ").1?.trim_suffix(" (fixed slot)") else panic("a judge has a name")
+      heading = "Judge {slot + 1} of {contest.ballots.size} {name} "
+      expect player.panel_at(svg, time).starts_with(heading)
+      expect not player.panel_at(svg, time - 1ms).starts_with(heading)
+    } else if words.starts_with("THE WINNER") {
+      expect player.panel_at(svg, time).starts_with(words.cut_text(" with ").0.replace(":", ""))
+      expect heard.size == samples.awards_until(contest.ballots, slot, Int.max_value()).size
+      return
+    } else {
+      counted = copy heard
+      heard.append(samples.awards_in_cue(slot, words))
+      expect player.board_at(svg, time)
+        == model_rows(contest, counted, heard.filter(it => it.slot == slot))
+    }
+  }
+
+  panic("the script never names the winner")
+}
+
+test "the animation shows each cue of the script at its time" (sample: Sample) with scenarios {
+  contest = sample.contest()
+  source = samples.file_lines(contest).join("\n")
+  pace = if sample.seed % 2 == 0 { "1s" } else { "7s" }
+  scenarios.run(main, autostart: false, files: [("contest", source)], () => {
+    printed = run_command("contest --svg show --pace {pace}")
+    expect printed.exit_code == 0
+    svg = read_file("show") else panic("the animation was saved")
+    expect_one_story(contest, printed.stdout, html.tokens(svg))
   })
 }

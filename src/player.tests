@@ -1,5 +1,6 @@
 // Plays an animation from its markup alone, to find the text that the audience would see.
 import html
+import ./layout
 
 pub data Label { text: Text, x: F64, y: F64 }
 
@@ -70,4 +71,24 @@ pub fn labels_at(svg: [html.Token], time: Duration?) -> List<Label> {
   }
 
   labels
+}
+
+// Reads a board of one column from the top, with each row's text from left to right.
+pub fn board_at(svg: [html.Token], time: Duration?) -> List<Text> {
+  labels = labels_at(svg, time)
+  area = layout.board_area
+  on_board =
+    labels.filter(it => it.x < area.left + area.width and area.top < it.y < area.top + area.height)
+  on_board.filter(it => it.text.starts_with("Entry")).sorted_by(it => it.y).map(name => {
+    on_board
+      .filter(it => (it.y - name.y).abs() < 20.0)
+      .sorted_by(it => it.x)
+      .map(it => it.text)
+      .join(" | ")
+  })
+}
+
+pub fn panel_at(svg: [html.Token], time: Duration?) -> Text {
+  on_panel = labels_at(svg, time).filter(it => it.x > layout.panel_area.left)
+  on_panel.sorted_by(it => (it.y, it.x)).map(it => it.text).join(" ")
 }

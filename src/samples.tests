@@ -192,3 +192,22 @@ pub fn file_lines(contest: Contest) -> List<Text> {
 
   lines
 }
+
+// The board for `counted`, with a chip on the row of each of `chips`.
+pub fn model_rows(contest: Contest, counted: [Award], chips: [Award]) -> List<Text> {
+  rows = model_board(contest, counted)
+  rows.map(((place, entry, points)) => {
+    shared = if rows.count(row => row.0 == place) > 1 { "=" } else { "" }
+    chip = chips.filter(award => award.entry == entry).map(award => "{award.mark} | ").join("")
+    "{shared}{place} | Entry {entry} | {chip}{points}"
+  })
+}
+
+// Reads the words of a script's cue, such as "3 points to Entry 0 and Entry 2".
+pub fn awards_in_cue(slot: Int, words: Str) -> List<Award> {
+  (announced, some(names)) = words.cut_text(" to Entry ") else panic("a cue names an entry")
+  mark = announced.cut(' ').0.to_int() else panic("a cue starts with a mark")
+  names.split_text(" and Entry ").map(name => {
+    Award { slot, entry: name.to_int() else panic("names end in a number"), mark }
+  })
+}

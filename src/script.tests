@@ -95,15 +95,8 @@ test "the script reads out every mark once, and is marked just when the model ha
       expect line.contains(ballots[slot].judge)
     }
 
-    (announced, some(names)) = line.cut_text(" to Entry ") else continue
-    mark = announced.words().get(1)?.to_int() else panic("a cue has a time and then a mark")
-    for name in names.split_text(" and Entry ") {
-      heard.push(samples.Award {
-        slot,
-        entry: name.to_int() else panic("names end in a number"),
-        mark,
-      })
-    }
+    if not line.contains(" to Entry ") { continue }
+    heard.append(samples.awards_in_cue(slot, line[6..].trim()))
 
     if lines[index + 1].contains("DECIDED") {
       is_marked = true
