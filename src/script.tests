@@ -116,3 +116,72 @@ test "the script reads out every mark once, and is marked just when the model ha
   named = finale.cut_text(" with ").0
   expect named.count("Entry") == winners.size and winners.all(name => named.contains(name))
 }
+
+// How the script should describe the lead once `heard` has been read out.
+fn model_lead(contest: Contest, heard: [samples.Award]) -> Text {
+  rows = samples.model_board(contest, heard)
+  (first, second) = (rows[0], rows[1])
+  leaders = contest.names(rows.filter(row => row.0 == 1).map(row => Size(row.1)))
+  lead = "{leaders} with {first.2.with_noun("point", "points")}"
+  if second.0 == 1 { return "{lead} each, sharing first place." }
+  if first.2 > second.2 {
+    return "{lead}, {first.2 - second.2} ahead of Entry {second.1}."
+  }
+
+  step = contest.tie_rule.first_where(step => {
+    alone = samples.model_board(Contest { ..contest, tie_rule: [step] }, heard)
+    alone.first_where(row => row.1 == first.1)?.0 != alone.first_where(row => row.1 == second.1)?.0
+  }) else panic("some step put the leader ahead")
+
+  "{lead}, level with Entry {second.1} but ahead by the tie rule ({step.meaning})."
+}
+
+test "after each judge, the script gives the model's leader and the reason" (sample: Sample) {
+  contest = sample.contest()
+  order = lineup.around_fixed(contest.ballots, lineup.free_judges(contest.ballots))
+  ballots = order.map(judge => contest.ballots[judge])
+  text = script_for(contest)
+  lead_changes = samples.model_suspense(contest, order).1
+  expect text.contains("The lead changes {lead_changes} time")
+
+  var leaders = List<Int>()
+  for slot, turn in text.split_text("  JUDGE ").list()[1..] {
+    heard = samples.awards_until(ballots, slot, Int.max_value())
+    now = samples.model_board(contest, heard).filter(row => row.0 == 1).map(row => row.1)
+    label = if slot == ballots.size - 1 {
+      if now.size > 1 { "THE WINNERS" } else { "THE WINNER" }
+    } else if slot > 0 and now.any(entry => not leaders.has(entry)) {
+      "NEW LEADER"
+    } else {
+      "In the lead"
+    }
+
+    expect turn.contains("{label}: {model_lead(contest, heard)}\n")
+    leaders = now
+  }
+}
+
+test "the script notes when the margin first exceeds all the unread points" (sample: Sample) {
+  contest = sample.contest()
+  all_points = sample.judges * sample.marks().sum(mark => Int(mark))
+  var slot = -1, heard = List<samples.Award>(), is_noted = false
+
+  // A sample's show is over within a minute, so every cue starts in the same way.
+  for cue_and_notes in script_for(contest).split_text("  0:").list()[1..] {
+    words = cue_and_notes.lines()[0][2..].trim()
+    if words.starts_with("JUDGE") { slot += 1 }
+    if words.contains(" to Entry ") { heard.append(samples.awards_in_cue(slot, words)) }
+
+    rows = samples.model_board(contest, heard)
+    (margin, left) = (rows[0].2 - rows[1].2, all_points - heard.sum(award => award.mark))
+    is_due = not is_noted and margin > left > 0
+    expect cue_and_notes.contains("all entries together") == is_due
+    if is_due {
+      expect cue_and_notes.contains("margin of {margin} now exceeds the {left} point")
+    }
+
+    is_noted = is_noted or is_due
+  }
+
+  expect slot == sample.judges - 1
+}
