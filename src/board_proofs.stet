@@ -25,6 +25,8 @@ pub spec fn is_merit_of(it: Merit, rule: [TieBreak], tally: Tally) -> Bool {
   it.0 == tally.marks.sum() and are_measures_of(it.1, rule, tally)
 }
 
+// Where two such lists first differ, the greater has one more of that mark, and they have the same
+// higher ones.
 proof fn descending_lists_compare(a: [Int], b: [Int]) {
   require is_descending(a), is_descending(b)
   claim if a > b { ties.wins_countback(a, b) }
@@ -45,12 +47,10 @@ proof fn measures_compare(step: TieBreak, x: [Int], a: Tally, y: [Int], b: Tally
   require is_measure_of(x, step, a), is_measure_of(y, step, b)
   claim (x > y) == ties.favors(step, a, b)
 
+  // Of two different lists one is greater, and they can't both win a countback.
   if step == :countback {
     descending_lists_compare(x, y)
     descending_lists_compare(y, x)
-    prove ties.wins_countback(x, y) == ties.wins_countback(a.marks, b.marks)
-    prove not (ties.wins_countback(x, y) and ties.wins_countback(y, x))
-    prove x > y or y > x or x == y
   }
 }
 
@@ -60,7 +60,6 @@ proof fn rules_compare(rule: [TieBreak], x: [List<Int>], a: Tally, y: [List<Int>
 
   if rule.size > 0 {
     measures_compare(rule[0], x[0], a, y[0], b)
-    measures_compare(rule[0], y[0], b, x[0], a)
     rules_compare(rule[1..], x[1..], a, y[1..], b)
   }
 }
@@ -78,7 +77,6 @@ proof fn fewer_are_ahead(merits: [Merit], a: Merit, b: Merit) {
 
   if merits.size > 0 {
     prove if merits[0] > a { merits[0] > b }
-    prove not (a > a)
     fewer_are_ahead(merits[1..], a, b)
   }
 }

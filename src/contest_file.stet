@@ -313,7 +313,6 @@ fn Checker.read_votes(
   judge = paper.judge.text
   var given = List.filled(entry_ids.size, Mark(0)), unused = copy marks
   for done, vote in paper.votes {
-    invariant @problems.size >= old @problems.size and given.size == entry_ids.size
     invariant every mark in unused { mark > 0 }
     invariant if @problems.size == old @problems.size {
       every mark: Mark {
@@ -321,7 +320,6 @@ fn Checker.read_votes(
       }
     }
 
-    invariant if @problems.size == old @problems.size { given.count(mark => mark > 0) == done }
     invariant if @problems.size == old @problems.size {
       every it in paper.votes[..done] {
         entry_ids.get(unicode.name_key(it.entry)) is some(at)

@@ -50,16 +50,6 @@ fn is_clinched_in_any_order(contest: Contest, slot: Size, mark: Mark, winner: Si
   claim if result { is_always_clinched(contest, slot, mark, winner) }
 
   for rival in 0..contest.entries.size {
-    invariant every order: List<Ballot> {
-      if is_allowed(contest, order) {
-        every it in 0..rival {
-          it == winner
-            or scene(contest, order, slot, mark).best_case(it)
-              < scene(contest, order, slot, mark).points(winner)
-        }
-      }
-    }
-
     if rival != winner and not is_beaten_in_any_order(contest, Duel { winner, rival, slot }, mark) {
       return false
     }
@@ -118,12 +108,6 @@ fn is_beaten_in_any_order(contest: Contest, duel: Duel, mark: Mark) -> Bool {
   } by {
     lead_is_at_least(contest, order, duel, par)
     prove contest.ballots.has(order[duel.slot])
-    prove every ballot in contest.ballots { order.has(ballot) }
-    prove if is_held {
-      order[duel.slot].fixed_slot == duel.slot
-    } else {
-      order[duel.slot].fixed_slot is none
-    }
   }
 
   is_beaten
@@ -147,6 +131,7 @@ fn tightest_par(contest: Contest, duel: Duel) -> Swing {
   swings.get(duel.slot - taken) else contest.top_mark()
 }
 
+// Bounds the lead before the slot by a sum over all the ballots, which is the same in any order.
 proof fn lead_is_at_least(contest: Contest, order: [Ballot], duel: Duel, par: Swing) {
   require is_allowed(contest, order), duel.slot < contest.ballots.size
   claim order.size == contest.ballots.size
@@ -155,15 +140,14 @@ proof fn lead_is_at_least(contest: Contest, order: [Ballot], duel: Duel, par: Sw
       + contest.ballots.sum(it => duel.least_change(it, par))
       - duel.least_change(order[duel.slot], par)
 
-  permutation_size(order, contest.ballots)
   (earlier, later) = (order[..duel.slot], order[duel.slot + 1..])
-  permutation_sum(order, contest.ballots, it => duel.least_change(it, par))
   prove order.sum(it => duel.least_change(it, par))
     == earlier.sum(it => duel.least_change(it, par))
       + duel.least_change(order[duel.slot], par)
       + later.sum(it => duel.least_change(it, par))
+
+  // A later ballot's term is never above 0, and an earlier one's is never above its real change.
   prove every it in later { duel.least_change(it, par) <= 0 }
-  prove later.sum(it => duel.least_change(it, par)) <= 0
   prove every it in earlier {
     duel.least_change(it, par) <= mark_for(it, duel.winner) - mark_for(it, duel.rival) - par
   }

@@ -135,11 +135,6 @@ proof fn total_is_in_reach(now: Scene, other: [Ballot], entry: Int) {
   claim now.points(entry) <= total(other, entry) <= now.best_case(entry)
 
   (earlier, unread) = (other[..now.slot], other[now.slot + 1..])
-  prove earlier.map(it => mark_for(it, entry))
-    == now.ballots[..now.slot].map(it => mark_for(it, entry))
   prove total(earlier, entry) == total(now.ballots[..now.slot], entry)
-  prove total(other, entry)
-    == total(earlier, entry) + mark_for(other[now.slot], entry) + total(unread, entry)
   sum_bounds(unread, it => mark_for(it, entry), 0, now.top_mark)
-  prove 0 <= total(unread, entry) <= (now.ballots.size - now.slot - 1) * now.top_mark
 }

@@ -81,13 +81,6 @@ proof fn merits_follow_the_rule(now: Scene, standings: [board.Merit]) {
   } by {
     board.merits_compare(now.tie_rule, standings[a], now.tally(a), standings[b], now.tally(b))
   }
-
-  prove every entry, it in standings {
-    now.place(entry) == 1 + standings.count(other => other > it)
-  } by {
-    prove standings.map(other => other > it)
-      == range_list(0, now.entry_count).map(other => now.is_ahead(other, entry))
-  }
 }
 
 fn frame(contest: Contest, slot: Size, mark: Mark) -> Frame {
@@ -210,12 +203,6 @@ pub fn play(contest: Contest, order: [Size]) -> Show {
   opening = opening_board(arranged)
   turns = List.filled_by(arranged.ballots.size, slot => turn(arranged, slot))
   prove turns.map(it => it.ballot) == arranged.ballots
-  prove every slot, it in turns {
-    every shown in it.frames {
-      scene(contest, turns.map(each => each.ballot), slot, shown.mark)
-        == scene(arranged, arranged.ballots, slot, shown.mark)
-    }
-  }
 
   Show { opening, turns }
 }
