@@ -310,6 +310,10 @@ fn Checker.read_votes(
     }
   }
 
+  claim if @problems.size == old @problems.size {
+    paper.votes.all_distinct(vote => unicode.name_key(vote.entry))
+  }
+
   judge = paper.judge.text
   var given = List.filled(entry_ids.size, Mark(0)), unused = copy marks
   for done, vote in paper.votes {
@@ -327,6 +331,10 @@ fn Checker.read_votes(
           and given[at] == it.mark
           and it.mark > 0
       }
+    }
+
+    invariant if @problems.size == old @problems.size {
+      paper.votes[..done].all_distinct(it => unicode.name_key(it.entry))
     }
 
     if unused.find(vote.mark) is some(at) {

@@ -51,10 +51,11 @@ spec fn gives_just(given: [Mark], marks: [Int]) -> Bool {
   every mark: Mark { mark == 0 or given.count_of(mark) == marks.count_of(mark) }
 }
 
-// Each vote went to the entry that it names, and there are no others.
+// Each vote went to the entry that it names, no two name the same one, and there are no others.
 spec fn has_just_votes(given: [Mark], votes: [Vote], entries: [Field]) -> Bool {
   given.size == entries.size
     and given.count(mark => mark > 0) == votes.size
+    and votes.all_distinct(vote => unicode.name_key(vote.entry))
     and every vote in votes {
       any at, entry in entries {
         unicode.name_key(entry.text) == unicode.name_key(vote.entry) and given[at] == vote.mark
