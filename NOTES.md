@@ -5,6 +5,10 @@
   every point on every unread ballot added up. The first is what can overturn a lead, so the
   script's DECIDED mark and the search use it. The script also marks the second, which is never
   earlier.
+- **Do the points that the leader is bound to get count toward its lead?** If every ballot gives
+  every entry a mark, as with two entries and `points: 2 1`, the result can be certain before the
+  margin exceeds what a rival can still get. The brief speaks only of the margin, so they don't
+  count, and "open" in rule 6 means "before the DECIDED mark".
 - **Which comes first, lead changes or a late decision?** The brief asks for both, and opens with
   "keep the result open as long as it can". So the latest decision wins, and lead changes choose
   among the orders that have it.

@@ -56,20 +56,39 @@ entries and 1,000 judges about five. Ties for the lead slow a large jury down: 1
 `points: 1` take 10 to 15 seconds, and up to a minute if 100 entries keep drawing level.
 
 ## What's proved, and what's tested
-The script and the SVG are both made from one list of frames. These are **proved** of that list,
-whatever order the search chooses:
+The proofs cover runs that don't crash. src/rules.stet, src/ties.stet and src/contest_file_terms.stet
+define the words that they use.
+
+**Proved of a file that's accepted:**
+- Each `judge:` line has a ballot, with just the votes and the slot that are written below it.
+- Each ballot gives just the marks on the `points:` line, each to a different entry.
+
+If a file is rejected, it's proved that nothing is saved, no script is printed and the exit code
+is 1. These proofs start once blank lines and comments have been dropped. That step is only tested, and
+so are reading the title and the `ties:` line, the messages, and that a sound file is accepted.
+
+**Proved of the frames,** whatever order the search chooses:
 - Every ballot is revealed exactly once and unchanged, and the last frame has each entry's true
   total.
-- Every frame has each entry once, in order of points.
-- An entry that a frame calls uncatchable ends with more points than every other.
+- The opening board and every frame have each entry once, with the points that have been read out so
+  far. The order and the places follow those points and the organizer's tie rule.
+- An entry that a frame calls uncatchable would end with more points than every other, however the
+  unread marks had been cast.
+- A frame calls it that just if its lead exceeds what any rival can still get.
 
-**Checked on every run:** a fixed judge is in their slot.
+It's proved that the script and the SVG are given the same frames and the same timetable. The proofs
+stop there: what they print and draw is only tested.
 
-**Only tested,** against a slow model on generated contests:
-- Ties follow the organizer's rule on every frame.
-- The DECIDED mark comes at the first moment that it can, and depends on no unread ballot.
-- The search's order is as good as is described above.
-- The script and the SVG show what the frames hold, at the same times. The tests play the SVG from
-  its markup, and check that it names the winner only after the last mark.
+**Checked on every run,** before anything is made. If one failed, the program would crash:
+- A fixed judge is in their slot.
+- No other order that keeps the fixed slots would be decided later. The check is proved right for a
+  jury of any size. That the search always passes it is only tested, on juries of up to 1,000.
+- The marks that are read out for each judge are just the ones on their ballot, lowest first.
 
-Reading the file and rejecting spoiled ballots are tested on examples and on damaged files.
+**Only tested,** against slow models on generated contests:
+- Among the orders with the latest decision, a small jury gets the most lead changes and then the
+  closest race. That's compared with every order for up to 6 judges.
+- The script reads out each mark once, names the right leader for the right reason, and is marked
+  DECIDED on the first frame that has an uncatchable entry.
+- The SVG shows what the frames hold, has each of the script's cues at its time, and names the winner
+  only after the last mark. The tests play it from its markup, with up to 5 entries.
