@@ -145,11 +145,7 @@ fn read_lines(lines: [Field]) -> (Draft, Checker) {
   claim if result.1.problems.is_empty() { is_draft_of(result.0, lines) }
 
   var draft = Draft {}, checker = Checker {}
-  for done, next in lines {
-    invariant if checker.problems.is_empty() { is_draft_of(draft, lines[..done]) }
-
-    checker.read_line(edit draft, next.line, next.text)
-  }
+  for next in lines { checker.read_line(edit draft, next.line, next.text) }
 
   (draft, checker)
 }

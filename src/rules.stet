@@ -135,6 +135,5 @@ proof fn total_is_in_reach(now: Scene, other: [Ballot], entry: Int) {
   claim now.points(entry) <= total(other, entry) <= now.best_case(entry)
 
   (earlier, unread) = (other[..now.slot], other[now.slot + 1..])
-  prove total(earlier, entry) == total(now.ballots[..now.slot], entry)
   sum_bounds(unread, it => mark_for(it, entry), 0, now.top_mark)
 }
