@@ -51,13 +51,13 @@ to 16 judges whose slots are free, it finds the best of all orders. With more, t
 as late as it can be, but another order may have more lead changes. The same file always gives the
 same show.
 
-With `points: 12 10 8 7 6 5 4 3 2 1`, 26 entries and 40 judges take about two seconds, and 100
-entries and 1,000 judges about five. Ties for the lead slow a large jury down: 1,000 judges with
+With `points: 12 10 8 7 6 5 4 3 2 1`, 26 entries and 40 judges take one or two seconds, and 100
+entries and 1,000 judges three to five. Ties for the lead slow a large jury down: 1,000 judges with
 `points: 1` take 10 to 15 seconds, and up to a minute if 100 entries keep drawing level.
 
 ## What's proved, and what's tested
-The proofs cover runs that don't crash. src/rules.stet, src/ties.stet and src/contest_file_terms.stet
-define the words that they use.
+The proofs cover runs that don't crash. src/rules.stet, src/ties.stet and
+src/contest_file_terms.stet define the words that they use.
 
 **Proved of a file that's accepted:**
 - Each `judge:` line has a ballot, with just the votes and the slot that are written below it.
@@ -90,5 +90,5 @@ stop there: what they print and draw is only tested.
   closest race. That's compared with every order for up to 6 judges.
 - The script reads out each mark once, names the right leader for the right reason, and is marked
   DECIDED on the first frame that has an uncatchable entry.
-- The SVG shows what the frames hold, has each of the script's cues at its time, and names the winner
-  only after the last mark. The tests play it from its markup, with up to 5 entries.
+- The SVG shows what the frames hold, has each of the script's cues at its time, and names the
+  winner only after the last mark. The tests play it from its markup, with up to 5 entries.
