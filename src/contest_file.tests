@@ -43,6 +43,12 @@ test "case, spacing, comments and Windows line endings don't matter" {
   expect parse("\u{feff}" + loose.replace("3 1", "1, 3").replace("\n", "\r\n")) == parse(valid)
 }
 
+test "a ballot that was pasted in with other line endings isn't lost in the comment above it" {
+  (start, some(rest)) = valid.cut_text("judge: Bob") else panic("Bob is a judge")
+  pasted = "# Sent by mail\njudge: Bob{rest}".replace("\n", each("\r", "\u{2028}"))
+  expect parse(start + pasted) == parse(valid)
+}
+
 test "a scale may repeat a mark" {
   approval = parse(valid.replace("3 ", "1 "))
   expect approval.scale == [1] and approval.ballots[1].marks == [1, 0, 1]
