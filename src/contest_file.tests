@@ -1,3 +1,4 @@
+import random
 import ./samples { Sample }
 
 const valid = """
@@ -122,6 +123,32 @@ test "a damaged file is rejected, or still has whole ballots" (position: u16, ne
 test "any sound contest is accepted, and read as it was written" (sample: Sample) {
   contest = sample.contest()
   expect parse(samples.file_lines(contest).join("\n")) == contest
+}
+
+// All that Unicode says must end a line.
+const line_endings: List<Text> = [
+  "\n",
+  "\r\n",
+  "\r",
+  "\u{b}",
+  "\u{c}",
+  "\u{85}",
+  "\u{2028}",
+  "\u{2029}",
+]
+
+test "every line is read and counted, whatever ends it and whatever is beside it" (sample: Sample) {
+  contest = sample.contest()
+  asides: List<Text> = [" ", "#", "# judge: Nobody", "\t# 1 Entry 0"]
+  var rng = random.new(sample.seed), lines = List<Text>()
+  for line in samples.file_lines(contest) {
+    while rng.below(2) == 0 { lines.push(asides[rng.below(asides.size)]) }
+    lines.push(line)
+  }
+
+  source = lines.map(line => line + line_endings[rng.below(line_endings.size)]).join("")
+  expect parse(source) == contest
+  expect problems_with(valid, source + "Oops").starts_with("{lines.size + 1}: expected a line")
 }
 
 test "a file is rejected if any line of a ballot is lost or repeated" (sample: Sample, pick: u8) {
