@@ -37,6 +37,7 @@
 - The animation names the winner only after the last mark, even if the result was decided sooner. A
   viewer that can't animate shows the opening board.
 - A saved script can be read only by its owner.
+- A line ends at LF, CR LF, a lone CR or any other of Unicode's line breaks, and so does a comment.
 - Names match whatever their case and spacing. No two entries, or two judges, may have the same one.
 - A contest has at least two entries and one judge. A mark is a whole number from 1 to 4,294,967,295.
 - Ballots are checked only once the rest of the file is right.

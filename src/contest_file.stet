@@ -131,7 +131,7 @@ fn Checker.stop_if_any_problem(self) {
 // Returns the lines that aren't blank or comments, with single spaces between their words.
 fn tidy_lines(source: Str) -> List<Field> {
   var lines = List<Field>()
-  for index, written in source.trim_prefix("\u{feff}").lines() {
+  for index, written in split_lines(source) {
     text = unicode.words(written).join(" ")
     if not text.is_empty() and not text.starts_with("#") {
       lines.push(Field { line: index + 1, text })
@@ -140,6 +140,13 @@ fn tidy_lines(source: Str) -> List<Field> {
 
   lines
 }
+
+// `lines` knows only LF and CR LF, and text that was pasted from another program may have others.
+fn split_lines(source: Str) -> List<Str> {
+  source.lines().flat_map(line => unicode.split_where(line, is_line_break))
+}
+
+fn is_line_break(c: Char) -> Bool { c is '\n'..='\r' | '\u{85}' | '\u{2028}' | '\u{2029}' }
 
 fn read_lines(lines: [Field]) -> (Draft, Checker) {
   claim if result.1.problems.is_empty() { is_draft_of(result.0, lines) }
