@@ -70,6 +70,11 @@ test "a spoiled ballot is rejected" {
     == "9: \"{number}\" isn't a whole number of points from 1 to 4294967295"
 }
 
+test "a judge isn't counted twice because one copy of their name has an invisible character" {
+  expect problems_with("judge: Bob", "judge: Ann\u{200e}")
+    == "10: the judge \"Ann\u{200e}\" is already on line 7"
+}
+
 test "every spoiled ballot is reported at once" {
   expect problems_with(" Ash\n1 Birch\njudge: Bob\nslot: first\n1 Ash", " Elm\n1 Birch\njudge: Bob")
     == """
