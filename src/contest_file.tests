@@ -1,4 +1,5 @@
 import random
+import unicode
 import ./samples { Sample }
 
 const valid = """
@@ -163,4 +164,38 @@ test "a file is rejected if any line of a ballot is lost or repeated" (sample: S
   at = in_ballots[Int(pick) % in_ballots.size]
   if each(true, false) { lines.remove(at) } else { lines.insert(at, lines[at]) }
   expect parse(lines.join("\n")) fails Rejected { .. }
+}
+
+const invisible: List<Char> = invisible_chars()
+
+fn invisible_chars() -> List<Char> {
+  var found = List<Char>()
+  for code in 0..=0x10_ffff {
+    if Char.of(u32(code)) is some(c) and unicode.is_default_ignorable(c) { found.push(c) }
+  }
+
+  found
+}
+
+// Another way of writing `name` that a reader would take for the same one.
+fn respelled(name: Str, seed: u32) -> Text {
+  var rng = random.new(seed), written = ""
+  for c in (if rng.below(2) == 0 { unicode.nfd(name) } else { Text(name) }).chars {
+    written.push_char(if rng.below(2) == 0 { unicode.upper_char(c) } else { c })
+    if rng.below(3) == 0 { written.push_char(invisible[rng.below(invisible.size)]) }
+    if c == ' ' and rng.below(2) == 0 { written.add("\u{a0}") }
+  }
+
+  written
+}
+
+test "names that read the same are the same, wherever they're compared" (seed: u32) {
+  name = "Zoë of the Mill"
+  other = respelled(name, seed)
+  source = valid.replace("Ash", name).replace("Ann", name)
+  expect parse(source.replace("3 {name}", "3 {other}")) == parse(source)
+
+  (kind, line) = each(("judge", "judge: Bob"), ("entry", "entry: Cedar"))
+  expect problems_with(valid, source.replace(line, "{kind}: {other}"))
+    .contains("is already on line")
 }
