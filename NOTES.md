@@ -38,7 +38,8 @@
   viewer that can't animate shows the opening board.
 - A saved script can be read only by its owner.
 - A line ends at LF, CR LF, a lone CR or any other of Unicode's line breaks, and so does a comment.
-- Names match whatever their case and spacing. No two entries, or two judges, may have the same one.
+- Names match whatever their case, spacing and invisible characters. No two entries, or two judges,
+  may have the same one.
 - A contest has at least two entries and one judge. A mark is a whole number from 1 to 4,294,967,295.
 - Ballots are checked only once the rest of the file is right.
 - The pace is from 100ms to 60s.

@@ -247,15 +247,26 @@ fn Checker.read_tie_rule(edit self, ties: Field?) -> List<TieBreak> {
   rule
 }
 
+// Names that read the same have the same key. Invisible characters are left out of just the key,
+// since an emoji or a Persian word may need them to be drawn right.
+fn name_key(name: Str) -> Text {
+  var visible = ""
+  for c in name.chars {
+    if not unicode.is_default_ignorable(c) { visible.push_char(c) }
+  }
+
+  unicode.name_key(unicode.words(visible).join(" "))
+}
+
 // Returns each name's position, by its key.
 fn Checker.index_names(edit self, kind: Str, names: [Field]) -> Map<Text, Size> {
   claim @problems.size >= old @problems.size
   claim if @problems.size == old @problems.size { result.size == names.size }
-  claim every key, at in result { at < names.size and unicode.name_key(names[at].text) == key }
+  claim every key, at in result { at < names.size and name_key(names[at].text) == key }
 
   var positions = Map<Text, Size>()
   for position, name in names {
-    first = positions.get_or_insert(unicode.name_key(name.text), position)
+    first = positions.get_or_insert(name_key(name.text), position)
     if first != position {
       @report(name.line, "the {kind} \"{name.text}\" is already on line {names[first].line}")
     }
@@ -307,14 +318,14 @@ fn Checker.read_votes(
 
   claim if @problems.size == old @problems.size {
     every vote in paper.votes {
-      entry_ids.get(unicode.name_key(vote.entry)) is some(at)
+      entry_ids.get(name_key(vote.entry)) is some(at)
         and at < result.size
         and result[at] == vote.mark
     }
   }
 
   claim if @problems.size == old @problems.size {
-    paper.votes.all_distinct(vote => unicode.name_key(vote.entry))
+    paper.votes.all_distinct(vote => name_key(vote.entry))
   }
 
   judge = paper.judge.text
@@ -329,7 +340,7 @@ fn Checker.read_votes(
 
     invariant if @problems.size == old @problems.size {
       every it in paper.votes[..done] {
-        entry_ids.get(unicode.name_key(it.entry)) is some(at)
+        entry_ids.get(name_key(it.entry)) is some(at)
           and at < given.size
           and given[at] == it.mark
           and it.mark > 0
@@ -337,7 +348,7 @@ fn Checker.read_votes(
     }
 
     invariant if @problems.size == old @problems.size {
-      paper.votes[..done].all_distinct(it => unicode.name_key(it.entry))
+      paper.votes[..done].all_distinct(it => name_key(it.entry))
     }
 
     if unused.find(vote.mark) is some(at) {
@@ -348,7 +359,7 @@ fn Checker.read_votes(
       @report(vote.line, "{judge} gives the mark {vote.mark}, which isn't on the `points:` line")
     }
 
-    entry = entry_ids.get(unicode.name_key(vote.entry)) else {
+    entry = entry_ids.get(name_key(vote.entry)) else {
       @report(vote.line, "{judge} votes for \"{vote.entry}\", which isn't an entry")
       continue
     }

@@ -55,10 +55,10 @@ spec fn gives_just(given: [Mark], marks: [Int]) -> Bool {
 spec fn has_just_votes(given: [Mark], votes: [Vote], entries: [Field]) -> Bool {
   given.size == entries.size
     and given.count(mark => mark > 0) == votes.size
-    and votes.all_distinct(vote => unicode.name_key(vote.entry))
+    and votes.all_distinct(vote => name_key(vote.entry))
     and every vote in votes {
       any at, entry in entries {
-        unicode.name_key(entry.text) == unicode.name_key(vote.entry) and given[at] == vote.mark
+        name_key(entry.text) == name_key(vote.entry) and given[at] == vote.mark
       }
     }
 }
