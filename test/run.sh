@@ -29,6 +29,11 @@ ln -s village.txt link.txt
 expect_exit 2 "$PROGRAM" village.txt --svg link.txt
 expect_text err 'is the contest file'
 
+# The script is private, so it mustn't reach the animation by a link or by being printed.
+ln -s unmade.svg early-link.txt
+expect_exit 2 "$PROGRAM" village.txt --svg unmade.svg --script early-link.txt
+expect_exit 2 "$PROGRAM" village.txt --svg /dev/stdout
+
 sed '$d' village.txt > spoiled.txt
 expect_exit 1 "$PROGRAM" spoiled.txt
 expect_text err "The Mayor hasn't given every mark"
