@@ -1,0 +1,56 @@
+#!/usr/bin/env python3
+# Aims the animation and the script at each of three files, by every route. Either each ends up
+# whole in a file of its own, or the run is refused. The ballots never change, and the script is
+# never anywhere but in its own file.
+import itertools
+import os
+import subprocess
+import tempfile
+from pathlib import Path
+
+ballots = (Path(__file__).parent / "../examples/village.txt").read_bytes()
+files = ["contest", "a", "b"]
+named_routes = ["{}", "./{}", "link-to-{}", "link-to-link-to-{}", "here/{}"]
+stdout_routes = ["/dev/stdout", "printed"]
+
+
+# Each output is a route and a file. Returns the exit code, and what's in each file afterward.
+def run(svg, script, files_exist):
+    with tempfile.TemporaryDirectory(dir=".") as name:
+        folder = Path(name)
+        (folder / "here").symlink_to(".")
+        for file in files:
+            (folder / f"link-to-{file}").symlink_to(file)
+            (folder / f"link-to-link-to-{file}").symlink_to(f"link-to-{file}")
+            if files_exist:
+                (folder / file).touch()
+        (folder / "contest").write_bytes(ballots)
+
+        command, stdout = [os.environ["PROGRAM"], "contest"], "unused"
+        for option, (route, file) in [("--svg", svg), ("--script", script)]:
+            if route in stdout_routes:
+                stdout = file
+            if route != "printed":
+                command += [option, route.format(file)]
+        with open(folder / stdout, "ab") as output:
+            code = subprocess.run(command, cwd=folder, stdout=output, stderr=subprocess.DEVNULL).returncode
+        return code, {file: (folder / file).read_bytes() for file in files if (folder / file).exists()}
+
+
+_, plain = run(("{}", "a"), ("{}", "b"), False)
+animation, private = plain["a"], plain["b"]
+assert animation.startswith(b"<svg") and private.startswith(b"PRIVATE")
+
+svgs = itertools.product(named_routes + ["/dev/stdout"], files)
+scripts = itertools.product(named_routes + stdout_routes, files)
+for case in itertools.product(svgs, scripts, [False, True]):
+    (svg_route, svg_file), (script_route, script_file), _ = case
+    if svg_route in stdout_routes and script_route in stdout_routes and svg_file != script_file:
+        continue  # There's only one standard output.
+
+    code, contents = run(*case)
+    if len({"contest", svg_file, script_file}) == 3:
+        assert (code, contents) == (0, {"contest": ballots, svg_file: animation, script_file: private}), case
+    else:
+        assert code == 2 and contents["contest"] == ballots, (case, code)
+        assert not any(b"PRIVATE" in it for it in contents.values()), case
