@@ -43,5 +43,7 @@
 - A contest has at least two entries and one judge. A mark is a whole number from 1 to 4,294,967,295.
 - Ballots are checked only once the rest of the file is right.
 - The pace is from 100ms to 60s.
-- An output may not be the contest file or the other output. Otherwise it replaces what's there. The
-  animation is saved first, so it may be new even though the exit code is 3.
+- An output may not be the contest file or the other output, and that includes a printed script that
+  is redirected there. Otherwise it replaces what's there.
+- The animation is saved first, so it may be new even though the exit code is 3, or 2 if only saving
+  it showed that both outputs lead to one file.

@@ -58,9 +58,7 @@ fn run(options: Options) {
   claim if contest_file.parse failed _ { fails :spoiled(_) }
 
   source = io.read_text(options.contest.path()) catch e { fail Failure.unusable("{e}") }
-  refuse_overlap(options.svg, options.contest, "--svg is the contest file")
-  refuse_overlap(options.script, options.contest, "--script is the contest file")
-  refuse_overlap(options.script, options.svg, "--script and --svg are the same file")
+  refuse_overlaps(options.contest.path(), options.svg, options.script)
   contest = contest_file.parse(source) catch e { fail Failure.spoiled(e.problems) }
 
   played = show.play(contest, search.choose_order(contest))
@@ -76,6 +74,9 @@ fn run(options: Options) {
     io.save(file.path(), animation.draw(contest, played, timeline)) catch e {
       fail Failure.not_written("the animation wasn't written: {e}")
     }
+
+    // A link to a file that wasn't there before only shows where it leads now.
+    refuse_overlaps(options.contest.path(), options.svg, options.script)
   }
 
   write_script(options.script, script.write(contest, played, timeline)) catch e {
@@ -83,15 +84,26 @@ fn run(options: Options) {
   }
 }
 
-fn refuse_overlap(first: cli.File?, second: cli.File?, message: Str) {
-  (some(a), some(b)) = (first, second) else return
+fn refuse_overlaps(contest: Path, svg_file: cli.File?, script_file: cli.File?) {
+  script_path: Path = if script_file is some(file) { file.path() } else { "/dev/stdout" }
+  script_name = if script_file is none { "standard output" } else { "--script" }
+  refuse_overlap(script_path, contest, "{script_name} is the contest file")
 
-  is_same = is_same_place(a.path(), b.path()) catch e { fail Failure.unusable("{e}") }
+  svg = svg_file else return
+  refuse_overlap(svg.path(), contest, "--svg is the contest file")
+  refuse_overlap(script_path, svg.path(), "{script_name} and --svg are the same file")
+}
+
+fn refuse_overlap(a: Path, b: Path, message: Str) {
+  is_same = is_same_place(a, b) catch e { fail Failure.unusable("{e}") }
   if is_same { fail Failure.unusable(message) }
 }
 
-// `is_within` also catches two spellings of a file that doesn't exist yet.
 fn is_same_place(a: Path, b: Path) -> Bool {
+  // A terminal keeps nothing, so the ballots may be typed where the script is printed.
+  if io.stat(a)?.kind == :char_device { return false }
+
+  // `is_within` also catches two spellings of a file that doesn't exist yet.
   io.is_same_file(a, b) or (io.is_within(a, b) and io.is_within(b, a))
 }
 

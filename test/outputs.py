@@ -4,6 +4,7 @@
 # never anywhere but in its own file.
 import itertools
 import os
+import pty
 import subprocess
 import tempfile
 from pathlib import Path
@@ -54,3 +55,8 @@ for case in itertools.product(svgs, scripts, [False, True]):
     else:
         assert code == 2 and contents["contest"] == ballots, (case, code)
         assert not any(b"PRIVATE" in it for it in contents.values()), case
+
+# A terminal isn't a file that could be spoiled, so it may be both the input and the output.
+keyboard, terminal = pty.openpty()
+os.write(keyboard, b"title: T\npoints: 1\nties: shared place\nentry: A\nentry: B\njudge: J\n1 A\n\x04\x04")
+subprocess.run([os.environ["PROGRAM"], "/dev/stdin"], stdin=terminal, stdout=terminal, check=True, timeout=60)
