@@ -56,6 +56,13 @@ test "the pace sets the times, within its range" with scenarios {
   })
 }
 
+test "a cue that falls between two seconds isn't given early" with scenarios {
+  with_tool(() => {
+    expect run_command("village --pace 1.5s").stdout.contains("0:07.5    3 points to Old Tom's")
+    expect run_command("village --pace 300ms").stdout.contains("0:27.6  THE WINNER")
+  })
+}
+
 test "the ballots are never overwritten" with scenarios {
   with_tool(() => {
     option = each("--svg", "--script")
