@@ -107,7 +107,9 @@ fn cues(script_text: Str) -> List<(Duration, Text)> {
   script_text.lines().filter_map(line => {
     (clock, words) = line.trim().cut(' ')
     (minutes, seconds) = clock.cut(':')
-    (1m * (try minutes.to_int()) + 1s * (try seconds?.to_int()), Text((try words).trim()))
+    (whole, fraction) = (try seconds).cut('.')
+    ms = try "{whole}{(fraction else "").pad_end(3, '0')}".to_int()
+    (1m * (try minutes.to_int()) + 1ms * ms, Text((try words).trim()))
   })
 }
 
@@ -139,10 +141,21 @@ fn expect_one_story(contest: Contest, script_text: Str, svg: [html.Token]) {
   panic("the script never names the winner")
 }
 
-test "the animation shows each cue of the script at its time" (sample: Sample) with scenarios {
+table Unit  | length: Duration {
+  second    | 1s
+  tenth     | 100ms
+  hundredth | 10ms
+  micro     | 1us
+}
+
+test "the animation shows each cue of the script at its time" (
+  sample: Sample,
+  drawn: Pace,
+  unit: Unit,
+) with scenarios {
   contest = sample.contest()
   source = samples.file_lines(contest).join("\n")
-  pace = if sample.seed % 2 == 0 { "1s" } else { "7s" }
+  pace = "{drawn.micros().round_up(unit.length.micros())}us"
   scenarios.run(main, autostart: false, files: [("contest", source)], () => {
     printed = run_command("contest --svg show --pace {pace}")
     expect printed.exit_code == 0
