@@ -42,7 +42,7 @@
   may have the same one.
 - A contest has at least two entries and one judge. A mark is a whole number from 1 to 4,294,967,295.
 - Ballots are checked only once the rest of the file is right.
-- The pace is from 100ms to 60s.
+- The pace is from 100ms to 60s. The script's times have as many decimals as it needs, up to three.
 - An output may not be the contest file or the other output, and that includes a printed script that
   is redirected there. Otherwise it replaces what's there.
 - The animation is saved first, so it may be new even though the exit code is 3, or 2 if only saving

@@ -3,7 +3,7 @@ import unicode
 import ./contest { Contest }
 import ./show { Frame, Show }
 import ./suspense
-import ./timeline { Timeline }
+import ./timeline { Pace, Timeline }
 
 // The frames that the script marks, each as a slot and a step. Each is the first of its kind.
 data Milestones {
@@ -12,6 +12,7 @@ data Milestones {
 }
 
 pub fn write(contest: Contest, played: Show, timeline: Timeline) -> Text {
+  gutter = Gutter(timeline.pace)
   all_points = played.ending().points_awarded()
   milestones = Milestones {
     decided: first_frame(played, it => it.uncatchable is not none),
@@ -26,10 +27,10 @@ pub fn write(contest: Contest, played: Show, timeline: Timeline) -> Text {
 
     fixed = if turn.ballot.fixed_slot is none { "" } else { " (fixed slot)" }
     heading = "JUDGE {slot + 1} OF {played.turns.size}: {turn.ballot.judge}{fixed}"
-    turns.add("\n" + cue(timeline.turn_start(slot), heading))
-    turns.add(marks(contest, played, timeline, milestones, slot))
+    turns.add("\n" + gutter.cue(timeline.turn_start(slot), heading))
+    turns.add(marks(contest, played, timeline, gutter, milestones, slot))
     if slot < played.turns.size - 1 {
-      turns.add(state_of_play(contest, turn.ending(), is_lead_change))
+      turns.add(state_of_play(contest, turn.ending(), is_lead_change, gutter))
     }
   }
 
@@ -44,10 +45,10 @@ pub fn write(contest: Contest, played: Show, timeline: Timeline) -> Text {
 
     {contest.title}
     Ties: {contest.describe_tie_rule()}.
-    The lead changes {lead_changes.with_noun("time", "times")}, and the result is open until {clock(decided_at)}.
+    The lead changes {lead_changes.with_noun("time", "times")}, and the result is open until {gutter.clock(decided_at)}.
     Times count from the start of the animation. Notes in brackets are for you alone.
     {turns}
-    {result(contest, played.ending(), timeline)}
+    {result(contest, played.ending(), timeline, gutter)}
     """
 }
 
@@ -64,6 +65,7 @@ fn marks(
   contest: Contest,
   played: Show,
   timeline: Timeline,
+  gutter: Gutter,
   milestones: Milestones,
   slot: Size,
 ) -> Text {
@@ -71,13 +73,13 @@ fn marks(
   var text = ""
   for step, frame in turn.frames {
     to = contest.names(turn.ballot.entries_given(frame.mark))
-    text.add(cue(timeline.launch(slot, step), "  {points(frame.mark)} to {to}"))
-    if milestones.decided == (slot, step) { text.add(decision_note(contest, frame)) }
+    text.add(gutter.cue(timeline.launch(slot, step), "  {points(frame.mark)} to {to}"))
+    if milestones.decided == (slot, step) { text.add(decision_note(contest, frame, gutter)) }
 
     left = played.ending().points_awarded() - frame.points_awarded()
     if milestones.beyond_all == (slot, step) and left > 0 {
       text.add(
-        note(
+        gutter.note(
           "The margin of {frame.margin()} now exceeds the {points(left)} left for all entries together."
         )
       )
@@ -87,18 +89,18 @@ fn marks(
   text
 }
 
-fn decision_note(contest: Contest, frame: Frame) -> Text {
+fn decision_note(contest: Contest, frame: Frame, gutter: Gutter) -> Text {
   winner = frame.uncatchable else panic("the result is decided on this frame")
   rivals = frame.rows.filter(row => row.entry != winner).map(row => frame.prospects[row.entry])
   best_finish = rivals.map(it => it.points + it.within_reach).max() else panic("there are rivals")
-  note("*** DECIDED *** The lead now exceeds everything that a rival can still be awarded.") + note(
-    "{contest.entries[winner]} has {frame.prospects[winner].points}, and nobody else can pass {best_finish}. You may name the winner."
-  )
+  has = "{contest.entries[winner]} has {frame.prospects[winner].points}"
+  gutter.note("*** DECIDED *** The lead now exceeds everything that a rival can still be awarded.")
+    + gutter.note("{has}, and nobody else can pass {best_finish}. You may name the winner.")
 }
 
-fn state_of_play(contest: Contest, frame: Frame, is_lead_change: Bool) -> Text {
+fn state_of_play(contest: Contest, frame: Frame, is_lead_change: Bool, gutter: Gutter) -> Text {
   label = if is_lead_change { "NEW LEADER" } else { "In the lead" }
-  text = uncued("{label}: {describe_lead(contest, frame)}")
+  text = gutter.uncued("{label}: {describe_lead(contest, frame)}")
   if frame.uncatchable is not none { return text }
 
   leader = frame.prospects[frame.rows[0].entry]
@@ -109,7 +111,8 @@ fn state_of_play(contest: Contest, frame: Frame, is_lead_change: Bool) -> Text {
     contest.names(chasers.map(row => row.entry))
   }
 
-  text + note("Still open: with up to {leader.within_reach} more each, {who} could catch up.")
+  text
+    + gutter.note("Still open: with up to {leader.within_reach} more each, {who} could catch up.")
 }
 
 fn describe_lead(contest: Contest, frame: Frame) -> Text {
@@ -124,16 +127,18 @@ fn describe_lead(contest: Contest, frame: Frame) -> Text {
   }
 }
 
-fn result(contest: Contest, ending: Frame, timeline: Timeline) -> Text {
+fn result(contest: Contest, ending: Frame, timeline: Timeline, gutter: Gutter) -> Text {
   label = if ending.leaders().size > 1 { "THE WINNERS" } else { "THE WINNER" }
-  var text = cue(timeline.finale(), "{label}: {describe_lead(contest, ending)}")
-  if ending.uncatchable is none { text.add(note("*** DECIDED *** only now, by the tie rule.")) }
+  var text = gutter.cue(timeline.finale(), "{label}: {describe_lead(contest, ending)}")
+  if ending.uncatchable is none {
+    text.add(gutter.note("*** DECIDED *** only now, by the tie rule."))
+  }
 
   cells: List<List<Text>> =
     ending.rows.map(row => ["{row.place}.", contest.entries[row.entry], "{row.points}"])
   text.add("\n")
   for line in unicode.format_table(cells, [:right, :left, :right]).lines() {
-    text.add(uncued(line))
+    text.add(gutter.uncued(line))
   }
 
   text
@@ -141,10 +146,29 @@ fn result(contest: Contest, ending: Frame, timeline: Timeline) -> Text {
 
 fn points(count: Int) -> Text { count.with_noun("point", "points") }
 
-fn clock(time: Duration) -> Text { "{time.seconds() / 60}:{(time.seconds() % 60).zero_pad(2)}" }
+// The column of times down the left of the script.
+data Gutter { decimals: Size }
 
-fn cue(time: Duration, text: Str) -> Text { "{clock(time).pad_start(6)}  {text}\n" }
+// Every cue is at a multiple of the pace, so it needs no more decimals than the pace does. The
+// animation keeps time to the millisecond, which takes three.
+fn Gutter.new(pace: Pace) -> Gutter {
+  decimals = [1s, 100ms, 10ms].find_where(unit => pace.micros() % unit.micros() == 0) else 3
+  Gutter { decimals }
+}
 
-fn uncued(text: Str) -> Text { "        {text}\n" }
+fn Gutter.clock(self, time: Duration) -> Text {
+  whole = "{time.seconds() / 60}:{(time.seconds() % 60).zero_pad(2)}"
+  if @decimals == 0 { return whole }
+  "{whole}.{(time.ms() % 1000).zero_pad(3).first_bytes(@decimals)}"
+}
 
-fn note(text: Str) -> Text { uncued("[{text}]") }
+// It has room for the times up to 999 minutes.
+fn Gutter.width(self) -> Size { @clock(999m).size }
+
+fn Gutter.cue(self, time: Duration, text: Str) -> Text {
+  "{@clock(time).pad_start(@width())}  {text}\n"
+}
+
+fn Gutter.uncued(self, text: Str) -> Text { "{" ".repeat(@width())}  {text}\n" }
+
+fn Gutter.note(self, text: Str) -> Text { @uncued("[{text}]") }
