@@ -78,6 +78,14 @@ test "a tie at the end is only decided at the end, by the rule" {
     .contains("0:14  THE WINNERS: Ash and Birch with 4 points each, sharing first place.")
 }
 
+test "a rival isn't said to have a chance that the leader's sure points rule out" {
+  var source = "title: Duel\npoints: 2 1\nties: shared place\nentry: Ash\nentry: Birch\n"
+  for judge in 1..=3 { source.add("judge: J{judge}\n2 Ash\n1 Birch\n") }
+  turns = script_for(contest_file.parse(source)).split_text("  JUDGE ").list()
+  expect turns[1].contains("Birch could catch up")
+  expect not turns[2].contains("could catch up")  // It's 4 to 2, and would end 5 to 4 at worst.
+}
+
 test "the script reads out every mark once, and is marked just when the model has a winner" (
   sample: Sample,
 ) {
