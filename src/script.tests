@@ -193,3 +193,43 @@ test "the script notes when the margin first exceeds all the unread points" (sam
 
   expect slot == sample.judges - 1
 }
+
+// Every ballot that a judge could cast, as the mark for each entry.
+fn sound_ballots(contest: Contest) -> List<List<contest.Mark>> {
+  var ballots: List<List<contest.Mark>> = [[]]
+  for mark in contest.ballots[0].marks {
+    ballots =
+      ballots.flat_map(it => List.filled_by(it.size + 1, at => it[..at] + [mark] + it[at..]))
+  }
+
+  ballots
+}
+
+test "the script says that a rival could catch up just if some ballots would do it" (
+  sample: Sample,
+) {
+  contest = sample.contest()
+  order = lineup.around_fixed(contest.ballots, lineup.free_judges(contest.ballots))
+  ballots = order.map(judge => contest.ballots[judge])
+  possible = sound_ballots(contest)
+  for slot, turn in script_for(contest).split_text("  JUDGE ").list()[1..ballots.size] {
+    heard = samples.awards_until(ballots, slot, Int.max_value())
+    rows = samples.model_board(contest, heard)
+    (_, leader, lead) = rows[0]
+
+    // A ballot that's best for a rival once is best for it every time.
+    left = ballots.size - slot - 1
+    chasers = rows[1..].filter(((_, rival, points)) => {
+      possible.any(marks => points + left * marks[rival] >= lead + left * marks[leader])
+    })
+
+    is_decided = samples.model_winner(contest, heard) is not none
+    expect turn.contains("Nobody can catch up") == (chasers.is_empty() and not is_decided)
+    expect turn.contains("could catch up") != chasers.is_empty()
+    if chasers.size > 3 {
+      expect turn.contains("each, {chasers.size} entries could catch up")
+    } else if chasers.size > 0 {
+      expect turn.contains("each, {contest.names(chasers.map(row => Size(row.1)))} could catch up")
+    }
+  }
+}
