@@ -8,7 +8,10 @@
 - **Do the points that the leader is bound to get count toward its lead?** If every ballot gives
   every entry a mark, as with two entries and `points: 2 1`, the result can be certain before the
   margin exceeds what a rival can still get. The brief speaks only of the margin, so they don't
-  count, and "open" in rule 6 means "before the DECIDED mark".
+  count, and "open" in rule 6 means "before the DECIDED mark". Only the script's note on who could
+  catch up counts them. If they counted everywhere, DECIDED would come a judge or more sooner in
+  about 1 in 7 random contests in which 9 judges rank 4 entries, and in 1 in 10 another order would
+  keep the result in real doubt for longer.
 - **Which comes first, lead changes or a late decision?** The brief asks for both, and opens with
   "keep the result open as long as it can". So the latest decision wins, and lead changes choose
   among the orders that have it.

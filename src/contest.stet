@@ -47,6 +47,11 @@ fn is_scale_of(scale: [Mark], ballots: [Ballot]) -> Bool {
 // The most that one ballot gives one entry.
 pub fn Contest.top_mark(self) -> Mark { @scale[@scale.size - 1] }
 
+// The least that one ballot gives one entry. It's 0 unless the judges mark every entry.
+pub fn Contest.bottom_mark(self) -> Mark {
+  @ballots[0].marks.min() else panic("a contest has entries")
+}
+
 pub fn Contest.describe_tie_rule(self) -> Text {
   @tie_rule.map(step => step.meaning).join(", then ")
 }

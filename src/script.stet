@@ -30,7 +30,11 @@ pub fn write(contest: Contest, played: Show, timeline: Timeline) -> Text {
     turns.add("\n" + gutter.cue(timeline.turn_start(slot), heading))
     turns.add(marks(contest, played, timeline, gutter, milestones, slot))
     if slot < played.turns.size - 1 {
-      turns.add(state_of_play(contest, turn.ending(), is_lead_change, gutter))
+      label = if is_lead_change { "NEW LEADER" } else { "In the lead" }
+      turns.add(gutter.uncued("{label}: {describe_lead(contest, turn.ending())}"))
+      if turn.ending().uncatchable is none {
+        turns.add(gutter.note(describe_chase(contest, turn.ending(), played.turns.size - slot - 1)))
+      }
     }
   }
 
@@ -98,21 +102,23 @@ fn decision_note(contest: Contest, frame: Frame, gutter: Gutter) -> Text {
     + gutter.note("{has}, and nobody else can pass {best_finish}. You may name the winner.")
 }
 
-fn state_of_play(contest: Contest, frame: Frame, is_lead_change: Bool, gutter: Gutter) -> Text {
-  label = if is_lead_change { "NEW LEADER" } else { "In the lead" }
-  text = gutter.uncued("{label}: {describe_lead(contest, frame)}")
-  if frame.uncatchable is not none { return text }
+// Unlike the DECIDED mark, which goes by the margin, this counts what the leader is bound to get.
+fn describe_chase(contest: Contest, frame: Frame, ballots_left: Size) -> Text {
+  leader = frame.rows[0]
+  most = ballots_left * contest.top_mark()
+  least = ballots_left * contest.bottom_mark()
+  chasers = frame.rows[1..].filter(row => row.points + most >= leader.points + least)
+  if chasers.is_empty() {
+    return "Nobody can catch up, since {contest.entries[leader.entry]} is bound to get {least} more. The margin alone doesn't show it yet."
+  }
 
-  leader = frame.prospects[frame.rows[0].entry]
-  chasers = frame.rows[1..].filter(row => frame.prospects[row.entry].can_catch(leader))
   who = if chasers.size > 3 {
     "{chasers.size} entries"
   } else {
     contest.names(chasers.map(row => row.entry))
   }
 
-  text
-    + gutter.note("Still open: with up to {leader.within_reach} more each, {who} could catch up.")
+  "Still open: with up to {most} more each, {who} could catch up."
 }
 
 fn describe_lead(contest: Contest, frame: Frame) -> Text {
