@@ -9,15 +9,26 @@ import ./smil { Point }
 pub type Anchor = start | middle | end
 pub data Style { anchor: Anchor, size: F64, color: Str }
 
+const broad_letters = "ÆæŒœŴŵΈΉΌΎΏΜΦΨΩωώЂЉЊЋЖМФШЩЪЫЮфшщыюљњ"
+
 // In multiples of the font size, for a bold sans-serif.
 fn width(text: Str) -> F64 {
   text.char_list().sum(c => match c {
-    ' ' | 'i' | 'j' | 'l' | 'I' | '.' | ',' | '\'' => 0.32
+    ' ' | 'i' | 'j' | 'l' | 'I' | '.' | ',' | '\'' | '‘' | '’' => 0.32
     'f' | 'r' | 't' => 0.42
     'm' | 'w' | 'M' | 'W' | '@' | '%' => 1.1
     'A'..='Z' | '&' => 0.78
-    else => F64(unicode.char_width(c)) * 0.62
+    '!'..='~' => 0.62
+    else => width_beyond_ascii(c)
   })
+}
+
+fn width_beyond_ascii(c: Char) -> F64 {
+  if unicode.char_width(c) == 0 { return 0.0 }
+
+  // A symbol may be drawn as an emoji, which is as wide as a Chinese character.
+  if unicode.char_width(c) == 2 or not unicode.is_letter(c) { return 1.25 }
+  if broad_letters.contains("{c}") { 1.1 } else { 0.8 }
 }
 
 // Draws one line that's centered vertically on `at`, and shrinks it if it's wider than `room`.
