@@ -15,6 +15,10 @@
 - **Which comes first, lead changes or a late decision?** The brief asks for both, and opens with
   "keep the result open as long as it can". So the latest decision wins, and lead changes choose
   among the orders that have it.
+- **Do lead changes matter for a jury of hundreds, such as an audience vote?** The search has a
+  fixed amount of work to spend, so that it takes seconds. With two entries and an almost even vote,
+  it finds 195 of 200 possible lead changes among 201 judges, about 340 of 1,000 among 1,001, and
+  under 10 among 5,001. More would take a longer wait or a different search.
 
 ## Rules that must always hold
 1. Every ballot is revealed exactly once and unchanged, so the final totals never depend on the

@@ -48,8 +48,8 @@ and has to end with one of the last three:
 ## The order
 The search wants the latest decision, then the most lead changes, and then the closest race. With up
 to 16 judges whose slots are free, it finds the best of all orders. With more, the decision is still
-as late as it can be, but another order may have more lead changes. The same file always gives the
-same show.
+as late as it can be, but another order may have more lead changes, and far more if there are a
+thousand judges. The same file always gives the same show.
 
 With `points: 12 10 8 7 6 5 4 3 2 1`, 26 entries and 40 judges take one or two seconds, and 100
 entries and 1,000 judges three to five. Ties for the lead slow a large jury down: 1,000 judges with
@@ -64,8 +64,10 @@ src/contest_file_terms.stet define the words that they use.
 - Each ballot gives just the marks on the `points:` line, each to a different entry.
 
 If a file is rejected, it's proved that nothing is saved, no script is printed and the exit code
-is 1. These proofs start once blank lines and comments have been dropped. That step is only tested, and
-so are reading the title and the `ties:` line, the messages, and that a sound file is accepted.
+is 1. These proofs start once the file has been split into lines, and its blank lines and comments
+dropped. That step is only tested. So are telling whether two names are the same, refusing a judge
+who appears twice, reading the title and the `ties:` line, the messages, and that a sound file is
+accepted.
 
 **Proved of the frames,** whatever order the search chooses:
 - Every ballot is revealed exactly once and unchanged, and the last frame has each entry's true
@@ -89,6 +91,11 @@ stop there: what they print and draw is only tested.
 - Among the orders with the latest decision, a small jury gets the most lead changes and then the
   closest race. That's compared with every order for up to 6 judges.
 - The script reads out each mark once, names the right leader for the right reason, and is marked
-  DECIDED on the first frame that has an uncatchable entry.
+  DECIDED on the first frame that has an uncatchable entry. It says that a rival could catch up just
+  if some ballots would do it.
 - The SVG shows what the frames hold, has each of the script's cues at its time, and names the
   winner only after the last mark. The tests play it from its markup, with up to 5 entries.
+
+It's also only tested that the script never ends up in the animation's file, that neither replaces
+the ballots, and that names fit their space. Their widths are checked for the Latin, Greek and
+Cyrillic alphabets in Arial's sizes, so look at the show first if it has another alphabet or font.
