@@ -1,10 +1,6 @@
 # Notes
 
 ## Open questions
-- **What is "everything still to be awarded"?** It could be all that a rival can still get, or
-  every point on every unread ballot added up. The first is what can overturn a lead, so the
-  script's DECIDED mark and the search use it. The script also marks the second, which is never
-  earlier.
 - **Do the points that the leader is bound to get count toward its lead?** If every ballot gives
   every entry a mark, as with two entries and `points: 2 1`, the result can be certain before the
   margin exceeds what a rival can still get. The brief speaks only of the margin, so they don't
@@ -12,13 +8,6 @@
   catch up counts them. If they counted everywhere, DECIDED would come a judge or more sooner in
   about 1 in 7 random contests in which 9 judges rank 4 entries, and in 1 in 10 another order would
   keep the result in real doubt for longer.
-- **Which comes first, lead changes or a late decision?** The brief asks for both, and opens with
-  "keep the result open as long as it can". So the latest decision wins, and lead changes choose
-  among the orders that have it.
-- **Do lead changes matter for a jury of hundreds, such as an audience vote?** The search has a
-  fixed amount of work to spend, so that it takes seconds. With two entries and an almost even vote,
-  it finds 195 of 200 possible lead changes among 201 judges, about 340 of 1,000 among 1,001, and
-  under 10 among 5,001. More would take a longer wait or a different search.
 
 ## Rules that must always hold
 1. Every ballot is revealed exactly once and unchanged, so the final totals never depend on the
@@ -33,12 +22,17 @@
 ## Other rules
 - A judge's marks are read out from the lowest to the highest, and the board is reordered after
   each. Equal marks, as in `points: 3 1 1`, arrive together.
+- The brief's "everything still to be awarded" is what a rival can still get. The script also notes
+  when the margin exceeds all the unread points added up, which is never earlier.
 - A rival can still get the top mark from each unread ballot, and from the one that's being read
   unless it has had its mark from that judge.
 - A lead that a rival could only equal is still open, even if the tie rule would favor the leader.
   So a final tie on points is decided only at the end.
 - The tie rule sees only the marks that have been read out. It also orders the opening board, where
   all have 0. Entries that share a place are listed in the order that they performed.
+- A late decision comes before lead changes, which only choose among the orders that have it.
+- A jury of hundreds needs the latest decision, but not the most lead changes. The search has a
+  fixed amount of work to spend on those, and the times in README.md are fast enough.
 - A lead change is a whole ballot, after the first, that puts an entry in first place or a share of
   it that wasn't there before.
 - The animation names the winner only after the last mark, even if the result was decided sooner. A
@@ -53,4 +47,5 @@
 - An output may not be the contest file or the other output, and that includes a printed script that
   is redirected there. Otherwise it replaces what's there.
 - The animation is saved first, so it may be new even though the exit code is 3, or 2 if only saving
-  it showed that both outputs lead to one file.
+  it showed that both outputs lead to one file. Just when it's saved and the script then isn't saved
+  or printed, a line after the error says that an older script may not match it.
