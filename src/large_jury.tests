@@ -77,20 +77,18 @@ pub fn most_open_frames(contest: Contest) -> Int {
 
 // `points` is from before the ballot in `slot`, whose `marks` have been read up to `last_mark`.
 fn is_open(contest: Contest, points: [Int], slot: Int, marks: [Mark], last_mark: Mark) -> Bool {
-  top = Int(marks.max() else panic("a ballot has marks"))
-  var now = copy points, at_best = List<Int>()
-  for entry, mark in marks {
-    is_heard = 0 < mark <= last_mark
-    if is_heard { now[entry] += mark }
-    chances = contest.ballots.size - slot - Int(is_heard or last_mark == top)
-    at_best.push(now[entry] + chances * top)
-  }
-
-  for has in now {
-    if at_best.count(best => best < has) == now.size - 1 { return false }
-  }
-
-  true
+  is_heard = marks.map(mark => 0 < mark <= last_mark)
+  none_heard = marks.map(_ => false)
+  later = contest.ballots.size - slot - 1
+  entries = List.filled_by(marks.size, entry => Int(entry))
+  entries.all(entry => {
+    entries.any(rival => {
+      if rival == entry { return false }
+      now = samples.worst_swing(marks, is_heard, entry, rival)
+      each_later = samples.worst_swing(marks, none_heard, entry, rival)
+      points[entry] - points[rival] + now + later * each_later <= 0
+    })
+  })
 }
 
 test "on a small jury, the model agrees with trying every order" (sample: Sample) {

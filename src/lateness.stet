@@ -9,9 +9,9 @@ pub spec fn is_allowed(contest: Contest, order: [Ballot]) -> Bool {
   is_permutation(order, contest.ballots) and lineup.keeps_fixed_slots(order)
 }
 
-pub spec fn is_always_clinched(contest: Contest, slot: Int, mark: Int, winner: Int) -> Bool {
+pub spec fn is_always_decided(contest: Contest, slot: Int, mark: Int, winner: Int) -> Bool {
   every order: List<Ballot> {
-    if is_allowed(contest, order) { scene(contest, order, slot, mark).is_clinched_by(winner) }
+    if is_allowed(contest, order) { scene(contest, order, slot, mark).is_safe_for(winner) }
   }
 }
 
@@ -21,7 +21,7 @@ pub fn is_latest(contest: Contest, played: Show) -> Bool {
     every slot, turn in played.turns {
       every step, frame in turn.frames {
         if frame.uncatchable is some(winner) and is_open_before(played, slot, step) {
-          is_always_clinched(contest, slot, frame.mark, winner)
+          is_always_decided(contest, slot, frame.mark, winner)
         }
       }
     }
@@ -47,7 +47,7 @@ pub spec fn is_open_before(played: Show, slot: Int, step: Int) -> Bool {
 
 fn is_clinched_in_any_order(contest: Contest, slot: Size, mark: Mark, winner: Size) -> Bool {
   require slot < contest.ballots.size, winner < contest.entries.size
-  claim if result { is_always_clinched(contest, slot, mark, winner) }
+  claim if result { is_always_decided(contest, slot, mark, winner) }
 
   for rival in 0..contest.entries.size {
     if rival != winner and not is_beaten_in_any_order(contest, Duel { winner, rival, slot }, mark) {

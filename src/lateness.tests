@@ -34,8 +34,8 @@ test "the search's order passes when the judges all differ" (
   size: u8,
   scale: samples.Scale,
 ) {
-  contest = samples.random_contest(seed, 4 + Int(size) % 5, 24 + Int(size) / 8, scale.marks, [
-    :shared_place,
-  ])
+  (entries, judges) = (4 + Int(size) % 5, 24 + Int(size) / 8)
+  marks = scale.marks.first_items(entries)
+  contest = samples.random_contest(seed, entries, judges, marks, [:shared_place])
   expect is_latest(contest, show.play(contest, search.choose_order(contest, work_budget: 20_000)))
 }

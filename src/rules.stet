@@ -96,19 +96,19 @@ pub spec fn Scene.is_clinched_by(self, leader: Int) -> Bool {
     and every rival in 0..@entry_count { rival == leader or @best_case(rival) < @points(leader) }
 }
 
-// For all that the audience has heard, the judges could have cast `other`. Its unread marks can be
-// anything up to the top mark, which covers every sound ballot and many spoiled ones.
+// For all that the audience has heard, the judges could have cast `other`. Each of its ballots is
+// sound, since it gives the same marks as the real one, but the unread ones can go to any entries.
 pub spec fn Scene.could_be(self, other: [Ballot]) -> Bool {
-  0 <= @slot < @ballots.size and other.size == @ballots.size and every entry in 0..@entry_count {
-    (every ballot in other { mark_for(ballot, entry) <= @top_mark })
-      and (every slot in 0..@slot {
-        mark_for(other[slot], entry) == mark_for(@ballots[slot], entry)
-      })
-      and Scene { ..self, ballots: other }.heard_in_turn(entry) == @heard_in_turn(entry)
-  }
+  0 <= @slot < @ballots.size
+    and other.size == @ballots.size
+    and (every slot, ballot in other { is_permutation(ballot.marks, @ballots[slot].marks) })
+    and (every slot in 0..@slot { other[slot].marks == @ballots[slot].marks })
+    and every entry in 0..@entry_count {
+      Scene { ..self, ballots: other }.heard_in_turn(entry) == @heard_in_turn(entry)
+    }
 }
 
-// No way of casting the unread marks would overturn the lead, or even draw level with it.
+// No way of casting the unread marks would let a rival pass the entry, or even draw level with it.
 pub spec fn Scene.is_safe_for(self, leader: Int) -> Bool {
   every other: List<Ballot> {
     if @could_be(other) { wins_outright(@entry_count, other, leader) }

@@ -10,6 +10,7 @@ pub table Scale | marks: List<Mark> {
   top_heavy     | [4, 1, 1]
   twin_top      | [3, 3, 1]
   spread        | [9, 5, 2, 1]
+  ranking       | [6, 4, 3, 3, 2]
 }
 
 pub table Rule | steps: List<TieBreak> {
@@ -113,23 +114,36 @@ pub fn model_board(contest: Contest, awards: [Award]) -> List<(Int, Int, Int)> {
     .sorted()
 }
 
-// Gives each rival in turn the top mark of every ballot that could still have it, and returns the
-// entry that would beat them all even so.
-pub fn model_winner(contest: Contest, awards: [Award]) -> Int? {
-  top = Int(contest.scale.max() else panic("a scale has a mark"))
-  entries = List.filled_by(contest.entries.size, entry => Int(entry))
-  best_cases = entries.map(entry => {
-    var points = model_points(awards, entry)
-    for slot in 0..contest.ballots.size {
-      is_spent = awards.any(it => it.slot == slot and (it.mark == top or it.entry == entry))
-      if not is_spent { points += top }
-    }
+// Casts what's unread of a ballot to help `rival` most against `entry`, and returns what `entry`
+// would then gain on it. `is_heard` says which of the ballot's `marks` have been read out.
+pub fn worst_swing(marks: [Mark], is_heard: [Bool], entry: Int, rival: Int) -> Int {
+  var unread = List<Mark>()
+  for other, mark in marks {
+    if not is_heard[other] { unread.push(mark) }
+  }
 
-    points
-  })
+  unread.sort()
+  to_rival = if is_heard[rival] { marks[rival] } else { unread.remove(unread.size - 1) }
+  to_entry = if is_heard[entry] { marks[entry] } else { unread[0] }
+  Int(to_entry) - to_rival
+}
 
+// Returns the entry that would beat every rival, however the marks that aren't in `awards` were
+// cast. `ballots` are in the order that they're revealed.
+pub fn model_winner(ballots: [Ballot], awards: [Award]) -> Int? {
+  var is_heard = ballots.map(ballot => ballot.marks.map(_ => false))
+  for award in awards { is_heard[award.slot][award.entry] = true }
+  entries = List.filled_by(ballots[0].marks.size, entry => Int(entry))
   entries.first_where(entry => {
-    entries.all(rival => rival == entry or best_cases[rival] < model_points(awards, entry))
+    entries.all(rival => {
+      if rival == entry { return true }
+      var lead = 0
+      for slot, ballot in ballots {
+        lead += worst_swing(ballot.marks, is_heard[slot], entry, rival)
+      }
+
+      lead > 0
+    })
   })
 }
 
@@ -140,7 +154,7 @@ pub fn model_suspense(contest: Contest, order: [Size]) -> (Int, Int, Int) {
   var open_frames = 0, lead_changes = 0, gaps = 0, leaders = List<Int>()
   for slot in 0..ballots.size {
     open_frames += contest.scale.count(mark => {
-      model_winner(contest, awards_until(ballots, slot, mark)) is none
+      model_winner(ballots, awards_until(ballots, slot, mark)) is none
     })
 
     rows = model_board(contest, awards_until(ballots, slot, Int.max_value()))

@@ -108,11 +108,12 @@ test "the script reads out every mark once, and is marked just when the model ha
 
     if lines[index + 1].contains("DECIDED") {
       is_marked = true
-      winner = samples.model_winner(contest, heard) else panic("it was marked too soon")
-      expect lines[index + 2].contains("[Entry {winner} has {samples.model_points(heard, winner)},")
+      winner = samples.model_winner(ballots, heard) else panic("it was marked too soon")
+      has = lines[index + 2].cut_text(" and is bound").0.cut(',').0.trim()
+      expect has == "[Entry {winner} has {samples.model_points(heard, winner)}"
     }
 
-    expect is_marked == (samples.model_winner(contest, heard) is not none)
+    expect is_marked == (samples.model_winner(ballots, heard) is not none)
   }
 
   expect heard.sorted_by(award => (award.slot, award.entry))
@@ -223,8 +224,7 @@ test "the script says that a rival could catch up just if some ballots would do 
       possible.any(marks => points + left * marks[rival] >= lead + left * marks[leader])
     })
 
-    is_decided = samples.model_winner(contest, heard) is not none
-    expect turn.contains("Nobody can catch up") == (chasers.is_empty() and not is_decided)
+    expect not turn.contains("Nobody can catch up")
     expect turn.contains("could catch up") != chasers.is_empty()
     if chasers.size > 3 {
       expect turn.contains("each, {chasers.size} entries could catch up")
@@ -232,4 +232,64 @@ test "the script says that a rival could catch up just if some ballots would do 
       expect turn.contains("each, {contest.names(chasers.map(row => Size(row.1)))} could catch up")
     }
   }
+}
+
+// Tries every sound ballot that agrees with `heard`, for every judge. Returns the entry that beats
+// each rival whichever are cast, the least that it can end with, and the most that another can.
+fn certain_winner(contest: Contest, heard: [samples.Award]) -> (Int, Int, Int)? {
+  possible = sound_ballots(contest)
+  choices = List.filled_by(contest.ballots.size, slot => {
+    said = heard.filter(award => award.slot == slot)
+    possible.filter(marks => said.all(award => marks[award.entry] == award.mark))
+  })
+
+  entries = List.filled_by(contest.entries.size, entry => Int(entry))
+  winner = try entries.first_where(entry => {
+    entries.all(rival => rival == entry or least(choices, it => Int(it[entry]) - it[rival]) > 0)
+  })
+
+  finishes = entries.filter(it => it != winner).map(rival => -least(choices, it => -Int(it[rival])))
+  (winner, least(choices, it => Int(it[winner])), finishes.max() else panic("there are rivals"))
+}
+
+// The least that a sum over the judges can be, since each chooses a ballot without the others.
+fn least(choices: [List<List<contest.Mark>>], term: fn([contest.Mark]) -> Int) -> Int {
+  choices.sum(ballots => ballots.map(marks => term(marks)).min() else panic("one ballot is real"))
+}
+
+test "the script says DECIDED at the very mark that makes the winner certain" (sample: Sample) {
+  contest = sample.contest()
+  text = script_for(contest)
+  var slot = -1, heard = List<samples.Award>()
+  for cue_and_notes in text.split_text("  0:").list()[1..] {
+    lines = cue_and_notes.lines().map(line => line.trim())
+    (seconds, words) = (lines[0][..2], lines[0][2..].trim())
+    if words.starts_with("JUDGE") { slot += 1 }
+    if words.contains(" to Entry ") { heard.append(samples.awards_in_cue(slot, words)) }
+
+    notes = if certain_winner(contest, heard) is some((winner, at_least, at_most)) {
+      has = samples.model_points(heard, winner)
+      (reason, more) = if at_least > has {
+        (
+          "No way of casting the unread marks can change the winner",
+          " and is bound to reach {at_least}",
+        )
+      } else {
+        ("The lead now exceeds everything that a rival can still be awarded", "")
+      }
+
+      "[*** DECIDED *** {reason}.]\n[Entry {winner} has {has}{more}, and nobody else can pass {at_most}."
+    } else if words.starts_with("THE WINNER") {
+      "[*** DECIDED *** only now, by the tie rule.]"
+    } else {
+      expect not cue_and_notes.contains("DECIDED")
+      continue
+    }
+
+    expect lines[1..].join("\n").starts_with(notes)
+    expect text.contains("the result is open until 0:{seconds}.")
+    return
+  }
+
+  panic("the script has no finale")
 }

@@ -27,11 +27,11 @@ pub spec fn is_whole_board(contest: Contest, rows: [Row]) -> Bool {
     and rows.sorted((a, b) => a.points > b.points)
 }
 
-// The frame calls an entry uncatchable just if it has clinched the contest.
+// The frame calls an entry uncatchable just if it would win however the unread marks were cast.
 pub spec fn is_called_right(now: Scene, uncatchable: Size?) -> Bool {
   match uncatchable {
-    some(winner) => now.is_clinched_by(winner)
-    none => every entry in 0..now.entry_count { not now.is_clinched_by(entry) }
+    some(winner) => now.is_safe_for(winner)
+    none => every entry in 0..now.entry_count { not now.is_safe_for(entry) }
   }
 }
 
@@ -90,7 +90,7 @@ fn frame(contest: Contest, slot: Size, mark: Mark) -> Frame {
   claim now.is_shown_by(result.rows)
   claim is_called_right(now, result.uncatchable)
   claim if result.uncatchable is some(winner) {
-    now.is_safe_for(winner) and rules.wins_outright(contest.entries.size, contest.ballots, winner)
+    rules.wins_outright(contest.entries.size, contest.ballots, winner)
   }
 
   cards = List.filled_by(contest.entries.size, entry => card(contest, slot, mark, entry))
@@ -165,23 +165,14 @@ pub fn play(contest: Contest, order: [Size]) -> Show {
   // The last frame has the contest's totals, whatever the order.
   claim every row in result.ending().rows { row.points == total(contest.ballots, row.entry) }
 
-  // A frame calls an entry uncatchable just if its lead exceeds what any rival can still get.
+  // A frame calls an entry uncatchable just if it would win however the unread marks were cast.
   claim every slot, it in result.turns {
     every shown in it.frames {
       is_called_right(scene(contest, revealed, slot, shown.mark), shown.uncatchable)
     }
   }
 
-  // That entry would win however the unread marks were cast, and so it does win, without needing
-  // the tie rule.
-  claim every slot, it in result.turns {
-    every shown in it.frames {
-      if shown.uncatchable is some(winner) {
-        scene(contest, revealed, slot, shown.mark).is_safe_for(winner)
-      }
-    }
-  }
-
+  // That entry does win, without needing the tie rule.
   claim every it in result.turns {
     every shown in it.frames {
       if shown.uncatchable is some(winner) {

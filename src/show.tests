@@ -18,7 +18,7 @@ test "every frame matches the model" (sample: Sample) {
       awards = samples.awards_until(ballots, slot, it.mark)
       expect it.rows.map(row => (row.place, Int(row.entry), row.points))
         == samples.model_board(contest, awards)
-      expect it.uncatchable.map(entry => Int(entry)) == samples.model_winner(contest, awards)
+      expect it.uncatchable.map(entry => Int(entry)) == samples.model_winner(ballots, awards)
     }
   }
 }
