@@ -1,13 +1,7 @@
 # Notes
 
 ## Open questions
-- **Do the points that the leader is bound to get count toward its lead?** If every ballot gives
-  every entry a mark, as with two entries and `points: 2 1`, the result can be certain before the
-  margin exceeds what a rival can still get. The brief speaks only of the margin, so they don't
-  count, and "open" in rule 6 means "before the DECIDED mark". Only the script's note on who could
-  catch up counts them. If they counted everywhere, DECIDED would come a judge or more sooner in
-  about 1 in 7 random contests in which 9 judges rank 4 entries, and in 1 in 10 another order would
-  keep the result in real doubt for longer.
+None.
 
 ## Rules that must always hold
 1. Every ballot is revealed exactly once and unchanged, so the final totals never depend on the
@@ -16,8 +10,10 @@
 3. On every frame, the board is in order of points, and ties follow the organizer's stated rule.
 4. A judge whose slot is fixed is revealed in that slot.
 5. A spoiled ballot is never counted, repaired or skipped: the host is told, and nothing is made.
-6. No other order of the judges would have kept the result open longer.
+6. No other order that keeps the fixed slots would leave the winner in doubt for longer.
 7. The animation and the host's script tell the same story at the same times.
+8. The script says DECIDED at the very mark that makes the winner certain, never sooner and never
+   later.
 
 ## Other rules
 - A judge's marks are read out from the lowest to the highest, and the board is reordered after
@@ -26,8 +22,12 @@
   when the margin exceeds all the unread points added up, which is never earlier.
 - A rival can still get the top mark from each unread ballot, and from the one that's being read
   unless it has had its mark from that judge.
-- A lead that a rival could only equal is still open, even if the tie rule would favor the leader.
-  So a final tie on points is decided only at the end.
+- Where every ballot marks every entry, an entry is sure of the lowest mark from each ballot not yet
+  begun, and of the lowest unread mark of the one that's being read, unless that has named it. The
+  board shows only the points that have been read out, so the certain winner may be behind on it.
+- If the winner is bound to get more points, the DECIDED notes say what it's bound to reach.
+- If a rival could still draw level, the result is open, even if the tie rule would go against that
+  rival. So a final tie on points is decided only at the end.
 - The tie rule sees only the marks that have been read out. It also orders the opening board, where
   all have 0. Entries that share a place are listed in the order that they performed.
 - A late decision comes before lead changes, which only choose among the orders that have it.

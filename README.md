@@ -7,7 +7,8 @@ can. It saves an animated SVG of the points flying in, and a private script for 
     ./scoreboard examples/village.txt --svg show.svg --script host.txt
 
 Open show.svg in a browser, full screen. It plays at once, and reloading starts it again. The script
-has a time for each cue, and marks **DECIDED** where the leader can no longer be caught. Without
+has a time for each cue, and says **DECIDED** at the first mark after which one entry would end with
+more points than every other, however the unread marks were cast on sound ballots. Without
 `--script` it's printed. `--pace 3s` gives the host longer for each mark than the usual 2s.
 
 The exit code is 1 if the contest file has mistakes, which are listed by line, 2 for a wrong option
@@ -74,9 +75,8 @@ accepted.
   total.
 - The opening board and every frame have each entry once, with the points that have been read out so
   far. The order and the places follow those points and the organizer's tie rule.
-- An entry that a frame calls uncatchable would end with more points than every other, however the
-  unread marks had been cast.
-- A frame calls it that just if its lead exceeds what any rival can still get.
+- A frame calls an entry uncatchable just if it would end with more points than every other, however
+  the unread marks had been cast on sound ballots. So that's never too soon, and never too late.
 
 It's proved that the script and the SVG are given the same frames and the same timetable. The proofs
 stop there: what they print and draw is only tested.
@@ -90,9 +90,9 @@ stop there: what they print and draw is only tested.
 **Only tested,** against slow models on generated contests:
 - Among the orders with the latest decision, a small jury gets the most lead changes and then the
   closest race. That's compared with every order for up to 6 judges.
-- The script reads out each mark once, names the right leader for the right reason, and is marked
-  DECIDED on the first frame that has an uncatchable entry. It says that a rival could catch up just
-  if some ballots would do it.
+- The script reads out each mark once, and names the right leader for the right reason. Its DECIDED
+  notes and its "open until" are at the very mark that makes the winner certain, with the right
+  figures. It says that a rival could catch up just if some ballots would do it.
 - The SVG shows what the frames hold, has each of the script's cues at its time, and names the
   winner only after the last mark. The tests play it from its markup, with up to 5 entries.
 

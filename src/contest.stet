@@ -21,8 +21,9 @@ pub table TieBreak | words: Str        | is_final: Bool | meaning: Str {
 
 pub data Contest {
   title: Text,
-  entries: List<Text>,  // In the order that they performed.
-  scale: List<Mark>,    // The different marks that a ballot gives, lowest first.
+  entries: List<Text>,      // In the order that they performed.
+  scale: List<Mark>,        // The different marks that a ballot gives, lowest first.
+  marks_every_entry: Bool,  // Whether a ballot has as many marks as there are entries.
   tie_rule: List<TieBreak>,
   ballots: List<Ballot>,
 }
@@ -32,6 +33,7 @@ pub data Contest {
     and ballots.all(ballot => {
       ballot.marks.size == entries.size and ballot.marks.all(mark => mark <= scale[scale.size - 1])
     })
+    and ballots.all(ballot => ballot.marks.has(0) != marks_every_entry)
     and is_scale_of(scale, ballots)
 
 // A show reads out the scale's marks in order. It would skip any other mark, and have no entry to
@@ -47,10 +49,14 @@ fn is_scale_of(scale: [Mark], ballots: [Ballot]) -> Bool {
 // The most that one ballot gives one entry.
 pub fn Contest.top_mark(self) -> Mark { @scale[@scale.size - 1] }
 
-// The least that one ballot gives one entry. It's 0 unless the judges mark every entry.
-pub fn Contest.bottom_mark(self) -> Mark {
-  @ballots[0].marks.min() else panic("a contest has entries")
+// The least that a ballot can give an entry that it hasn't named, once it's been read up to `mark`.
+// It's 0 unless the judges mark every entry.
+pub fn Contest.lowest_unread(self, mark: Mark) -> Mark {
+  if @marks_every_entry { @scale.first_where(it => it > mark) else 0 } else { 0 }
 }
+
+// The least that one ballot gives one entry.
+pub fn Contest.bottom_mark(self) -> Mark { @lowest_unread(0) }
 
 pub fn Contest.describe_tie_rule(self) -> Text {
   @tie_rule.map(step => step.meaning).join(", then ")

@@ -114,6 +114,7 @@ pub fn parse(source: Str) -> Contest {
     title: title?.text else panic("a missing title was reported"),
     entries: draft.entries.map(entry => entry.text),
     scale,
+    marks_every_entry: marks.size == draft.entries.size,
     tie_rule,
     ballots,
   }

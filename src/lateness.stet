@@ -50,9 +50,26 @@ fn is_clinched_in_any_order(contest: Contest, slot: Size, mark: Mark, winner: Si
   claim if result { is_always_decided(contest, slot, mark, winner) }
 
   for rival in 0..contest.entries.size {
+    invariant every order: List<Ballot> {
+      if is_allowed(contest, order) {
+        every beaten in 0..rival {
+          beaten == winner
+            or scene(contest, order, slot, mark).best_case(beaten)
+              < scene(contest, order, slot, mark).worst_case(winner)
+        }
+      }
+    }
+
     if rival != winner and not is_beaten_in_any_order(contest, Duel { winner, rival, slot }, mark) {
       return false
     }
+  }
+
+  prove every order: List<Ballot> {
+    if is_allowed(contest, order) { scene(contest, order, slot, mark).is_safe_for(winner) }
+  } by {
+    rules.clinched_just_if_safe(contest, order, slot, mark, winner)
+    prove scene(contest, order, slot, mark).is_clinched_by(winner)
   }
 
   true
@@ -83,27 +100,27 @@ fn is_beaten_in_any_order(contest: Contest, duel: Duel, mark: Mark) -> Bool {
     every order: List<Ballot> {
       if is_allowed(contest, order) {
         scene(contest, order, duel.slot, mark).best_case(duel.rival)
-          < scene(contest, order, duel.slot, mark).points(duel.winner)
+          < scene(contest, order, duel.slot, mark).worst_case(duel.winner)
       }
     }
   }
 
-  top = contest.top_mark()
+  (lowest, top) = (contest.lowest_unread(mark), contest.top_mark())
   par = tightest_par(contest, duel)
   least_lead = duel.slot * par + contest.ballots.sum(ballot => duel.least_change(ballot, par))
-  still_to_come = (contest.ballots.size - duel.slot - 1) * top
+  still_to_come = (contest.ballots.size - duel.slot - 1) * (top - contest.bottom_mark())
   is_held = contest.ballots.any(ballot => ballot.fixed_slot == duel.slot)
   is_beaten = contest.ballots.all(ballot => {
     may_speak = if is_held { ballot.fixed_slot == duel.slot } else { ballot.fixed_slot is none }
     not may_speak
-      or least_lead - duel.least_change(ballot, par) + duel.swing_in_turn(ballot, mark, top)
+      or least_lead - duel.least_change(ballot, par) + duel.swing_in_turn(ballot, mark, lowest, top)
         > still_to_come
   })
 
   prove every order: List<Ballot> {
     if is_beaten and is_allowed(contest, order) {
       scene(contest, order, duel.slot, mark).best_case(duel.rival)
-        < scene(contest, order, duel.slot, mark).points(duel.winner)
+        < scene(contest, order, duel.slot, mark).worst_case(duel.winner)
     }
   } by {
     lead_is_at_least(contest, order, duel, par)
@@ -113,12 +130,12 @@ fn is_beaten_in_any_order(contest: Contest, duel: Duel, mark: Mark) -> Bool {
   is_beaten
 }
 
-// What a ballot has added to the lead once it's been read up to `mark`, if the rival gets the top
-// mark where it still can.
-fn Duel.swing_in_turn(self, ballot: Ballot, mark: Mark, top: Mark) -> Int {
+// What a ballot will add to the lead, once it's been read up to `mark`, if the rival gets the top
+// mark where it still can, and the winner only the `lowest` that it's sure of.
+fn Duel.swing_in_turn(self, ballot: Ballot, mark: Mark, lowest: Mark, top: Mark) -> Int {
   to_winner = ballot.marks.get(@winner) else 0
   to_rival = ballot.marks.get(@rival) else 0
-  gained = if to_winner <= mark { to_winner } else { 0 }
+  gained = if 0 < to_winner <= mark { to_winner } else { lowest }
   lost = if 0 < to_rival <= mark { to_rival } else if mark < top { top } else { 0 }
   Int(gained) - lost
 }

@@ -1,7 +1,9 @@
 // The rules of the show, in the terms that the claims use. Nothing here is built, and it calls none
 // of the code that it judges.
+part rules_proofs
+
 import ./board { Row }
-import ./contest { Ballot, Contest, TieBreak }
+import ./contest { Ballot, Contest, Mark, TieBreak }
 import ./ties { Tally }
 
 // A point in the show: the judges before `slot` have finished, and its own judge has read out their
@@ -9,6 +11,9 @@ import ./ties { Tally }
 pub spec data Scene {
   entry_count: Int,
   top_mark: Int,
+  bottom_mark: Int,  // The least that a ballot gives an entry, which may be 0.
+  // The least that this turn's judge can give an entry that they haven't named.
+  lowest_unread: Int,
   tie_rule: [TieBreak],
   ballots: [Ballot],
   slot: Int,
@@ -20,11 +25,18 @@ pub spec fn scene(contest: Contest, ballots: [Ballot], slot: Int, mark: Int) -> 
   Scene {
     entry_count: contest.entries.size,
     top_mark,
+    bottom_mark: least_above(contest, 0),
+    lowest_unread: least_above(contest, mark),
     tie_rule: contest.tie_rule,
     ballots,
     slot,
     mark,
   }
+}
+
+spec fn least_above(contest: Contest, mark: Int) -> Int {
+  if not contest.marks_every_entry { return 0 }
+  contest.scale.first_where(it => it > mark) else 0
 }
 
 pub spec fn mark_for(ballot: Ballot, entry: Int) -> Int { ballot.marks.get(entry) else 0 }
@@ -90,10 +102,18 @@ pub spec fn Scene.best_case(self, entry: Int) -> Int {
   @points(entry) + this_turn + (@ballots.size - @slot - 1) * @top_mark
 }
 
-// The leader's margin over each rival exceeds all that the rival can still be awarded.
-pub spec fn Scene.is_clinched_by(self, leader: Int) -> Bool {
-  0 <= leader < @entry_count
-    and every rival in 0..@entry_count { rival == leader or @best_case(rival) < @points(leader) }
+// What an entry would end with if it got the least that it could from every judge.
+pub spec fn Scene.worst_case(self, entry: Int) -> Int {
+  this_turn = if @heard_in_turn(entry) == 0 { @lowest_unread } else { 0 }
+  @points(entry) + this_turn + (@ballots.size - @slot - 1) * @bottom_mark
+}
+
+// The entry is bound to end with more than any rival can. This is how the code tells that it's
+// safe.
+pub spec fn Scene.is_clinched_by(self, winner: Int) -> Bool {
+  0 <= winner < @entry_count and every rival in 0..@entry_count {
+    rival == winner or @best_case(rival) < @worst_case(winner)
+  }
 }
 
 // For all that the audience has heard, the judges could have cast `other`. Each of its ballots is
@@ -109,31 +129,8 @@ pub spec fn Scene.could_be(self, other: [Ballot]) -> Bool {
 }
 
 // No way of casting the unread marks would let a rival pass the entry, or even draw level with it.
-pub spec fn Scene.is_safe_for(self, leader: Int) -> Bool {
+pub spec fn Scene.is_safe_for(self, winner: Int) -> Bool {
   every other: List<Ballot> {
-    if @could_be(other) { wins_outright(@entry_count, other, leader) }
+    if @could_be(other) { wins_outright(@entry_count, other, winner) }
   }
-}
-
-pub proof fn a_clinch_is_safe(now: Scene, leader: Int) {
-  require now.is_clinched_by(leader)
-  claim now.is_safe_for(leader)
-
-  prove every other: List<Ballot> {
-    if now.could_be(other) { wins_outright(now.entry_count, other, leader) }
-  } by {
-    prove every entry in 0..now.entry_count {
-      now.points(entry) <= total(other, entry) <= now.best_case(entry)
-    } by {
-      total_is_in_reach(now, other, entry)
-    }
-  }
-}
-
-proof fn total_is_in_reach(now: Scene, other: [Ballot], entry: Int) {
-  require now.could_be(other), 0 <= entry < now.entry_count
-  claim now.points(entry) <= total(other, entry) <= now.best_case(entry)
-
-  (earlier, unread) = (other[..now.slot], other[now.slot + 1..])
-  sum_bounds(unread, it => mark_for(it, entry), 0, now.top_mark)
 }

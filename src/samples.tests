@@ -54,7 +54,14 @@ pub fn random_contest(
   var scale = marks.sorted()
   scale.dedup()
   names = List.filled_by(entries, entry => "Entry {entry}")
-  Contest { title: "Sample", entries: names, scale, tie_rule: copy rule, ballots }
+  Contest {
+    title: "Sample",
+    entries: names,
+    scale,
+    marks_every_entry: marks.size == entries,
+    tie_rule: copy rule,
+    ballots,
+  }
 }
 
 // One entry's points from one judge.

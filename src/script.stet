@@ -7,8 +7,8 @@ import ./timeline { Pace, Timeline }
 
 // The frames that the script marks, each as a slot and a step. Each is the first of its kind.
 data Milestones {
-  decided: (Size, Size)?,     // The lead exceeds what any rival can still get.
-  beyond_all: (Size, Size)?,  // It even exceeds all the unread points put together.
+  decided: (Size, Size)?,     // The winner is certain.
+  beyond_all: (Size, Size)?,  // The margin exceeds all the unread points put together.
 }
 
 pub fn write(contest: Contest, played: Show, timeline: Timeline) -> Text {
@@ -96,29 +96,33 @@ fn marks(
 fn decision_note(contest: Contest, frame: Frame, gutter: Gutter) -> Text {
   winner = frame.uncatchable else panic("the result is decided on this frame")
   rivals = frame.rows.filter(row => row.entry != winner).map(row => frame.prospects[row.entry])
-  best_finish = rivals.map(it => it.points + it.within_reach).max() else panic("there are rivals")
-  has = "{contest.entries[winner]} has {frame.prospects[winner].points}"
-  gutter.note("*** DECIDED *** The lead now exceeds everything that a rival can still be awarded.")
+  best_finish = rivals.map(it => it.at_best).max() else panic("there are rivals")
+  own = frame.prospects[winner]
+  (reason, more) = if own.at_worst > own.points {
+    (
+      "No way of casting the unread marks can change the winner",
+      " and is bound to reach {own.at_worst}",
+    )
+  } else {
+    ("The lead now exceeds everything that a rival can still be awarded", "")
+  }
+
+  has = "{contest.entries[winner]} has {own.points}{more}"
+  gutter.note("*** DECIDED *** {reason}.")
     + gutter.note("{has}, and nobody else can pass {best_finish}. You may name the winner.")
 }
 
-// Unlike the DECIDED mark, which goes by the margin, this counts what the leader is bound to get.
+// `frame` ends a turn and is still open, so some rival can catch its leader.
 fn describe_chase(contest: Contest, frame: Frame, ballots_left: Size) -> Text {
-  leader = frame.rows[0]
-  most = ballots_left * contest.top_mark()
-  least = ballots_left * contest.bottom_mark()
-  chasers = frame.rows[1..].filter(row => row.points + most >= leader.points + least)
-  if chasers.is_empty() {
-    return "Nobody can catch up, since {contest.entries[leader.entry]} is bound to get {least} more. The margin alone doesn't show it yet."
-  }
-
+  leader = frame.prospects[frame.rows[0].entry]
+  chasers = frame.rows[1..].filter(row => frame.prospects[row.entry].can_catch(leader))
   who = if chasers.size > 3 {
     "{chasers.size} entries"
   } else {
     contest.names(chasers.map(row => row.entry))
   }
 
-  "Still open: with up to {most} more each, {who} could catch up."
+  "Still open: with up to {ballots_left * contest.top_mark()} more each, {who} could catch up."
 }
 
 fn describe_lead(contest: Contest, frame: Frame) -> Text {

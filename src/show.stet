@@ -46,13 +46,22 @@ fn card(contest: Contest, slot: Size, mark: Mark, entry: Size) -> board.Card {
   spec now = scene(contest, contest.ballots, slot, mark)
   claim result.sum() == now.points(entry)
   claim board.tally(entry, result) == now.tally(entry)
-  claim result.size <= contest.ballots.size
-  claim result.sum() + (contest.ballots.size - result.size) * contest.top_mark()
-    == now.best_case(entry)
 
   given = contest.ballots[slot].marks[entry]
   known = if is_known(given, mark, contest.top_mark()) { slot + 1 } else { slot }
   contest.ballots[..known].map(ballot => ballot.marks[entry])
+}
+
+fn prospect(contest: Contest, slot: Size, mark: Mark, entry: Size, points: Int) -> Prospect {
+  require slot < contest.ballots.size, entry < contest.entries.size
+  spec now = scene(contest, contest.ballots, slot, mark)
+  claim if points == now.points(entry) {
+    result.at_worst == now.worst_case(entry) and result.at_best == now.best_case(entry)
+  }
+
+  later = decision.prospect(contest, points, contest.ballots.size - slot - 1)
+  if is_known(contest.ballots[slot].marks[entry], mark, contest.top_mark()) { return later }
+  later.awaiting(contest.lowest_unread(mark), contest.top_mark())
 }
 
 fn merits(contest: Contest, cards: [board.Card]) -> List<board.Merit> {
@@ -94,26 +103,30 @@ fn frame(contest: Contest, slot: Size, mark: Mark) -> Frame {
   }
 
   cards = List.filled_by(contest.entries.size, entry => card(contest, slot, mark, entry))
-  prospects = cards.map(it => {
-    decision.prospect(board.points(it), contest.ballots.size - it.size, contest.top_mark())
-  })
-
   standings = merits(contest, cards)
   proof merits_follow_the_rule(now, standings)
   rows = board.rank(standings)
+  prove now.is_shown_by(rows)
   top_tie_break =
     board.deciding_step(contest.tie_rule, standings[rows[0].entry], standings[rows[1].entry])
+
+  prospects = List.filled_by(cards.size, entry => {
+    prospect(contest, slot, mark, entry, board.points(cards[entry]))
+  })
+
   uncatchable = decision.uncatchable(prospects)
   prove every entry, it in prospects {
-    it.points == now.points(entry) and it.points + it.within_reach == now.best_case(entry)
+    it.at_worst == now.worst_case(entry) and it.at_best == now.best_case(entry)
   }
 
   prove every entry in 0..contest.entries.size {
     decision.is_out_of_reach(prospects, entry) == now.is_clinched_by(entry)
   }
 
-  if uncatchable is some(winner) {
-    proof rules.a_clinch_is_safe(now, winner)
+  prove every entry in 0..contest.entries.size {
+    now.is_clinched_by(entry) == now.is_safe_for(entry)
+  } by {
+    rules.clinched_just_if_safe(contest, contest.ballots, slot, mark, entry)
   }
 
   prove now.could_be(contest.ballots)

@@ -50,8 +50,8 @@ pub fn standing(contest: Contest, judges: [Size], sums: [Int]) -> Standing {
   if leaders.size > 1 { leaders = break_tie(contest, judges, leaders) }
 
   left = contest.ballots.size - judges.size
-  runner_up = decision.prospect(second, left, contest.top_mark())
-  is_open = runner_up.can_catch(decision.prospect(first, left, contest.top_mark()))
+  runner_up = decision.prospect(contest, second, left)
+  is_open = runner_up.can_catch(decision.prospect(contest, first, left))
   Standing { ballots_read: judges.size, leaders, margin: first - second, is_open }
 }
 
@@ -99,14 +99,14 @@ pub fn open_frames_in_turn(contest: Contest, sums: [Int], slot: Size, judge: Siz
 }
 
 fn is_open_at(contest: Contest, sums: [Int], ballots_begun: Size, judge: Size, mark: Mark) -> Bool {
-  top_mark = contest.top_mark()
+  (lowest_unread, top_mark) = (contest.lowest_unread(mark), contest.top_mark())
   left = contest.ballots.size - ballots_begun
   prospects = List.filled_by(sums.size, entry => {
     given = contest.ballots[judge].marks[entry]
     if show.is_known(given, mark, top_mark) {
-      decision.prospect(sums[entry] + given, left, top_mark)
+      decision.prospect(contest, sums[entry] + given, left)
     } else {
-      decision.prospect(sums[entry], left + 1, top_mark)
+      decision.prospect(contest, sums[entry], left).awaiting(lowest_unread, top_mark)
     }
   })
 
