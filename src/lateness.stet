@@ -69,7 +69,6 @@ fn is_clinched_in_any_order(contest: Contest, slot: Size, mark: Mark, winner: Si
     if is_allowed(contest, order) { scene(contest, order, slot, mark).is_safe_for(winner) }
   } by {
     rules.clinched_just_if_safe(contest, order, slot, mark, winner)
-    prove scene(contest, order, slot, mark).is_clinched_by(winner)
   }
 
   true

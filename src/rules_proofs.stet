@@ -14,7 +14,6 @@ pub proof fn clinched_just_if_safe(
   claim now.is_clinched_by(winner) == now.is_safe_for(winner)
 
   prove every ballot in order { now.is_sound(ballot.marks) } by {
-    prove contest.ballots.has(ballot)
     ballots_are_sound(contest, order, slot, mark, ballot)
   }
 
@@ -28,8 +27,6 @@ pub proof fn clinched_just_if_safe(
     } by {
       a_rival_in_reach_can_catch_up(now, winner, rival)
     }
-  } else {
-    prove now.could_be(order)
   }
 }
 
@@ -100,26 +97,9 @@ proof fn total_is_in_reach(now: Scene, other: [Ballot], entry: Int) {
   require now.is_real(), now.could_be(other), 0 <= entry < now.entry_count
   claim now.worst_case(entry) <= total(other, entry) <= now.best_case(entry)
 
-  prove every slot, ballot in other {
-    now.ballots[slot].marks.any(it => it == mark_for(ballot, entry))
-  } by {
-    prove is_permutation(ballot.marks, now.ballots[slot].marks)
-    prove now.is_sound(now.ballots[slot].marks)
-    prove now.ballots[slot].marks.has(ballot.marks[entry])
-  }
-
-  prove every slot, ballot in other {
-    now.bottom_mark <= mark_for(ballot, entry) <= now.top_mark
-  } by {
-    prove now.is_sound(now.ballots[slot].marks)
-  }
-
   (earlier, unread) = (other[..now.slot], other[now.slot + 1..])
   sum_bounds(unread, it => mark_for(it, entry), now.bottom_mark, now.top_mark)
   prove total(earlier, entry) == total(now.ballots[..now.slot], entry)
-  prove total(other, entry)
-    == total(earlier, entry) + mark_for(other[now.slot], entry) + total(unread, entry)
-  prove now.is_sound(now.ballots[now.slot].marks)
 }
 
 // Gives `mark` to `entry` by trading two marks, if neither has been read out.
@@ -166,13 +146,6 @@ proof fn recasting_does_its_worst(
   claim if is_unread(was[rival], read_to) and read_to < now.top_mark {
     marks[rival] == now.top_mark
   }
-
-  halfway = traded(was, read_to, rival, now.top_mark)
-  prove is_permutation(halfway, was)
-  prove is_permutation(marks, halfway)
-  prove every given in halfway { was.has(given) }
-  prove every given in was { halfway.has(given) }
-  prove is_lowest_unread(halfway, read_to, low)
 }
 
 proof fn a_rival_in_reach_can_catch_up(now: Scene, winner: Int, rival: Int) {
