@@ -12,7 +12,8 @@ more points than every other, however the unread marks were cast on sound ballot
 `--script` it's printed. `--pace 3s` gives the host longer for each mark than the usual 2s.
 
 The exit code is 1 if the contest file has mistakes, which are listed by line, 2 for a wrong option
-or a file that can't be read, and 3 if an output couldn't be written.
+or a file that can't be read, and 3 if an output couldn't be written. If the animation was saved and
+the script then wasn't, a last line warns that an older script may not match it.
 
 ## The contest file
 
@@ -97,5 +98,6 @@ stop there: what they print and draw is only tested.
   winner only after the last mark. The tests play it from its markup, with up to 5 entries.
 
 It's also only tested that the script never ends up in the animation's file, that neither replaces
-the ballots, and that names fit their space. Their widths are checked for the Latin, Greek and
-Cyrillic alphabets in Arial's sizes, so look at the show first if it has another alphabet or font.
+the ballots, that the host is warned of a new animation without its script, and that names fit their
+space. Their widths are checked for the Latin, Greek and Cyrillic alphabets in Arial's sizes, so
+look at the show first if it has another alphabet or font.

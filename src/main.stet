@@ -54,7 +54,8 @@ claim before script.write(contest, played, timeline) {
     and every animation.draw(_, _, times) returned _ { times == timeline }
 }
 
-fn run(options: Options) {
+// Sets `is_animation_new` once that is saved, since a later failure doesn't undo it.
+fn run(options: Options, edit is_animation_new: Bool) {
   claim if contest_file.parse failed _ { fails :spoiled(_) }
 
   source = io.read_text(options.contest.path()) catch e { fail Failure.unusable("{e}") }
@@ -74,6 +75,8 @@ fn run(options: Options) {
     io.save(file.path(), animation.draw(contest, played, timeline)) catch e {
       fail Failure.not_written("the animation wasn't written: {e}")
     }
+
+    is_animation_new = true
 
     // A link to a file that wasn't there before only shows where it leads now.
     refuse_overlaps(options.contest.path(), options.svg, options.script)
@@ -128,12 +131,16 @@ fn main() -> u8 {
   claim after contest_file.parse(_) failed _ { result == 1 and report_problems called }
 
   options = cli.read<Options>("scoreboard") catch e { return cli.report(e) }
-  run(options) catch failure {
-    return match failure {
+  var is_animation_new = false
+  run(options, edit is_animation_new) catch failure {
+    exit_code = match failure {
       :spoiled(problems) => report_problems(problems)
       :unusable(message) => report(2, message)
       :not_written(message) => report(3, message)
     }
+
+    if not is_animation_new { return exit_code }
+    return report(exit_code, "the animation is new, so an older script may not match it")
   }
 
   0

@@ -80,6 +80,43 @@ test "an output that can't be written is reported" with scenarios {
   })
 }
 
+test "the host is warned just if the animation is saved and the script isn't" with scenarios {
+  source = """
+    title: Harvest Songs
+    points: 3 2
+    ties: countback, performed first
+    entry: Ash
+    entry: Birch
+    entry: Cedar
+    judge: North
+    slot: 1
+    3 Ash
+    2 Birch
+    judge: South
+    slot: 2
+    3 Ash
+    2 Birch
+    judge: East
+    slot: 3
+    3 Ash
+    2 Cedar
+    """
+  scenarios.run(main, autostart: false, files: [("contest", source)], () => {
+    expect run_command("contest --svg whole --script host") == CommandResult {}
+
+    error = "scoreboard: the script wasn't written: \"missing/host\": no such file or folder\n"
+    warning = "scoreboard: the animation is new, so an older script may not match it\n"
+    expect run_command("contest --svg show --script missing/host")
+      == CommandResult { exit_code: 3, stderr: error + warning }
+    expect read_file("show") is some(svg) and read_file("whole") == svg
+
+    expect run_command("contest --script missing/host")
+      == CommandResult { exit_code: 3, stderr: error }
+    unsaved = run_command("contest --svg missing/show --script missing/host")
+    expect unsaved.exit_code == 3 and unsaved.stderr.lines().size == 1
+  })
+}
+
 test "a spoiled ballot is reported, and nothing is made" with scenarios {
   with_tool(() => {
     expect run_command("spoiled --svg show --script host") == CommandResult {
