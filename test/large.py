@@ -1,11 +1,31 @@
 #!/usr/bin/env python3
 # Runs large contests through the built program. The SVG has to be well-formed XML, and the script
-# has to read out every ballot once, keep the fixed slots and end with the right totals.
+# has to read out every ballot once, keep the fixed slots, say DECIDED at the right mark and end
+# with the right totals.
 import os
 import random
 import re
 import subprocess
 from xml.etree import ElementTree
+
+
+# Counts the marks up to the one that makes the winner certain, which is all of them for a final tie.
+# Each ballot maps a mark to its entry, and they're in the order that they're revealed.
+def marks_until_certain(entries, ballots):
+    pool = [0] * (len(entries) - len(ballots[0])) + sorted(ballots[0])
+    points, count = dict.fromkeys(entries, 0), 0
+    for slot, ballot in enumerate(ballots):
+        later, unread, unnamed = len(ballots) - slot - 1, pool.copy(), set(entries)
+        for mark, name in sorted(ballot.items()):
+            count += 1
+            points[name] += mark
+            unread.remove(mark)
+            unnamed.remove(name)
+            worst = max(points[it] + later * pool[0] + (unread[0] if it in unnamed else 0) for it in entries)
+            bests = [points[it] + later * pool[-1] + (unread[-1] if it in unnamed else 0) for it in entries]
+            if sum(best >= worst for best in bests) == 1:
+                return count
+    return count
 
 
 # Returns the processor time that the program took, and the slot in which the result was decided.
@@ -45,6 +65,8 @@ def check(entry_count, judge_count, marks, fixed):
     table = re.findall(r"^ +\d+\.  (.*?) +(\d+)$", script, re.MULTILINE)
     assert {name: int(points) for name, points in table} == totals
     assert script.count("DECIDED") == 1
+    marks_read = len(re.findall(r"points? to ", script.split("DECIDED")[0]))
+    assert marks_read == marks_until_certain(entries, [ballot for _, ballot in heard])
     return seconds, script.split("DECIDED")[0].count("  JUDGE ")
 
 
@@ -52,6 +74,10 @@ douze = [12, 10, 8, 7, 6, 5, 4, 3, 2, 1]
 check(26, 18, douze, {"Jury 0": 18, "Jury 1": 5})  # The most free judges that the exact search takes.
 check(40, 200, douze, {"Jury 0": 200, "Jury 1": 5})
 check(5, 19, [4294967295, 4294967294, 1], {"Jury 0": 19, "Jury 1": 5})  # The largest marks.
+
+# The judges rank every entry, so some points are sure.
+check(3, 19, [4294967295, 4294967294, 4294967293], {"Jury 0": 19, "Jury 1": 5})
+check(10, 1000, douze, {"Jury 0": 1000, "Jury 1": 5})
 
 # The size that README.md gives a time for. Choosing the judge who decides the result once took most
 # of half a minute. Fixing the last slots leaves no such choice, which gives a time to compare with
