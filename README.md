@@ -55,7 +55,8 @@ thousand judges. The same file always gives the same show.
 
 With `points: 12 10 8 7 6 5 4 3 2 1`, 26 entries and 40 judges take one or two seconds, and 100
 entries and 1,000 judges three to five. Ties for the lead slow a large jury down: 1,000 judges with
-`points: 1` take 10 to 15 seconds, and up to a minute if 100 entries keep drawing level.
+`points: 1` take 10 to 15 seconds, and up to a minute if 100 entries keep drawing level. If 1,000
+judges each rank all of 100 entries, it takes about 35 seconds.
 
 ## What's proved, and what's tested
 The proofs cover runs that don't crash. src/rules.stet, src/ties.stet and

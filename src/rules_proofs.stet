@@ -41,6 +41,7 @@ spec fn is_lowest_unread(marks: [Mark], read_to: Int, low: Int) -> Bool {
   }
 }
 
+// The scene's top, bottom and lowest unread marks are true of a ballot with these marks.
 spec fn Scene.is_sound(self, marks: [Mark]) -> Bool {
   marks.size == @entry_count
     and @top_mark > 0
@@ -50,6 +51,7 @@ spec fn Scene.is_sound(self, marks: [Mark]) -> Bool {
     and is_lowest_unread(marks, @mark, @lowest_unread)
 }
 
+// The bound is a List's greatest size, since the recast ballots have to fit in one.
 spec fn Scene.is_real(self) -> Bool {
   0 <= @slot < @ballots.size <= 1 << 48
     and @mark >= 0
@@ -66,6 +68,7 @@ proof fn ballots_are_sound(
   require contest.ballots.has(ballot), mark >= 0
   claim scene(contest, order, slot, mark).is_sound(ballot.marks)
 
+  // The scale is the ballot's different marks, in rising order.
   prove contest.scale == ballot.marks.filter(it => it > 0).sorted().deduped()
   prove every given in ballot.marks { given == 0 or contest.scale.has(given) }
   prove every it in contest.scale { it > 0 and ballot.marks.has(it) }
@@ -148,6 +151,7 @@ proof fn recasting_does_its_worst(
   }
 }
 
+// The same ballots can give the rival its best case and the winner its worst.
 proof fn a_rival_in_reach_can_catch_up(now: Scene, winner: Int, rival: Int) {
   require now.is_real(), 0 <= winner < now.entry_count, 0 <= rival < now.entry_count
   require winner != rival, now.best_case(rival) >= now.worst_case(winner)
