@@ -1,7 +1,8 @@
 # Notes
 
 ## Open questions
-None.
+- In a live show, should Forward cut the confetti short? A press completes a movement, but the
+  confetti also "falls to its end". For now it keeps falling, so that a stray click can't spoil it.
 
 ## Rules that must always hold
 1. Every ballot is revealed exactly once and unchanged, so the final totals never depend on the
@@ -11,9 +12,13 @@ None.
 4. A judge whose slot is fixed is revealed in that slot.
 5. A spoiled ballot is never counted, repaired or skipped: the host is told, and nothing is made.
 6. No other order that keeps the fixed slots would leave the winner in doubt for longer.
-7. The animation and the host's script tell the same story at the same times.
+7. The animation and the host's script tell the same story at the same times. In a live show, they
+   agree on every cue's number instead.
 8. The script says DECIDED at the very mark that makes the winner certain, never sooner and never
    later.
+9. A live show never shows anything from a cue that the host hasn't reached, however long they wait.
+10. A cue at rest looks the same however it was reached, so going back and forward never counts a
+    mark twice or loses one.
 
 ## Other rules
 - A judge's marks are read out from the lowest to the highest, and the board is reordered after
@@ -37,6 +42,15 @@ None.
   it that wasn't there before.
 - The animation names the winner only after the last mark, even if the result was decided sooner. A
   viewer that can't animate shows the opening board.
+- `--live` changes neither the order of the judges nor the mark that decides the result. Nothing on
+  the screen hints at DECIDED.
+- A live mark flies at once, with no drumroll. Its row's flash fades as the rows slide, so that
+  nothing changes once they rest. The judge and their marks stay until the next heading or the winner.
+- A press during a movement completes it, and then does its own job. A held key is one press. Keys
+  with Ctrl, Alt or Command are left to the browser, but Shift makes no difference.
+- The winner at rest has no confetti. It falls only when Forward reaches that cue.
+- A live show's address names a cue by digits alone. Any other ending, or none, shows cue 0 and
+  becomes `#0`. Presses add nothing to the browser's history.
 - A saved script can be read only by its owner.
 - A line ends at LF, CR LF, a lone CR or any other of Unicode's line breaks, and so does a comment.
 - Names match whatever their case, spacing and invisible characters. No two entries, or two judges,
