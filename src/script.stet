@@ -3,7 +3,7 @@ import unicode
 import ./contest { Contest }
 import ./show { Frame, Show }
 import ./suspense
-import ./timeline { Pace, Timeline }
+import ./timeline { Cue, Timeline }
 
 // The frames that the script marks, each as a slot and a step. Each is the first of its kind.
 data Milestones {
@@ -12,7 +12,7 @@ data Milestones {
 }
 
 pub fn write(contest: Contest, played: Show, timeline: Timeline) -> Text {
-  gutter = Gutter(timeline.pace)
+  gutter = Gutter(timeline)
   all_points = played.ending().points_awarded()
   milestones = Milestones {
     decided: first_frame(played, it => it.uncatchable is not none),
@@ -27,8 +27,8 @@ pub fn write(contest: Contest, played: Show, timeline: Timeline) -> Text {
 
     fixed = if turn.ballot.fixed_slot is none { "" } else { " (fixed slot)" }
     heading = "JUDGE {slot + 1} OF {played.turns.size}: {turn.ballot.judge}{fixed}"
-    turns.add("\n" + gutter.cue(timeline.turn_start(slot), heading))
-    turns.add(marks(contest, played, timeline, gutter, milestones, slot))
+    turns.add("\n" + gutter.cue(:judge(slot), heading))
+    turns.add(marks(contest, played, gutter, milestones, slot))
     if slot < played.turns.size - 1 {
       label = if is_lead_change { "NEW LEADER" } else { "In the lead" }
       turns.add(gutter.uncued("{label}: {describe_lead(contest, turn.ending())}"))
@@ -38,21 +38,17 @@ pub fn write(contest: Contest, played: Show, timeline: Timeline) -> Text {
     }
   }
 
-  decided_at = if milestones.decided is some((slot, step)) {
-    timeline.launch(slot, step)
-  } else {
-    timeline.finale()
-  }
+  decided = if milestones.decided is some((slot, step)) { Cue.mark(slot, step) } else { Cue.winner }
 
   """
     PRIVATE: THE HOST'S SCRIPT GIVES AWAY THE RESULT
 
     {contest.title}
     Ties: {contest.describe_tie_rule()}.
-    The lead changes {lead_changes.with_noun("time", "times")}, and the result is open until {gutter.clock(decided_at)}.
+    The lead changes {lead_changes.with_noun("time", "times")}, and the result is open until {gutter.label(decided)}.
     Times count from the start of the animation. Notes in brackets are for you alone.
     {turns}
-    {result(contest, played.ending(), timeline, gutter)}
+    {result(contest, played.ending(), gutter)}
     """
 }
 
@@ -68,7 +64,6 @@ fn first_frame(played: Show, is_wanted: fn(Frame) -> Bool) -> (Size, Size)? {
 fn marks(
   contest: Contest,
   played: Show,
-  timeline: Timeline,
   gutter: Gutter,
   milestones: Milestones,
   slot: Size,
@@ -77,7 +72,7 @@ fn marks(
   var text = ""
   for step, frame in turn.frames {
     to = contest.names(turn.ballot.entries_given(frame.mark))
-    text.add(gutter.cue(timeline.launch(slot, step), "  {points(frame.mark)} to {to}"))
+    text.add(gutter.cue(:mark(slot, step), "  {points(frame.mark)} to {to}"))
     if milestones.decided == (slot, step) { text.add(decision_note(contest, frame, gutter)) }
 
     left = played.ending().points_awarded() - frame.points_awarded()
@@ -137,9 +132,9 @@ fn describe_lead(contest: Contest, frame: Frame) -> Text {
   }
 }
 
-fn result(contest: Contest, ending: Frame, timeline: Timeline, gutter: Gutter) -> Text {
+fn result(contest: Contest, ending: Frame, gutter: Gutter) -> Text {
   label = if ending.leaders().size > 1 { "THE WINNERS" } else { "THE WINNER" }
-  var text = gutter.cue(timeline.finale(), "{label}: {describe_lead(contest, ending)}")
+  var text = gutter.cue(:winner, "{label}: {describe_lead(contest, ending)}")
   if ending.uncatchable is none {
     text.add(gutter.note("*** DECIDED *** only now, by the tie rule."))
   }
@@ -157,13 +152,14 @@ fn result(contest: Contest, ending: Frame, timeline: Timeline, gutter: Gutter) -
 fn points(count: Int) -> Text { count.with_noun("point", "points") }
 
 // The column of times down the left of the script.
-data Gutter { decimals: Size }
+data Gutter { timeline: Timeline, decimals: Size }
 
 // Every cue is at a multiple of the pace, so it needs no more decimals than the pace does. The
 // animation keeps time to the millisecond, which takes three.
-fn Gutter.new(pace: Pace) -> Gutter {
+fn Gutter.new(timeline: Timeline) -> Gutter {
+  pace = timeline.pace
   decimals = [1s, 100ms, 10ms].find_where(unit => pace.micros() % unit.micros() == 0) else 3
-  Gutter { decimals }
+  Gutter { timeline, decimals }
 }
 
 fn Gutter.clock(self, time: Duration) -> Text {
@@ -175,9 +171,9 @@ fn Gutter.clock(self, time: Duration) -> Text {
 // It has room for the times up to 999 minutes.
 fn Gutter.width(self) -> Size { @clock(999m).size }
 
-fn Gutter.cue(self, time: Duration, text: Str) -> Text {
-  "{@clock(time).pad_start(@width())}  {text}\n"
-}
+fn Gutter.label(self, cue: Cue) -> Text { @clock(@timeline.start(cue)) }
+
+fn Gutter.cue(self, cue: Cue, text: Str) -> Text { "{@label(cue).pad_start(@width())}  {text}\n" }
 
 fn Gutter.uncued(self, text: Str) -> Text { "{" ".repeat(@width())}  {text}\n" }
 

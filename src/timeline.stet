@@ -5,6 +5,9 @@ pub type Pace = Duration where 100ms <= it <= 60s, "must be from 100ms to 60s"
 
 pub data Timeline { pace: Pace, marks_per_turn: Size, turn_count: Size }
 
+// A line of the script that the screen follows, or else the opening board.
+pub type Cue = opening | judge(slot: Size) | mark(slot: Size, step: Size) | winner
+
 // The pauses, as multiples of the pace.
 const welcome = 2
 const introduction = 2
@@ -33,6 +36,15 @@ pub fn Timeline.slide(self) -> Duration { min(@pace * 35 / 100, 800ms) }
 
 // When the winner is announced.
 pub fn Timeline.finale(self) -> Duration { @turn_start(@turn_count) }
+
+pub fn Timeline.start(self, cue: Cue) -> Duration {
+  match cue {
+    :opening => 0s
+    :judge(slot) => @turn_start(slot)
+    :mark(slot, step) => @launch(slot, step)
+    :winner => @finale()
+  }
+}
 
 test "the board is at rest before the next mark, the next judge and the winner" (pace: Pace) {
   timeline = Timeline { pace, marks_per_turn: 3, turn_count: 2 }
