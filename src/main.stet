@@ -1,4 +1,4 @@
-// scoreboard CONTEST [--svg FILE] [--script FILE] [--pace TIME]
+// scoreboard CONTEST [--svg FILE] [--script FILE] [--pace TIME] [--live]
 //
 // Exits with 1 if the contest file has mistakes, with 2 if the command line is wrong or the file
 // can't be read, and with 3 if an output couldn't be written.
@@ -19,6 +19,7 @@ data Options {
   svg: cli.File?,     // save the animation here
   script: cli.File?,  // save the host's private script here, and don't print it
   pace: Pace = 2s,    // the time to read out one mark
+  live: Bool,         // wait for the host's press at each cue
 }
 
 Options is cli.Cli { contest as "CONTEST", pace as "--pace TIME" }
@@ -69,6 +70,7 @@ fn run(options: Options, edit is_animation_new: Bool) {
     pace: options.pace,
     marks_per_turn: contest.scale.size,
     turn_count: played.turns.size,
+    is_live: options.live,
   }
 
   if options.svg is some(file) {

@@ -39,14 +39,19 @@ pub fn write(contest: Contest, played: Show, timeline: Timeline) -> Text {
   }
 
   decided = if milestones.decided is some((slot, step)) { Cue.mark(slot, step) } else { Cue.winner }
+  (open_until, advice) = if timeline.is_live {
+    ("cue {gutter.label(decided)}", "Press Space once at each number, or Left to go back")
+  } else {
+    (gutter.label(decided), "Times count from the start of the animation")
+  }
 
   """
     PRIVATE: THE HOST'S SCRIPT GIVES AWAY THE RESULT
 
     {contest.title}
     Ties: {contest.describe_tie_rule()}.
-    The lead changes {lead_changes.with_noun("time", "times")}, and the result is open until {gutter.label(decided)}.
-    Times count from the start of the animation. Notes in brackets are for you alone.
+    The lead changes {lead_changes.with_noun("time", "times")}, and the result is open until {open_until}.
+    {advice}. Notes in brackets are for you alone.
     {turns}
     {result(contest, played.ending(), gutter)}
     """
@@ -151,7 +156,7 @@ fn result(contest: Contest, ending: Frame, gutter: Gutter) -> Text {
 
 fn points(count: Int) -> Text { count.with_noun("point", "points") }
 
-// The column of times down the left of the script.
+// The column down the left of the script, which has each cue's time, or its number if it's live.
 data Gutter { timeline: Timeline, decimals: Size }
 
 // Every cue is at a multiple of the pace, so it needs no more decimals than the pace does. The
@@ -168,10 +173,14 @@ fn Gutter.clock(self, time: Duration) -> Text {
   "{whole}.{(time.ms() % 1000).zero_pad(3).first_bytes(@decimals)}"
 }
 
-// It has room for the times up to 999 minutes.
-fn Gutter.width(self) -> Size { @clock(999m).size }
+// It has room for the times up to 999 minutes, or for six digits.
+fn Gutter.width(self) -> Size {
+  if @timeline.is_live { 6 } else { @clock(999m).size }
+}
 
-fn Gutter.label(self, cue: Cue) -> Text { @clock(@timeline.start(cue)) }
+fn Gutter.label(self, cue: Cue) -> Text {
+  if @timeline.is_live { "{@timeline.number(cue)}" } else { @clock(@timeline.start(cue)) }
+}
 
 fn Gutter.cue(self, cue: Cue, text: Str) -> Text { "{@label(cue).pad_start(@width())}  {text}\n" }
 

@@ -3,7 +3,8 @@
 // The time for one mark to be read out. Below this range nobody could follow the points.
 pub type Pace = Duration where 100ms <= it <= 60s, "must be from 100ms to 60s"
 
-pub data Timeline { pace: Pace, marks_per_turn: Size, turn_count: Size }
+// A live show has the same times, but the host's presses move its clock from cue to cue.
+pub data Timeline { pace: Pace, marks_per_turn: Size, turn_count: Size, is_live: Bool = false }
 
 // A line of the script that the screen follows, or else the opening board.
 pub type Cue = opening | judge(slot: Size) | mark(slot: Size, step: Size) | winner
@@ -43,6 +44,17 @@ pub fn Timeline.start(self, cue: Cue) -> Duration {
     :judge(slot) => @turn_start(slot)
     :mark(slot, step) => @launch(slot, step)
     :winner => @finale()
+  }
+}
+
+// The opening board is cue 0, and the rest are numbered in the order that they come.
+pub fn Timeline.number(self, cue: Cue) -> Size {
+  per_turn = 1 + @marks_per_turn
+  match cue {
+    :opening => 0
+    :judge(slot) => 1 + slot * per_turn
+    :mark(slot, step) => 2 + slot * per_turn + step
+    :winner => 1 + @turn_count * per_turn
   }
 }
 
