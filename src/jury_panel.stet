@@ -24,11 +24,17 @@ pub fn chip(contest: Contest, mark: Mark) -> Html {
   "<circle r=\"{chip_radius}\" fill=\"{fill}\"/>{digits}"
 }
 
+// What the panel says before the first judge.
+pub fn welcome(judge_count: Size) -> Html {
+  judges = judge_count.with_noun("judge has", "judges have")
+  lettering.block("{judges} voted", panel_area.band(250.0, 350.0), 64.0, palette.white)
+}
+
+pub fn backdrop() -> Html { panel_area.rect(28.0, palette.ink) }
+
 pub fn draw(contest: Contest, played: Show, timeline: Timeline, grid: Grid) -> Html {
-  judges = played.turns.size.with_noun("judge has", "judges have")
-  welcome = lettering.block("{judges} voted", panel_area.band(250.0, 350.0), 64.0, palette.white)
-  var drawn: Html = "{panel_area.rect(28.0, palette.ink)}"
-  drawn.add(smil.shown(0s, timeline.turn_start(0), welcome))
+  var drawn = backdrop()
+  drawn.add(smil.shown(0s, timeline.turn_start(0), welcome(played.turns.size)))
 
   var rows_before = copy played.opening
   for slot, turn in played.turns {

@@ -12,6 +12,10 @@ pub const footer_area = Area { left: 60.0, top: 1010.0, width: 1800.0, height: 6
 pub const board_area = Area { left: 40.0, top: 150.0, width: 1360.0, height: 850.0 }
 pub const panel_area = Area { left: 1420.0, top: 150.0, width: 460.0, height: 850.0 }
 
+// A live show's footer is narrower, which leaves the bottom right corner for the cue's number.
+pub const live_footer_area = Area { ..footer_area, left: 260.0, width: 1400.0 }
+pub const counter_area = Area { ..footer_area, left: 1700.0, width: 180.0 }
+
 // A strip across the area, with a margin at each side.
 pub fn Area.band(self, offset: F64, height: F64) -> Area {
   Area { left: @left + 30.0, top: @top + offset, width: @width - 60.0, height }
