@@ -159,7 +159,7 @@ fn View.badges(self, entry: Size) -> Html {
 
 // The mark's chip, and a flash of the entry's color.
 fn View.badge(self, entry: Size, mark: Mark, landing: Duration) -> Html {
-  fade = smil.tween("opacity", 0.6, 0.12, Period { start: landing, length: @timeline.pace })
+  fade = smil.tween("opacity", 0.6, 0.12, Period { start: landing, length: @timeline.flash() })
   """
     <g opacity="0">{fade}{@grid.card().rect(card_radius, palette.of_entry(entry))}</g>
     <g transform="translate({@grid.badge().pair()})">{jury_panel.chip(@contest, mark)}</g>

@@ -10,6 +10,11 @@ import ./show { Frame }
 import ./smil { Period, Point }
 
 const confetti_count = 140
+const latest_drop = 5s
+const longest_fall = 6s
+
+// How long it takes until the last of the confetti has fallen.
+pub const length = latest_drop + longest_fall
 
 pub fn draw(contest: Contest, ending: Frame, grid: Grid, start: Duration) -> Html {
   winners = ending.leaders()
@@ -46,7 +51,11 @@ fn confetti(start: Duration) -> List<Html> {
   for index in 0..confetti_count {
     from = Point { x: rng.float() * screen_width, y: -40.0 }
     to = Point { x: from.x + rng.float() * 400.0 - 200.0, y: screen_height + 40.0 }
-    fall = Period { start: start + 1ms * rng.below(5000), length: 1ms * rng.between(3000, 6000) }
+    fall = Period {
+      start: start + 1ms * rng.below(latest_drop.ms()),
+      length: 1ms * rng.between(3000, longest_fall.ms()),
+    }
+
     piece: Html = """
       <g transform="translate({from.pair()})">{smil.slide(from, to, fall)}<rect width="22" height="11" transform="rotate({rng.below(180)})" fill="{palette.of_entry(index)}"/></g>
       """

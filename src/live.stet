@@ -1,23 +1,46 @@
-// Makes the animation wait for the host.
+// Makes the animation wait for the host. It's cut into a clip for each cue, which a press plays.
+import json
 import markup
 import ./board_view
 import ./contest { Contest }
+import ./finale
 import ./jury_panel
 import ./layout { Grid, counter_area }
 import ./lettering
 import ./palette
 import ./show { Show }
 import ./smil { Point }
-import ./timeline { Timeline }
+import ./timeline { Cue, Timeline }
+
+// A stretch of the animation's clock. Nothing changes between one clip's rest and the next's start.
+data Clip { start: Duration, rest: Duration }
+
+fn clip(timeline: Timeline, cue: Cue) -> Clip {
+  // A browser rounds its clock, so the show rests a little after the last change.
+  margin = timeline.pace / 10
+  start = timeline.start(cue)
+  match cue {
+    :opening | :judge(_) => Clip { start: start + margin, rest: start + margin }
+    :mark(_, _) => Clip { start, rest: start + timeline.flight() + timeline.slide() + margin }
+    :winner => Clip { start, rest: start + finale.length + margin }
+  }
+}
+
+// Has a clip for each cue, by its number.
+fn clips(timeline: Timeline) -> List<Clip> {
+  List.filled_by(timeline.number(:winner) + 1, number => clip(timeline, timeline.cue(number)))
+}
 
 // `action` is all that's animated. A viewer that shows the file as a picture would play it without
 // waiting, so it starts out hidden, with a still of the opening board in its place.
 pub fn draw(contest: Contest, played: Show, timeline: Timeline, grid: Grid, action: Html) -> Html {
   board = board_view.draw(contest, Show { opening: played.opening, turns: [] }, timeline, grid)
+  times = clips(timeline).map(it => [it.start.ms(), it.rest.ms()])
   """
     <g id="still">{board}{jury_panel.backdrop()}{jury_panel.welcome(played.turns.size)}</g>
     <g id="action" display="none">{action}</g>
     <g id="counter">{counter()}</g>
+    {markup.json_script("clips", json.encode(times))}
     """
 }
 

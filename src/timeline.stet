@@ -35,6 +35,11 @@ pub fn Timeline.flight(self) -> Duration { min(@pace * 45 / 100, 1200ms) }
 // How long rows take to trade places after a landing.
 pub fn Timeline.slide(self) -> Duration { min(@pace * 35 / 100, 800ms) }
 
+// How long a row glows after a landing. A live show has to be still once its rows have arrived.
+pub fn Timeline.flash(self) -> Duration {
+  if @is_live { @slide() } else { @pace }
+}
+
 // When the winner is announced.
 pub fn Timeline.finale(self) -> Duration { @turn_start(@turn_count) }
 
@@ -56,6 +61,16 @@ pub fn Timeline.number(self, cue: Cue) -> Size {
     :mark(slot, step) => 2 + slot * per_turn + step
     :winner => 1 + @turn_count * per_turn
   }
+}
+
+pub fn Timeline.cue(self, number: Size) -> Cue {
+  require number <= @number(:winner)
+
+  if number == 0 { return :opening }
+  if number == @number(:winner) { return :winner }
+  slot = (number - 1) / (1 + @marks_per_turn)
+  within_turn = (number - 1) % (1 + @marks_per_turn)
+  if within_turn == 0 { :judge(slot) } else { :mark(slot, within_turn - 1) }
 }
 
 test "the board is at rest before the next mark, the next judge and the winner" (pace: Pace) {
