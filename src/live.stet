@@ -32,7 +32,8 @@ fn clips(timeline: Timeline) -> List<Clip> {
 }
 
 // `action` is all that's animated. A viewer that shows the file as a picture would play it without
-// waiting, so it starts out hidden, with a still of the opening board in its place.
+// waiting, so it starts out hidden, with a still of the opening board in its place until
+// the controls run.
 pub fn draw(contest: Contest, played: Show, timeline: Timeline, grid: Grid, action: Html) -> Html {
   board = board_view.draw(contest, Show { opening: played.opening, turns: [] }, timeline, grid)
   times = clips(timeline).map(it => [it.start.ms(), it.rest.ms()])
@@ -41,6 +42,7 @@ pub fn draw(contest: Contest, played: Show, timeline: Timeline, grid: Grid, acti
     <g id="action" display="none">{action}</g>
     <g id="counter">{counter()}</g>
     {markup.json_script("clips", json.encode(times))}
+    {smil.controls()}
     """
 }
 

@@ -44,6 +44,13 @@ pub fn changing<T: Equal + Copy>(values: [(Duration, T)], draw: fn(T) -> Html) -
   drawn
 }
 
+const controls_source: Str = embed "controls.js"
+
+// The script that moves a live show's clock.
+pub fn controls() -> Html {
+  markup.any_html("<script><![CDATA[\n{controls_source}]]></script>")
+}
+
 // The rest animate the element that they're put in.
 
 pub fn slide(from: Point, to: Point, period: Period) -> Html {
