@@ -5,6 +5,7 @@ const clips = JSON.parse(document.getElementById("clips").textContent);
 const counter = document.querySelector("#counter text");
 let cue = 0;
 let nextFrame = 0;
+let addressRetry = 0;
 
 function show(number, isPlayed) {
   cancelAnimationFrame(nextFrame);
@@ -19,6 +20,23 @@ function show(number, isPlayed) {
     if (time < rest) nextFrame = requestAnimationFrame(draw);
   };
   draw();
+  writeAddress();
+}
+
+// After a flurry of presses, a browser refuses to change the address for a while.
+function writeAddress() {
+  clearTimeout(addressRetry);
+  try {
+    history.replaceState(null, "", `#${cue}`);
+  } finally {
+    if (location.hash !== `#${cue}`) addressRetry = setTimeout(writeAddress, 250);
+  }
+}
+
+function followAddress() {
+  const digits = location.hash.slice(1);
+  const isCue = /^[0-9]+$/.test(digits) && Number(digits) < clips.length;
+  show(isCue ? Number(digits) : 0, false);
 }
 
 function forward() { if (cue < clips.length - 1) show(cue + 1, true); }
@@ -38,11 +56,13 @@ addEventListener("keydown", event => {
   if (!event.repeat) job();
 });
 addEventListener("click", forward);
+addEventListener("hashchange", followAddress);
+addEventListener("popstate", followAddress);  // The address was typed in again, unchanged.
 
 // Two quick clicks would otherwise select a word.
 svg.style.userSelect = svg.style.webkitUserSelect = "none";
 
 svg.pauseAnimations();
-home();
 document.getElementById("still").remove();
 document.getElementById("action").removeAttribute("display");
+followAddress();

@@ -180,6 +180,47 @@ def test_a_cue_looks_the_same_however_it_was_reached():
     assert shapes() == rests[0] == at_rest()
 
 
+def test_the_address_follows_the_show():
+    address, _ = make("harvest", harvest, "--live")
+    browser.open(address)
+    rests, history = [at_rest()], browser.run("history.length")
+    for number in range(1, 11):
+        browser.press(" ")
+        assert browser.run("location.href") == f"{address}#{number}"
+        rests.append(at_rest())
+    assert browser.run("history.length") == history
+
+    # A reload in the middle of a movement.
+    for key in ["ArrowLeft", "ArrowLeft", " "]:
+        browser.press(key)
+    browser.run("window.isOld = true")
+    browser.call("Page.reload")
+    browser.wait_for("!window.isOld && document.readyState == 'complete'")
+    assert shapes() == rests[9]
+
+    no_cues = ["", "#", "#11", "#999", "#-1", "#2.5", "#end", "#1e1", "#0x5", "#+5", "#5x", "#action", "#" + "9" * 400]
+    for ending, number in [(f"#{it}", it) for it in range(11)] + [("#05", 5)] + [(it, 0) for it in no_cues]:
+        browser.open(address + ending)
+        assert shapes() == rests[number] == at_rest(), ending
+
+        # The same address is typed in, during a movement.
+        browser.open(address + "#7")
+        browser.press(" ")
+        browser.call("Page.navigate", url=address + ending)
+        browser.wait_for(f"location.hash == '#{number}' && document.querySelector('#counter')?.textContent == 'Cue {number}'")
+        assert shapes() == rests[number] == at_rest(), ending
+        browser.press(" ")
+        assert at_rest() == rests[min(number + 1, 10)], ending
+
+
+# Chromium ignores changes to the address once there have been 200 in ten seconds.
+def test_the_address_catches_up_after_a_flurry_of_presses():
+    browser.open(make("harvest", harvest, "--live")[0])
+    browser.run("for (const key of [...Array(300).fill('Home'), ' ', ' ']) dispatchEvent(new KeyboardEvent('keydown', { key }))")
+    assert cue() == 2
+    browser.wait_for("location.hash == '#2'")
+
+
 # At this pace, a timed show would have named the winner in two seconds.
 def check_in_real_time():
     address, _ = make("harvest", harvest, "--live", "--pace", "100ms")
