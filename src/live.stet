@@ -10,7 +10,7 @@ import ./lettering
 import ./palette
 import ./show { Show }
 import ./smil { Point }
-import ./timeline { Cue, Timeline }
+import ./timeline { Cue, Timeline, cues_keep_their_distance }
 
 // A stretch of the animation's clock. Nothing changes between one clip's rest and the next's start.
 data Clip { start: Duration, rest: Duration }
@@ -26,8 +26,23 @@ fn clip(timeline: Timeline, cue: Cue) -> Clip {
   }
 }
 
+// However long the host waits, the clock stops short of every cue that has a higher number.
+pub proof fn a_clip_gives_nothing_away(timeline: Timeline, reached: Cue, later: Cue) {
+  require timeline.fits_the_clock(), timeline.has(reached), timeline.has(later)
+  require timeline.number(reached) < timeline.number(later)
+  claim clip(timeline, reached).start <= clip(timeline, reached).rest < timeline.start(later)
+
+  cues_keep_their_distance(timeline, reached, later)
+}
+
 // Has a clip for each cue, by its number.
 fn clips(timeline: Timeline) -> List<Clip> {
+  // The clip that a press plays is the one that has that number in the script.
+  claim result.size == timeline.number(:winner) + 1
+  claim every cue: Cue {
+    if timeline.has(cue) { result[timeline.number(cue)] == clip(timeline, cue) }
+  }
+
   List.filled_by(timeline.number(:winner) + 1, number => clip(timeline, timeline.cue(number)))
 }
 

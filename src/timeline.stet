@@ -1,4 +1,5 @@
 // When each thing happens. The script and the animation both take their times from here.
+part timeline_proofs
 
 // The time for one mark to be read out. Below this range nobody could follow the points.
 pub type Pace = Duration where 100ms <= it <= 60s, "must be from 100ms to 60s"
@@ -43,6 +44,14 @@ pub fn Timeline.flash(self) -> Duration {
 // When the winner is announced.
 pub fn Timeline.finale(self) -> Duration { @turn_start(@turn_count) }
 
+pub spec fn Timeline.has(self, cue: Cue) -> Bool {
+  match cue {
+    :opening | :winner => true
+    :judge(slot) => slot < @turn_count
+    :mark(slot, step) => slot < @turn_count and step < @marks_per_turn
+  }
+}
+
 pub fn Timeline.start(self, cue: Cue) -> Duration {
   match cue {
     :opening => 0s
@@ -65,6 +74,12 @@ pub fn Timeline.number(self, cue: Cue) -> Size {
 
 pub fn Timeline.cue(self, number: Size) -> Cue {
   require number <= @number(:winner)
+
+  // Each number up to the winner's belongs to exactly one cue.
+  claim @has(result) and @number(result) == number
+  claim every other: Cue {
+    if @has(other) and @number(other) == number { other == result }
+  }
 
   if number == 0 { return :opening }
   if number == @number(:winner) { return :winner }
