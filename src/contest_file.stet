@@ -80,6 +80,8 @@ pub fn parse(source: Str) -> Contest {
   var ballots = List<Ballot>()
   for done, paper in draft.papers {
     invariant ballots.size == done
+
+    // Each ballot so far belongs to the judge whose paper it was read from.
     invariant every judge, it in ballots { it.judge == draft.papers[judge].judge.text }
     invariant if checker.problems.is_empty() {
       every it in ballots { gives_just(it.marks, marks_on(draft.points[0])) }
@@ -91,6 +93,7 @@ pub fn parse(source: Str) -> Contest {
       }
     }
 
+    // It also has the slot that's written on that paper.
     invariant if checker.problems.is_empty() {
       every judge, it in ballots {
         it.fixed_slot == slot_on(draft.papers[judge], draft.papers.size)
