@@ -12,6 +12,7 @@ alt, ctrl, command, shift = 1, 2, 4, 8
 class Browser:
     def __enter__(self):
         flags = ["--headless", "--remote-debugging-pipe", "--user-data-dir=profile", "--no-sandbox"]
+        flags.append("--disable-partial-raster")  # Repainting just a part shades a few edge pixels differently.
         shell = ["sh", "-c", 'exec "$@" 3<&0 4>&1 </dev/null >/dev/null 2>&1', "sh"]
         self.process = subprocess.Popen([*shell, chromium, *flags], stdin=subprocess.PIPE, stdout=subprocess.PIPE)
         self.unread, self.count, self.session = b"", 0, {}

@@ -2,6 +2,7 @@
 # Runs large contests through the built program. The SVG has to be well-formed XML, and the script
 # has to read out every ballot once, keep the fixed slots, say DECIDED at the right mark and end
 # with the right totals.
+import json
 import os
 import random
 import re
@@ -86,3 +87,10 @@ free_seconds, slot = check(100, 1000, douze, {})
 fixed_seconds, _ = check(100, 1000, douze, {f"Jury {n}": 1000 - n for n in range(50)})
 assert slot > 990
 assert free_seconds < 3 * fixed_seconds, (free_seconds, fixed_seconds)
+
+# The same contest live, at the slowest pace. Its script and its animation count the same cues.
+command = [os.environ["PROGRAM"], "contest.txt", "--svg", "show.svg", "--live", "--pace", "60s"]
+numbers = re.findall(r"^([ \d]{5}\d)  ", subprocess.check_output(command, encoding="utf-8"), re.MULTILINE)
+clips = json.loads(ElementTree.parse("show.svg").find(".//*[@id='clips']").text)
+assert [int(it) for it in numbers] == list(range(1, 11_002)) and len(clips) == 11_002
+assert all(start <= rest < next_start for (start, rest), (next_start, _) in zip(clips, clips[1:]))

@@ -61,6 +61,11 @@ def at_rest():
     return shapes(after_ms=3_600_000)
 
 
+# This is for the checks that use the real clock.
+def wait_for_rest():
+    browser.wait_for("Math.abs(document.documentElement.getCurrentTime() * 1000 - clips[cue][1]) < 0.1")
+
+
 def cue():
     return int(browser.run("document.querySelector('#counter').textContent").removeprefix("Cue "))
 
@@ -221,6 +226,32 @@ def test_the_address_catches_up_after_a_flurry_of_presses():
     browser.wait_for("location.hash == '#2'")
 
 
+def test_the_cues_number_is_clear_of_everything_else():
+    contest = harvest.replace("ties: ", "ties: " + "countback, most judges, " * 8).replace("Harvest", "Harvest " * 40)
+    browser.open(make("wordy", contest, "--live")[0] + "#10")
+    browser.run("document.querySelector('#counter text').textContent = 'Cue 888888'")
+    _backdrop, *others, (text, left, top, width, height, *_) = shapes()
+    assert text == "Cue 888888" and 1700 < left < 1920 - width and 1000 < top < 1080 - height
+    assert all(x + w < left or y + h < top for _, x, y, w, h, *_ in others)
+
+
+def check_pixels():
+    address, _ = make("harvest", harvest, "--live", "--pace", "100ms")
+    browser.open(address)
+    pictures = [browser.screenshot()]
+    for number in range(1, 10):
+        browser.press(" ")
+        wait_for_rest()
+        pictures.append(browser.screenshot())
+    browser.press(" ")
+    for number in reversed(range(10)):
+        browser.press("ArrowLeft")
+        assert browser.screenshot() == pictures[number], number
+    for number in range(10):
+        browser.open(f"{address}#{number}")
+        assert browser.screenshot() == pictures[number], number
+
+
 # At this pace, a timed show would have named the winner in two seconds.
 def check_in_real_time():
     address, _ = make("harvest", harvest, "--live", "--pace", "100ms")
@@ -230,7 +261,7 @@ def check_in_real_time():
         for _ in range(presses):
             browser.press(" ")
         if presses:
-            browser.wait_for("Math.abs(document.documentElement.getCurrentTime() * 1000 - clips[9][1]) < 0.1")
+            wait_for_rest()
         before = browser.screenshot()
         time.sleep(2.5)
         assert browser.screenshot() == before, (page, presses)
@@ -238,6 +269,7 @@ def check_in_real_time():
 
 with Browser() as browser:
     check_in_real_time()
+    check_pixels()
     browser.call("Page.addScriptToEvaluateOnNewDocument", source=page_helpers)
     for name, test in list(globals().items()):
         if name.startswith("test_"):
