@@ -15,6 +15,29 @@ The exit code is 1 if the contest file has mistakes, which are listed by line, 2
 or a file that can't be read, and 3 if an output couldn't be written. If the animation was saved and
 the script then wasn't, a last line warns that an older script may not match it.
 
+## Running a live show
+With `--live`, the show waits for you, and the script has a number for each cue in place of a time.
+
+    ./scoreboard examples/village.txt --live --svg show.svg --script host.txt
+
+Open show.svg itself in a browser, full screen. It needs no network. If it's put in a web page or a
+slide as a picture, it can't take presses, and stays on the opening board. Press once at each number
+in your script, and take as long as you like in between. The bottom right corner says which cue is
+showing. The winner has a press of its own, and nothing on the screen hints at DECIDED.
+
+| To | Press |
+|-|-|
+| play the next cue | Space, Enter, Right, Down or Page Down, or click anywhere |
+| go back one cue | Left, Up, Page Up or Backspace |
+| go back to the opening board | Home |
+
+The address follows the show, as in `show.svg#17`. After an interruption, reload it, or type the
+number that you want after the `#`. After a rehearsal, press Home or open plain `show.svg`. Here
+`--pace` only sets how fast the marks fly and the rows slide.
+
+A large show is slow in a browser, live or not. With 26 entries and 40 judges, Chromium drew 20 to 50
+frames a second. With 1,000 judges it took most of a minute to open, and seconds for each press.
+
 ## The contest file
 
     title: Harvest Songs
@@ -80,8 +103,16 @@ accepted.
 - A frame calls an entry uncatchable just if it would end with more points than every other, however
   the unread marks had been cast on sound ballots. So that's never too soon, and never too late.
 
-It's proved that the script and the SVG are given the same frames and the same timetable. The proofs
-stop there: what they print and draw is only tested.
+It's proved that the script and the SVG are given the same frames and the same timetable.
+
+**Proved of a live show's timetable:**
+- Each number from 0 to the winner's belongs to exactly one cue, and the stretch of the animation
+  that's listed under that number is that cue's.
+- That stretch ends before any cue with a higher number starts, unless the timed show would last
+  30,000 years.
+
+The proofs stop there: what the script and the SVG print and draw is only tested, and so is what a
+press does.
 
 **Checked on every run,** before anything is made. If one failed, the program would crash:
 - A fixed judge is in their slot.
@@ -97,6 +128,12 @@ stop there: what they print and draw is only tested.
   figures. It says that a rival could catch up just if some ballots would do it.
 - The SVG shows what the frames hold, has each of the script's cues at its time, and names the
   winner only after the last mark. The tests play it from its markup, with up to 5 entries.
+- A live script is the timed one with its cues numbered. Each cue rests on just what the script has
+  read out by that number, with nothing still moving.
+
+The keys, the clicks and the address are tested on two contests in Chromium, and in no other browser.
+So is that a cue looks the same however it was reached, and that the show waits. test/live.py is
+skipped if Chromium isn't installed.
 
 It's also only tested that the script never ends up in the animation's file, that neither replaces
 the ballots, that the host is warned of a new animation without its script, and that names fit their
