@@ -1,8 +1,11 @@
 # Notes
 
 ## Open questions
-- In a live show, should Forward cut the confetti short? A press completes a movement, but the
-  confetti also "falls to its end". For now it keeps falling, so that a stray click can't spoil it.
+- Should "Still open: with up to 6 more each" give each rival's own figure? One that belongs to a
+  judge who is still to come can get less than the others. For now the note keeps its words, and has
+  the most that any of the rivals that it names or counts can get.
+- `own:` lines alone can settle a contest, as when there are two entries and one is every judge's
+  own. Should the script say so at the top? For now it says DECIDED at the first mark.
 
 ## Rules that must always hold
 1. Every ballot is revealed exactly once and unchanged, so the final totals never depend on the
@@ -19,6 +22,9 @@
 9. A live show never shows anything from a cue that the host hasn't reached, however long they wait.
 10. A cue at rest looks the same however it was reached, so going back and forward never counts a
     mark twice or loses one.
+11. No show is ever made in which a judge gives points to their own entry.
+12. A sound file with no `own:` line gives exactly the script and the animation that it did before
+    there were such lines.
 
 ## Other rules
 - A judge's marks are read out from the lowest to the highest, and the board is reordered after
@@ -26,10 +32,12 @@
 - The brief's "everything still to be awarded" is what a rival can still get. The script also notes
   when the margin exceeds all the unread points added up, which is never earlier.
 - A rival can still get the top mark from each unread ballot, and from the one that's being read
-  unless it has had its mark from that judge.
-- Where every ballot marks every entry, an entry is sure of the lowest mark from each ballot not yet
-  begun, and of the lowest unread mark of the one that's being read, unless that has named it. The
-  board shows only the points that have been read out, so the certain winner may be behind on it.
+  unless it has had its mark from that judge. It can get nothing from a judge whose own entry it is,
+  since that ballot wouldn't be sound. So `own:` lines can bring DECIDED forward, and change the order.
+- A judge with just as many marks as entries that they may vote for has to mark all of those. Each
+  is sure of the lowest mark if that ballot isn't yet begun, or of its lowest unread mark if it's
+  being read and hasn't named it. The board shows only the points that have been read out, so the
+  certain winner may be behind on it.
 - If the winner is bound to get more points, the DECIDED notes say what it's bound to reach.
 - If a rival could still draw level, the result is open, even if the tie rule would go against that
   rival. So a final tie on points is decided only at the end.
@@ -48,7 +56,8 @@
   nothing changes once they rest. The judge and their marks stay until the next heading or the winner.
 - A press during a movement completes it, and then does its own job. A held key is one press. Keys
   with Ctrl, Alt or Command are left to the browser, but Shift makes no difference.
-- The winner at rest has no confetti. It falls only when Forward reaches that cue.
+- The winner at rest has no confetti. It falls only when Forward reaches that cue, and another
+  Forward lets it go on falling.
 - A live show's address names a cue by digits alone. Any other ending, or none, shows cue 0 and
   becomes `#0`. Presses add nothing to the browser's history.
 - A saved script can be read only by its owner.
@@ -56,7 +65,9 @@
 - Names match whatever their case, spacing and invisible characters. No two entries, or two judges,
   may have the same one.
 - A contest has at least two entries and one judge. A mark is a whole number from 1 to 4,294,967,295.
-- Ballots are checked only once the rest of the file is right.
+- Ballots are checked only once the rest of the file is right, and so are the names on `own:` lines.
+- An `own:` line covers the votes above it too. A judge with too few entries left for their marks has
+  no message of their own: they're told of a missing mark, or of a vote that isn't allowed.
 - The pace is from 100ms to 60s. The script's times have as many decimals as it needs, up to three.
 - An output may not be the contest file or the other output, and that includes a printed script that
   is redirected there. Otherwise it replaces what's there.
