@@ -55,12 +55,19 @@ frames a second. With 1,000 judges it took most of a minute to open, and seconds
     1 The Bell Ringers
 
     judge: The Red Lion
+    own: The Bell Ringers
     3 Two Left Wellies
     1 Zoë Appleyard
 
 Each judge gives every mark on the `points:` line, each to a different entry. `slot:` is optional,
-and fixes a judge at `first`, `last` or a number. `ties:` lists the steps that settle level points,
-and has to end with one of the last three:
+and fixes a judge at `first`, `last` or a number.
+
+`own:` is optional too, and names one entry that the judge may not vote for. A judge may have several
+such lines, anywhere below their `judge:` line, and a vote for one of those entries spoils the ballot.
+The judge still gives every mark. So where judges rank all the entries, none of them can have an
+`own:` line.
+
+`ties:` lists the steps that settle level points, and has to end with one of the last three:
 
 | Step | Who is ahead |
 |-|-|

@@ -8,6 +8,8 @@ pub data Ballot {
   judge: Text,
   fixed_slot: Size?,
   marks: List<Mark>,  // One for each entry.
+  // The entries that the judge may not vote for, in the order that they performed.
+  own: List<Size> = [],
 }
 
 // A step of the organizer's tie rule. A rule ends with a final step, so no tie is left to chance.
@@ -34,6 +36,12 @@ pub data Contest {
       ballot.marks.size == entries.size and ballot.marks.all(mark => mark <= scale[scale.size - 1])
     })
     and ballots.all(ballot => ballot.marks.has(0) != marks_every_entry)
+    and ballots.all(ballot => {
+      ballot.own.all(entry => entry < ballot.marks.size and ballot.marks[entry] == 0)
+    })
+    and ballots.all(ballot => every at in 1..ballot.own.size {
+      ballot.own[at - 1] < ballot.own[at]
+    })
     and is_scale_of(scale, ballots)
 
 // A show reads out the scale's marks in order. It would skip any other mark, and have no entry to

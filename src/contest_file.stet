@@ -14,7 +14,7 @@ data Field { line: Size, text: Text }
 data Vote { line: Size, mark: Mark, entry: Text }
 
 // A ballot as it was written, before it's checked.
-data Paper { judge: Field, slots: List<Field> = [], votes: List<Vote> = [] }
+data Paper { judge: Field, slots: List<Field> = [], own: List<Field> = [], votes: List<Vote> = [] }
 
 // The file's lines, sorted by kind.
 data Draft {
@@ -100,10 +100,12 @@ pub fn parse(source: Str) -> Contest {
       }
     }
 
+    own = checker.read_own(paper, entry_ids)
     ballot = Ballot {
       judge: paper.judge.text,
       fixed_slot: checker.read_slot(paper, draft.papers.size, ballots),
-      marks: checker.read_votes(paper, marks, entry_ids),
+      marks: checker.read_votes(paper, marks, entry_ids, own),
+      own,
     }
 
     ballots.push(ballot)
@@ -199,7 +201,11 @@ fn Checker.read_line(edit self, edit draft: Draft, line: Size, text: Str) {
       edit paper = draft.papers.last() else return @report(line, "a slot needs a `judge:` above it")
       paper.slots.push(field)
     }
-    else => @report(line, "`{key}:` isn't one of title, points, ties, entry, judge and slot")
+    "own" => {
+      edit paper = draft.papers.last() else return @report(line, "`own:` needs a `judge:` above it")
+      paper.own.push(field)
+    }
+    else => @report(line, "`{key}:` isn't one of title, points, ties, entry, judge, slot and own")
   }
 }
 
@@ -303,12 +309,34 @@ fn Checker.read_slot(edit self, paper: Paper, judge_count: Size, earlier: [Ballo
   none
 }
 
-// Returns the mark for each entry. A ballot has to give every one of `marks`, to different entries.
+// Returns the entries that a judge may not vote for, in the order that they performed.
+fn Checker.read_own(edit self, paper: Paper, entry_ids: Map<Text, Size>) -> List<Size> {
+  judge = paper.judge.text
+  var own = List<Size>()
+  for field in paper.own {
+    entry = entry_ids.get(name_key(field.text)) else {
+      @report(field.line, "{judge} calls \"{field.text}\" their own, but it isn't an entry")
+      continue
+    }
+
+    if own.has(entry) {
+      @report(field.line, "{judge} calls \"{field.text}\" their own again")
+    } else {
+      own.push(entry)
+    }
+  }
+
+  own.sorted()
+}
+
+// Returns the mark for each entry. A ballot has to give every one of `marks`, to different entries
+// that aren't the judge's `own`.
 fn Checker.read_votes(
   edit self,
   paper: Paper,
   marks: [Mark],
   entry_ids: Map<Text, Size>,
+  own: [Size],
 ) -> List<Mark> {
   proved require every mark in marks { mark > 0 }
   claim @problems.size >= old @problems.size and result.size == entry_ids.size
@@ -366,6 +394,10 @@ fn Checker.read_votes(
     entry = entry_ids.get(name_key(vote.entry)) else {
       @report(vote.line, "{judge} votes for \"{vote.entry}\", which isn't an entry")
       continue
+    }
+
+    if own.has(entry) {
+      @report(vote.line, "{judge} votes for \"{vote.entry}\", which is their own entry")
     }
 
     if given[entry] != 0 {

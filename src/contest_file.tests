@@ -85,6 +85,44 @@ test "every spoiled ballot is reported at once" {
       """
 }
 
+test "`own:` lines go anywhere in a ballot, and judges may share an entry" {
+  source = valid
+    .replace("entry: Cedar", "entry: Cedar\nentry: Old Elm")
+    .replace("3 Ash", "Own:  old   ELM\n3 Ash\nown: cedar")
+  expect parse(source + "\nown: Old Elm").ballots.map(ballot => ballot.own) == [[2, 3], [3]]
+}
+
+test "a vote for one's own entry spoils the ballot, above or below the `own:` line" {
+  expect problems_with("3 Ash", "own: Ash\n3 Ash")
+    == `9: Ann votes for "Ash", which is their own entry`
+  expect problems_with("1 Birch", "1 Birch\nown: ASH")
+    == `8: Ann votes for "Ash", which is their own entry`
+}
+
+test "an `own:` line needs a judge, and an entry that they haven't already named" {
+  expect problems_with("entry: Cedar", "own: Ash") == "6: `own:` needs a `judge:` above it"
+  expect problems_with("3 Ash", "own:\n3 Ash") == "8: there's nothing after `own:`"
+  expect problems_with("3 Ash", "own: Cedar\nown: Rowan\nown: cedar\nown: Birch\n3 Elm") == """
+    9: Ann calls "Rowan" their own, but it isn't an entry
+    10: Ann calls "cedar" their own again
+    12: Ann votes for "Elm", which isn't an entry
+    13: Ann votes for "Birch", which is their own entry
+    """
+}
+
+test "a file is rejected if any vote is for the judge's own entry" (sample: Sample, pick: u8) {
+  contest = sample.contest()
+  var lines = samples.file_lines(contest)
+  votes = List.filled_by(lines.size, at => at).filter(at => lines[at][0].is_digit())
+  at = votes[Int(pick) % votes.size]
+  judge = contest.ballots[lines[..at].count(line => line.starts_with("judge:")) - 1].judge
+  name = Text(lines[at].cut(' ').1 else panic("a vote names an entry"))
+  (own_at, vote_line) = each((at, at + 2), (at + 1, at + 1))
+  lines.insert(own_at, "own: {respelled(name, sample.seed)}")
+  expect problems_with(valid, lines.join("\n"))
+    == "{vote_line}: {judge} votes for \"{name}\", which is their own entry"
+}
+
 test "a slot has to exist and be free" {
   expect parse(valid.replace("slot: first", each("slot: last", "slot: 2"))).ballots[1].fixed_slot
     == 1

@@ -19,7 +19,7 @@ pub data LargeSample {
 }
 
 pub fn LargeSample.contest(self) -> Contest {
-  marks = Sample { seed: 0, entries: @entries, judges: 1, scale: @scale, rule: @rule }.marks()
+  marks = copy @scale.marks.first_items(@entries)
   drawn = samples.random_contest(@seed, @entries, @free + @fixed, marks, @rule.steps)
   var rng = random.new(@seed), ballots = copy drawn.ballots
 

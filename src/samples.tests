@@ -21,16 +21,39 @@ pub table Rule | steps: List<TieBreak> {
   judges       | [:most_judges, :countback, :performed_last]
 }
 
+// How many times in four an entry that a judge passed over is their own.
+pub table Kinship | in_four: Int {
+  strangers       | 0
+  neighbors       | 2
+  family          | 3
+}
+
 pub type EntryCount = Int where 2 <= it <= 5
 pub type JudgeCount = Int where 1 <= it <= 6
 
-pub data Sample { seed: u32, entries: EntryCount, judges: JudgeCount, scale: Scale, rule: Rule }
+pub data Sample {
+  seed: u32,
+  entries: EntryCount,
+  judges: JudgeCount,
+  scale: Scale,
+  rule: Rule,
+  kinship: Kinship,
+}
 
 // A ballot can't have more marks than there are entries.
 pub fn Sample.marks(self) -> List<Mark> { copy @scale.marks.first_items(@entries) }
 
 pub fn Sample.contest(self) -> Contest {
-  random_contest(@seed, @entries, @judges, @marks(), @rule.steps)
+  with_own_entries(random_contest(@seed, @entries, @judges, @marks(), @rule.steps), @seed, @kinship)
+}
+
+pub fn with_own_entries(contest: Contest, seed: u32, kinship: Kinship) -> Contest {
+  var rng = random.new(seed), ballots = copy contest.ballots
+  for edit ballot in ballots {
+    ballot.own = ballot.entries_given(0).filter(_ => rng.below(4) < kinship.in_four)
+  }
+
+  Contest { ..contest, ballots }
 }
 
 // About a quarter of the judges have a fixed slot.
@@ -206,6 +229,7 @@ pub fn file_lines(contest: Contest) -> List<Text> {
   for ballot in contest.ballots {
     lines.push("judge: {ballot.judge}")
     if ballot.fixed_slot is some(slot) { lines.push("slot: {slot + 1}") }
+    for entry in ballot.own { lines.push("own: {contest.entries[entry]}") }
     for entry, mark in ballot.marks {
       if mark > 0 { lines.push("{mark} {contest.entries[entry]}") }
     }

@@ -1,3 +1,4 @@
+import random
 import ./samples { Sample }
 
 fn file_order(contest: Contest) -> List<Size> {
@@ -27,9 +28,16 @@ test "a frame gives away nothing about the ballots after it" (sample: Sample, ot
   contest = sample.contest()
   order = file_order(contest)
   half = order.size / 2
-  others = Sample { ..sample, seed: other_seed }.contest().ballots
-  var ballots = copy contest.ballots
-  for judge in order[half..] { ballots[judge].marks = others[judge].marks }
+  var ballots = copy contest.ballots, rng = random.new(other_seed)
+  for judge in order[half..] {
+    edit ballot = ballots[judge]
+    var marks = sample.marks()
+    marks.grow_to(sample.entries - ballot.own.size, 0)
+    rng.shuffle(edit marks)
+    for entry in ballot.own { marks.insert(entry, 0) }
+    ballot.marks = marks
+  }
+
   expect play(Contest { ..contest, ballots }, order).turns[..half]
     == play(contest, order).turns[..half]
 }
