@@ -65,7 +65,8 @@ and fixes a judge at `first`, `last` or a number.
 `own:` is optional too, and names one entry that the judge may not vote for. A judge may have several
 such lines, anywhere below their `judge:` line, and a vote for one of those entries spoils the ballot.
 The judge still gives every mark. So where judges rank all the entries, none of them can have an
-`own:` line.
+`own:` line. The script has a note such as `[May not vote for Cedar.]` below that judge's heading,
+which isn't a cue and isn't on the screen.
 
 `ties:` lists the steps that settle level points, and has to end with one of the last three:
 

@@ -28,6 +28,10 @@ pub fn write(contest: Contest, played: Show, timeline: Timeline) -> Text {
     fixed = if turn.ballot.fixed_slot is none { "" } else { " (fixed slot)" }
     heading = "JUDGE {slot + 1} OF {played.turns.size}: {turn.ballot.judge}{fixed}"
     turns.add("\n" + gutter.cue(:judge(slot), heading))
+    if not turn.ballot.own.is_empty() {
+      turns.add(gutter.note("May not vote for {contest.names(turn.ballot.own)}."))
+    }
+
     turns.add(marks(contest, played, gutter, milestones, slot))
     if slot < played.turns.size - 1 {
       label = if is_lead_change { "NEW LEADER" } else { "In the lead" }
