@@ -23,9 +23,9 @@ pub table TieBreak | words: Str        | is_final: Bool | meaning: Str {
 
 pub data Contest {
   title: Text,
-  entries: List<Text>,      // In the order that they performed.
-  scale: List<Mark>,        // The different marks that a ballot gives, lowest first.
-  marks_every_entry: Bool,  // Whether a ballot has as many marks as there are entries.
+  entries: List<Text>,  // In the order that they performed.
+  scale: List<Mark>,    // The different marks that a ballot gives, lowest first.
+  passed_over: Size,    // How many entries each ballot gives nothing, counting the judge's own.
   tie_rule: List<TieBreak>,
   ballots: List<Ballot>,
 }
@@ -35,7 +35,7 @@ pub data Contest {
     and ballots.all(ballot => {
       ballot.marks.size == entries.size and ballot.marks.all(mark => mark <= scale[scale.size - 1])
     })
-    and ballots.all(ballot => ballot.marks.has(0) != marks_every_entry)
+    and ballots.all(ballot => ballot.marks.count(mark => mark == 0) == passed_over)
     and ballots.all(ballot => {
       ballot.own.all(entry => entry < ballot.marks.size and ballot.marks[entry] == 0)
     })
@@ -57,14 +57,14 @@ fn is_scale_of(scale: [Mark], ballots: [Ballot]) -> Bool {
 // The most that one ballot gives one entry.
 pub fn Contest.top_mark(self) -> Mark { @scale[@scale.size - 1] }
 
-// The least that a ballot can give an entry that it hasn't named, once it's been read up to `mark`.
-// It's 0 unless the judges mark every entry.
-pub fn Contest.lowest_unread(self, mark: Mark) -> Mark {
-  if @marks_every_entry { @scale.first_where(it => it > mark) else 0 } else { 0 }
+// The least that a ballot can give an entry that it may vote for and hasn't named, once it's been
+// read up to `mark`. It's 0 unless the judge has to mark every entry but their own.
+pub fn Contest.lowest_unread(self, ballot: Ballot, mark: Mark) -> Mark {
+  if ballot.own.size == @passed_over { @scale.first_where(it => it > mark) else 0 } else { 0 }
 }
 
-// The least that one ballot gives one entry.
-pub fn Contest.bottom_mark(self) -> Mark { @lowest_unread(0) }
+// The least that a ballot can give an entry that it may vote for.
+pub fn Contest.bottom_mark(self, ballot: Ballot) -> Mark { @lowest_unread(ballot, 0) }
 
 pub fn Contest.describe_tie_rule(self) -> Text {
   @tie_rule.map(step => step.meaning).join(", then ")
@@ -77,6 +77,11 @@ pub fn Contest.names(self, entries: [Size]) -> Text {
   last = @entries[entries[entries.size - 1]]
   others = entries[..entries.size - 1].map(entry => @entries[entry])
   if others.is_empty() { last } else { "{others.join(", ")} and {last}" }
+}
+
+// Returns `mark`, or 0 if the judge may not vote for the entry.
+pub fn Ballot.if_allowed(self, entry: Size, mark: Mark) -> Mark {
+  if @own.has(entry) { 0 } else { mark }
 }
 
 // There's more than one only if the scale repeats the mark.

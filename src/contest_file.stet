@@ -119,7 +119,7 @@ pub fn parse(source: Str) -> Contest {
     title: title?.text else panic("a missing title was reported"),
     entries: draft.entries.map(entry => entry.text),
     scale,
-    marks_every_entry: marks.size == draft.entries.size,
+    passed_over: draft.entries.size - marks.size,
     tie_rule,
     ballots,
   }

@@ -32,7 +32,7 @@ test "a valid file is read as it was written" {
     title: "Fete",
     entries: ["Ash", "Birch", "Cedar"],
     scale: [1, 3],
-    marks_every_entry: false,
+    passed_over: 1,
     tie_rule: [:countback, :performed_first],
     ballots: [
       Ballot { judge: "Ann", fixed_slot: none, marks: [3, 1, 0] },

@@ -1,16 +1,44 @@
 // Decides when the winner is certain.
-import ./contest { Contest, Mark }
+import ./contest { Ballot, Contest, Mark }
 
 // An entry's points so far, and the least and the most that it can end with.
 pub data Prospect { points: Int, at_worst: Int, at_best: Int } where points <= at_worst <= at_best
 
-// An entry's prospect when `ballots_left` haven't been begun, and it has had its mark from the
-// rest.
-pub fn prospect(contest: Contest, points: Int, ballots_left: Size) -> Prospect {
+// The least and the most that some ballots can give an entry.
+data Reach { least: Int = 0, most: Int = 0 }
+
+// What the ballots that haven't been begun can give an entry that's no judge's own, and how much of
+// that each entry is barred from. So a ballot only touches the rows of its own entries.
+pub type Unread { unbarred: Reach, barred: List<Reach> }
+
+pub fn Unread.new(contest: Contest, ballots: [Ballot]) -> Unread {
+  var unread = Unread { unbarred: Reach {}, barred: List.filled(contest.entries.size, Reach {}) }
+  for ballot in ballots {
+    unread.adjust(ballot.own, contest.bottom_mark(ballot), contest.top_mark())
+  }
+
+  unread
+}
+
+pub fn Unread.remove(edit self, contest: Contest, ballot: Ballot) {
+  @adjust(ballot.own, -Int(contest.bottom_mark(ballot)), -Int(contest.top_mark()))
+}
+
+fn Unread.adjust(edit self, own: [Size], least: Int, most: Int) {
+  @unbarred = @unbarred.plus(least, most)
+  for entry in own { @barred[entry] = @barred[entry].plus(least, most) }
+}
+
+fn Reach.plus(self, least: Int, most: Int) -> Reach {
+  Reach { least: @least + least, most: @most + most }
+}
+
+// The prospect of an entry that has had its mark from all the other ballots.
+pub fn Unread.prospect(self, entry: Size, points: Int) -> Prospect {
   Prospect {
     points,
-    at_worst: points + ballots_left * contest.bottom_mark(),
-    at_best: points + ballots_left * contest.top_mark(),
+    at_worst: points + @unbarred.least - @barred[entry].least,
+    at_best: points + @unbarred.most - @barred[entry].most,
   }
 }
 

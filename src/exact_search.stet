@@ -2,12 +2,12 @@
 // order, so it's enough to keep the best way of opening the show with each set of judges.
 import ./contest { Contest }
 import ./lineup
-import ./suspense { Standing, Suspense }
+import ./suspense { Standing, Suspense, Totals }
 
 // Time and memory double with each judge whose slot is free.
 pub const max_free_judges = 16
 
-data Opening { order: List<Size>, sums: List<Int>, standing: Standing, suspense: Suspense }
+data Opening { order: List<Size>, totals: Totals, standing: Standing, suspense: Suspense }
 
 // The key has a bit for each free judge that's in the opening.
 type Openings = Map<Int, Opening>
@@ -16,10 +16,10 @@ pub fn best_order(contest: Contest) -> List<Size> {
   require lineup.free_judges(contest.ballots).size <= max_free_judges
 
   free = lineup.free_judges(contest.ballots)
-  sums = suspense.no_points(contest)
-  standing = suspense.standing(contest, [], sums)
+  totals = Totals(contest)
+  standing = suspense.standing(contest, [], totals)
   var openings = Openings()
-  openings[0] = Opening { order: [], sums, standing, suspense: Suspense {} }
+  openings[0] = Opening { order: [], totals, standing, suspense: Suspense {} }
   for holder in lineup.slot_holders(contest.ballots) {
     var longer = Openings()
     for used, opening in openings {
@@ -44,7 +44,7 @@ pub fn best_order(contest: Contest) -> List<Size> {
 // Keeps `opening` followed by `judge`, if that's the best order of those judges so far.
 fn offer(edit openings: Openings, key: Int, contest: Contest, opening: Opening, judge: Size) {
   if edit openings.get(key) is some(best) {
-    turn = suspense.of_turn(contest, opening.sums, opening.standing, judge, best.standing)
+    turn = suspense.of_turn(contest, best.totals, opening.standing, judge, best.standing)
     offered = opening.suspense.plus(turn)
     if offered.beats(best.suspense) {
       best.order = opening.order + [judge]
@@ -55,9 +55,9 @@ fn offer(edit openings: Openings, key: Int, contest: Contest, opening: Opening, 
   }
 
   order = opening.order + [judge]
-  var sums = copy opening.sums
-  suspense.add_ballot(edit sums, contest.ballots[judge].marks)
-  standing = suspense.standing(contest, order, sums)
-  turn = suspense.of_turn(contest, opening.sums, opening.standing, judge, standing)
-  openings[key] = Opening { order, sums, standing, suspense: opening.suspense.plus(turn) }
+  var totals = copy opening.totals
+  totals.add(contest, judge)
+  standing = suspense.standing(contest, order, totals)
+  turn = suspense.of_turn(contest, totals, opening.standing, judge, standing)
+  openings[key] = Opening { order, totals, standing, suspense: opening.suspense.plus(turn) }
 }

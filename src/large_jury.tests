@@ -1,7 +1,7 @@
 // Juries with too many orders to try, and a model that still finds how late the decision can be.
 import random
-import ./contest { Contest, Mark }
-import ./samples { EntryCount, Rule, Sample, Scale }
+import ./contest { Ballot, Contest, Mark }
+import ./samples { EntryCount, Kinship, Rule, Sample, Scale }
 
 pub type FreeCount = Int where 17 <= it <= 24
 pub type FixedCount = Int where 0 <= it <= 6
@@ -16,11 +16,13 @@ pub data LargeSample {
   opinions: OpinionCount,
   scale: Scale,
   rule: Rule,
+  kinship: Kinship,
 }
 
 pub fn LargeSample.contest(self) -> Contest {
   marks = copy @scale.marks.first_items(@entries)
-  drawn = samples.random_contest(@seed, @entries, @free + @fixed, marks, @rule.steps)
+  plain = samples.random_contest(@seed, @entries, @free + @fixed, marks, @rule.steps)
+  drawn = samples.with_own_entries(plain, @seed, @kinship)
   var rng = random.new(@seed), ballots = copy drawn.ballots
 
   // The last slots are fixed most often, since that's where results are decided.
@@ -30,7 +32,9 @@ pub fn LargeSample.contest(self) -> Contest {
       ballot.fixed_slot = slots.remove(max(rng.below(slots.size), rng.below(slots.size)))
     } else {
       ballot.fixed_slot = none
-      ballot.marks = drawn.ballots[rng.below(@opinions)].marks
+      opinion = drawn.ballots[rng.below(@opinions)]
+      ballot.marks = opinion.marks
+      ballot.own = opinion.own
     }
   }
 
@@ -38,33 +42,31 @@ pub fn LargeSample.contest(self) -> Contest {
   Contest { ..drawn, ballots }
 }
 
-// The free judges' unread ballots, sorted, and each entry's points.
-data Stage { unread: List<List<Mark>>, points: List<Int> }
+// The free judges' unread ballots, sorted and without their names, and each entry's points.
+data Stage { unread: List<Ballot>, points: List<Int> }
 
 // Returns the most frames that any allowed order leaves open. It tries every ballot in every slot,
 // and saves time only by treating orders as one once they've reached the same Stage.
 pub fn most_open_frames(contest: Contest) -> Int {
-  free = contest.ballots.filter(it => it.fixed_slot is none).map(it => it.marks).sorted()
-  var stages = Map.of_pairs([(Stage { unread: free, points: contest.entries.map(_ => 0) }, 0)])
+  free = contest.ballots.filter(it => it.fixed_slot is none).map(it => Ballot { ..it, judge: "" })
+  unread = free.sorted_by(it => (it.marks, it.own))
+  var stages = Map.of_pairs([(Stage { unread, points: contest.entries.map(_ => 0) }, 0)])
   for slot in 0..contest.ballots.size {
     holder = contest.ballots.first_where(it => it.fixed_slot == slot)
+    fixed_later = contest.ballots.filter(it => it.fixed_slot is some(fixed) and fixed > slot)
     var next = Map<Stage, Int>()
     for stage, open_frames in stages {
-      var choices: List<List<Mark>> = if holder is some(it) {
-        [it.marks]
-      } else {
-        copy stage.unread
-      }
-
+      var choices: List<Ballot> = if holder is some(it) { [it] } else { copy stage.unread }
       choices.dedup()
-      for marks in choices {
+      for ballot in choices {
         var after = copy stage
         if holder is none {
-          after.unread.remove(after.unread.find(marks) else panic("it's unread"))
+          after.unread.remove(after.unread.find(ballot) else panic("it's unread"))
         }
 
-        for entry, mark in marks { after.points[entry] += mark }
-        more = contest.scale.count(mark => is_open(contest, stage.points, slot, marks, mark))
+        for entry, mark in ballot.marks { after.points[entry] += mark }
+        later = after.unread + fixed_later
+        more = contest.scale.count(mark => is_open(stage.points, ballot, mark, later))
         next[after] = max(next.get(after) else 0, open_frames + more)
       }
     }
@@ -75,18 +77,17 @@ pub fn most_open_frames(contest: Contest) -> Int {
   stages.values().max() else panic("there's an order")
 }
 
-// `points` is from before the ballot in `slot`, whose `marks` have been read up to `last_mark`.
-fn is_open(contest: Contest, points: [Int], slot: Int, marks: [Mark], last_mark: Mark) -> Bool {
-  is_heard = marks.map(mark => 0 < mark <= last_mark)
-  none_heard = marks.map(_ => false)
-  later = contest.ballots.size - slot - 1
-  entries = List.filled_by(marks.size, entry => Int(entry))
+// `points` is from before `ballot`, which has been read up to `last_mark`.
+fn is_open(points: [Int], ballot: Ballot, last_mark: Mark, later: [Ballot]) -> Bool {
+  is_heard = ballot.marks.map(mark => 0 < mark <= last_mark)
+  none_heard = ballot.marks.map(_ => false)
+  entries = List.filled_by(points.size, entry => Size(entry))
   entries.all(entry => {
     entries.any(rival => {
       if rival == entry { return false }
-      now = samples.worst_swing(marks, is_heard, entry, rival)
-      each_later = samples.worst_swing(marks, none_heard, entry, rival)
-      points[entry] - points[rival] + now + later * each_later <= 0
+      now = samples.worst_swing(ballot, is_heard, entry, rival)
+      then = later.sum(it => samples.worst_swing(it, none_heard, entry, rival))
+      points[entry] - points[rival] + now + then <= 0
     })
   })
 }

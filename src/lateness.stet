@@ -77,21 +77,34 @@ fn is_clinched_in_any_order(contest: Contest, slot: Size, mark: Mark, winner: Si
 // The race between the winner and one rival, up to the turn in `slot`.
 data Duel { winner: Size, rival: Size, slot: Size }
 
-// How much a ballot adds to the winner's lead.
-fn Duel.swing(self, ballot: Ballot) -> Int {
-  Int(ballot.marks.get(@winner) else 0) - (ballot.marks.get(@rival) else 0)
+// What a ballot will add to the winner's lead, once it's been read up to `mark`, if the rival gets
+// the top mark where it still can, and the winner only the lowest that it's sure of.
+fn Duel.swing(self, contest: Contest, ballot: Ballot, mark: Mark) -> Int {
+  to_winner = ballot.marks.get(@winner) else 0
+  to_rival = ballot.marks.get(@rival) else 0
+  lowest = ballot.if_allowed(@winner, contest.lowest_unread(ballot, mark))
+  highest =
+    ballot.if_allowed(@rival, if mark < contest.top_mark() { contest.top_mark() } else { 0 })
+  gained = if 0 < to_winner <= mark { to_winner } else { lowest }
+  lost = if 0 < to_rival <= mark { to_rival } else { highest }
+  Int(gained) - lost
 }
 
-// Suppose that every ballot before the slot had the swing `par`. This is the least that one ballot
+// How much reading the whole of a ballot adds to the lead that the winner is sure of.
+fn Duel.gain(self, contest: Contest, ballot: Ballot) -> Gain {
+  @swing(contest, ballot, contest.top_mark()) - @swing(contest, ballot, 0)
+}
+
+// Suppose that every ballot before the slot had the gain `par`. This is the least that one ballot
 // could change that lead by, wherever it's allowed to go.
-fn Duel.least_change(self, ballot: Ballot, par: Swing) -> Int {
+fn Duel.least_change(self, contest: Contest, ballot: Ballot, par: Gain) -> Int {
   match ballot.fixed_slot {
-    some(fixed) => if fixed < @slot { @swing(ballot) - par } else { 0 }
-    none => min(@swing(ballot) - par, 0)
+    some(fixed) => if fixed < @slot { @gain(contest, ballot) - par } else { 0 }
+    none => min(@gain(contest, ballot) - par, 0)
   }
 }
 
-type Swing = Int where -0xffff_ffff <= it <= 0xffff_ffff
+type Gain = Int where -2 * 0xffff_ffff <= it <= 2 * 0xffff_ffff
 
 fn is_beaten_in_any_order(contest: Contest, duel: Duel, mark: Mark) -> Bool {
   require duel.slot < contest.ballots.size
@@ -104,16 +117,15 @@ fn is_beaten_in_any_order(contest: Contest, duel: Duel, mark: Mark) -> Bool {
     }
   }
 
-  (lowest, top) = (contest.lowest_unread(mark), contest.top_mark())
   par = tightest_par(contest, duel)
-  least_lead = duel.slot * par + contest.ballots.sum(ballot => duel.least_change(ballot, par))
-  still_to_come = (contest.ballots.size - duel.slot - 1) * (top - contest.bottom_mark())
+  least_lead = contest.ballots.sum(ballot => duel.swing(contest, ballot, 0))
+    + duel.slot * par
+    + contest.ballots.sum(ballot => duel.least_change(contest, ballot, par))
   is_held = contest.ballots.any(ballot => ballot.fixed_slot == duel.slot)
   is_beaten = contest.ballots.all(ballot => {
     may_speak = if is_held { ballot.fixed_slot == duel.slot } else { ballot.fixed_slot is none }
-    not may_speak
-      or least_lead - duel.least_change(ballot, par) + duel.swing_in_turn(ballot, mark, lowest, top)
-        > still_to_come
+    in_turn = duel.swing(contest, ballot, mark) - duel.swing(contest, ballot, 0)
+    not may_speak or least_lead - duel.least_change(contest, ballot, par) + in_turn > 0
   })
 
   prove every order: List<Ballot> {
@@ -129,45 +141,36 @@ fn is_beaten_in_any_order(contest: Contest, duel: Duel, mark: Mark) -> Bool {
   is_beaten
 }
 
-// What a ballot will add to the lead, once it's been read up to `mark`, if the rival gets the top
-// mark where it still can, and the winner only the `lowest` that it's sure of.
-fn Duel.swing_in_turn(self, ballot: Ballot, mark: Mark, lowest: Mark, top: Mark) -> Int {
-  to_winner = ballot.marks.get(@winner) else 0
-  to_rival = ballot.marks.get(@rival) else 0
-  gained = if 0 < to_winner <= mark { to_winner } else { lowest }
-  lost = if 0 < to_rival <= mark { to_rival } else if mark < top { top } else { 0 }
-  Int(gained) - lost
-}
-
-// Any par gives a true bound. It's met exactly by the swing of the first free ballot that wouldn't
-// fit before the slot, if those that favor the rival most went first.
-fn tightest_par(contest: Contest, duel: Duel) -> Swing {
-  swings = contest.ballots.filter(it => it.fixed_slot is none).map(it => duel.swing(it)).sorted()
+// Any par gives a true bound. It's met exactly by the gain of the first free ballot that wouldn't
+// fit before the slot, if those with the least went first.
+fn tightest_par(contest: Contest, duel: Duel) -> Gain {
+  free = contest.ballots.filter(it => it.fixed_slot is none)
+  gains = free.map(it => duel.gain(contest, it)).sorted()
   taken = contest.ballots.count(it => it.fixed_slot is some(fixed) and fixed < duel.slot)
-  swings.get(duel.slot - taken) else contest.top_mark()
+  gains.get(duel.slot - taken) else (2 * Int(contest.top_mark()))
 }
 
-// Bounds the lead before the slot by a sum over all the ballots, which is the same in any order.
-proof fn lead_is_at_least(contest: Contest, order: [Ballot], duel: Duel, par: Swing) {
+// Bounds the gains before the slot by a sum over all the ballots, which is the same in any order.
+proof fn lead_is_at_least(contest: Contest, order: [Ballot], duel: Duel, par: Gain) {
   require is_allowed(contest, order), duel.slot < contest.ballots.size
   claim order.size == contest.ballots.size
-  claim total(order[..duel.slot], duel.winner) - total(order[..duel.slot], duel.rival)
+  claim order[..duel.slot].sum(it => duel.gain(contest, it))
     >= duel.slot * par
-      + contest.ballots.sum(it => duel.least_change(it, par))
-      - duel.least_change(order[duel.slot], par)
+      + contest.ballots.sum(it => duel.least_change(contest, it, par))
+      - duel.least_change(contest, order[duel.slot], par)
 
   (earlier, later) = (order[..duel.slot], order[duel.slot + 1..])
-  prove order.sum(it => duel.least_change(it, par))
-    == earlier.sum(it => duel.least_change(it, par))
-      + duel.least_change(order[duel.slot], par)
-      + later.sum(it => duel.least_change(it, par))
+  prove order.sum(it => duel.least_change(contest, it, par))
+    == earlier.sum(it => duel.least_change(contest, it, par))
+      + duel.least_change(contest, order[duel.slot], par)
+      + later.sum(it => duel.least_change(contest, it, par))
 
   // A later ballot's term is never above 0, and an earlier one's is never above its real change.
-  prove every it in later { duel.least_change(it, par) <= 0 }
+  prove every it in later { duel.least_change(contest, it, par) <= 0 }
   prove every it in earlier {
-    duel.least_change(it, par) <= mark_for(it, duel.winner) - mark_for(it, duel.rival) - par
+    duel.least_change(contest, it, par) <= duel.gain(contest, it) - par
   }
 
-  prove earlier.sum(it => duel.least_change(it, par))
-    <= total(earlier, duel.winner) - total(earlier, duel.rival) - earlier.size * par
+  prove earlier.sum(it => duel.least_change(contest, it, par))
+    <= earlier.sum(it => duel.gain(contest, it)) - earlier.size * par
 }

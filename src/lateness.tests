@@ -33,9 +33,11 @@ test "the search's order passes when the judges all differ" (
   seed: u32,
   size: u8,
   scale: samples.Scale,
+  kinship: samples.Kinship,
 ) {
   (entries, judges) = (4 + Int(size) % 5, 24 + Int(size) / 8)
   marks = scale.marks.first_items(entries)
-  contest = samples.random_contest(seed, entries, judges, marks, [:shared_place])
+  plain = samples.random_contest(seed, entries, judges, marks, [:shared_place])
+  contest = samples.with_own_entries(plain, seed, kinship)
   expect is_latest(contest, show.play(contest, search.choose_order(contest, work_budget: 20_000)))
 }

@@ -264,3 +264,114 @@ test "the note is in just the right turns, and isn't a cue or on the screen" (sa
     }
   })
 }
+
+// The script's lines, without their indents.
+fn script_of(source: Str) -> Text {
+  var script = ""
+  scenarios.run(main.main, autostart: false, files: [("contest", source)], () => {
+    script = run_command("contest").stdout
+  })
+
+  script.lines().map(line => line.trim()).join("\n")
+}
+
+test "a rival can't catch up by the points of a judge whose own it is" with scenarios {
+  script = script_of(
+    harvest(
+      "3 1",
+      """
+        judge: North
+        slot: 1
+        3 Ash
+        1 Birch
+        judge: East
+        slot: 2
+        3 Ash
+        1 Birch
+        judge: South
+        own: Birch
+        3 Cedar
+        1 Damson
+        """,
+    )
+  )
+  expect script.contains("""
+    0:24    3 points to Ash
+    [*** DECIDED *** The lead now exceeds everything that a rival can still be awarded.]
+    [Ash has 6, and nobody else can pass 3. You may name the winner.]
+    """)
+
+  duel = "judge: North\nslot: 1\n3 Ash\n1 Birch\njudge: East\nown: Birch\n3 Ash\n1 Cedar"
+  expect script_of(harvest("3 1", duel))
+    .contains("[Still open: with up to 3 more each, Cedar and Damson could catch up.]")
+}
+
+test "a judge who has to mark all the other entries makes some points sure" with scenarios {
+  script = script_of(
+    harvest(
+      "3 2 1",
+      """
+        judge: North
+        slot: 1
+        3 Ash
+        2 Birch
+        1 Cedar
+        judge: East
+        slot: 2
+        3 Ash
+        2 Damson
+        1 Birch
+        judge: South
+        own: Damson
+        3 Birch
+        2 Ash
+        1 Cedar
+        """,
+    )
+  )
+  expect script.contains("""
+    0:28    3 points to Ash
+    [*** DECIDED *** No way of casting the unread marks can change the winner.]
+    [Ash has 6 and is bound to reach 7, and nobody else can pass 6. You may name the winner.]
+    """)
+}
+
+test "a judge whose marks are foregone isn't kept for last" with scenarios {
+  script = script_of(
+    harvest(
+      "1",
+      """
+        judge: North
+        1 Ash
+        judge: East
+        own: Birch
+        own: Cedar
+        own: Damson
+        1 Ash
+        """,
+    )
+  )
+  expect script.contains("JUDGE 1 OF 2: East") and script.contains("open until 0:20")
+}
+
+test "a result that the `own:` lines settle is DECIDED at the first mark" with scenarios {
+  ballots =
+    ["North", "East"].map(name => "judge: {name}\nown: Birch\nown: Cedar\nown: Damson\n1 Ash")
+  expect script_of(harvest("1", ballots.join("\n"))).contains("""
+    0:10    1 point to Ash
+    [*** DECIDED *** No way of casting the unread marks can change the winner.]
+    [Ash has 1 and is bound to reach 2, and nobody else can pass 0. You may name the winner.]
+    """)
+}
+
+test "the leader may already have lost, and then nobody is said to be chasing" with scenarios {
+  later = "own: Ash\nown: Cedar\nown: Damson\n1 Birch"
+  script = script_of(
+    harvest("1", "judge: North\nslot: 1\n1 Ash\njudge: East\n{later}\njudge: South\n{later}")
+  )
+  expect script.contains("""
+    [Birch has 0 and is bound to reach 2, and nobody else can pass 1. You may name the winner.]
+    In the lead: Ash with 1 point, 1 ahead of Birch.
+    """)
+  expect not script.contains("Still open")
+}

@@ -11,9 +11,8 @@ import ./ties { Tally }
 pub spec data Scene {
   entry_count: Int,
   top_mark: Int,
-  bottom_mark: Int,  // The least that a ballot gives an entry, which may be 0.
-  // The least that this turn's judge can give an entry that they haven't named.
-  lowest_unread: Int,
+  bottom_mark: Int,
+  lowest_unread: Int,  // The next mark of this turn, or 0 if they've all been read out.
   tie_rule: [TieBreak],
   ballots: [Ballot],
   slot: Int,
@@ -35,11 +34,25 @@ pub spec fn scene(contest: Contest, ballots: [Ballot], slot: Int, mark: Int) -> 
 }
 
 spec fn least_above(contest: Contest, mark: Int) -> Int {
-  if not contest.marks_every_entry { return 0 }
   contest.scale.first_where(it => it > mark) else 0
 }
 
 pub spec fn mark_for(ballot: Ballot, entry: Int) -> Int { ballot.marks.get(entry) else 0 }
+
+// The judge passes over only their own entries, so they have to mark all the others.
+pub spec fn marks_all_others(ballot: Ballot) -> Bool {
+  ballot.marks.count(mark => mark == 0) == ballot.own.size
+}
+
+// The most that a judge can give an entry, if `top` is the highest of their unread marks.
+pub spec fn most_from(ballot: Ballot, entry: Int, top: Int) -> Int {
+  if ballot.own.any(it => it == entry) { 0 } else { top }
+}
+
+// The least that a judge can give an entry, if `low` is the lowest of their unread marks.
+pub spec fn least_from(ballot: Ballot, entry: Int, low: Int) -> Int {
+  if marks_all_others(ballot) { most_from(ballot, entry, low) } else { 0 }
+}
 
 pub spec fn total(ballots: [Ballot], entry: Int) -> Int {
   ballots.sum(ballot => mark_for(ballot, entry))
@@ -96,16 +109,29 @@ pub spec fn Scene.is_shown_by(self, rows: [Row]) -> Bool {
     }
 }
 
+pub spec fn Scene.most_from_later(self, entry: Int) -> Int {
+  if @slot < 0 or @slot >= @ballots.size { return 0 }
+  @ballots[@slot + 1..].sum(ballot => most_from(ballot, entry, @top_mark))
+}
+
+pub spec fn Scene.least_from_later(self, entry: Int) -> Int {
+  if @slot < 0 or @slot >= @ballots.size { return 0 }
+  @ballots[@slot + 1..].sum(ballot => least_from(ballot, entry, @bottom_mark))
+}
+
 // What an entry would end with if it got every top mark that could still go to it.
 pub spec fn Scene.best_case(self, entry: Int) -> Int {
-  this_turn = if @mark < @top_mark and @heard_in_turn(entry) == 0 { @top_mark } else { 0 }
-  @points(entry) + this_turn + (@ballots.size - @slot - 1) * @top_mark
+  ballot = @ballots.get(@slot) else return 0
+  is_waiting = @mark < @top_mark and @heard_in_turn(entry) == 0
+  this_turn = if is_waiting { most_from(ballot, entry, @top_mark) } else { 0 }
+  @points(entry) + this_turn + @most_from_later(entry)
 }
 
 // What an entry would end with if it got the least that it could from every judge.
 pub spec fn Scene.worst_case(self, entry: Int) -> Int {
-  this_turn = if @heard_in_turn(entry) == 0 { @lowest_unread } else { 0 }
-  @points(entry) + this_turn + (@ballots.size - @slot - 1) * @bottom_mark
+  ballot = @ballots.get(@slot) else return 0
+  this_turn = if @heard_in_turn(entry) == 0 { least_from(ballot, entry, @lowest_unread) } else { 0 }
+  @points(entry) + this_turn + @least_from_later(entry)
 }
 
 // The entry is bound to end with more than any rival can. This is how the code tells that it's
@@ -117,11 +143,15 @@ pub spec fn Scene.is_clinched_by(self, winner: Int) -> Bool {
 }
 
 // For all that the audience has heard, the judges could have cast `other`. Each of its ballots is
-// sound, since it gives the same marks as the real one, but the unread ones can go to any entries.
+// sound, since it gives the same marks as the real one and none to the judge's own entries, but the
+// unread ones can go to any of the rest.
 pub spec fn Scene.could_be(self, other: [Ballot]) -> Bool {
   0 <= @slot < @ballots.size
     and other.size == @ballots.size
     and (every slot, ballot in other { is_permutation(ballot.marks, @ballots[slot].marks) })
+    and (every slot, ballot in other {
+      every entry in @ballots[slot].own { mark_for(ballot, entry) == 0 }
+    })
     and (every slot in 0..@slot { other[slot].marks == @ballots[slot].marks })
     and every entry in 0..@entry_count {
       Scene { ..self, ballots: other }.heard_in_turn(entry) == @heard_in_turn(entry)

@@ -76,7 +76,6 @@ proof fn ballots_are_sound(
     every low in 0..high { contest.scale[low] < contest.scale[high] }
   }
 
-  prove ballot.marks.has(0) != contest.marks_every_entry
   prove is_lowest_unread(ballot.marks, 0, least_above(contest, 0))
   prove is_lowest_unread(ballot.marks, mark, least_above(contest, mark))
 }

@@ -81,7 +81,7 @@ pub fn random_contest(
     title: "Sample",
     entries: names,
     scale,
-    marks_every_entry: marks.size == entries,
+    passed_over: entries - marks.size,
     tie_rule: copy rule,
     ballots,
   }
@@ -145,16 +145,18 @@ pub fn model_board(contest: Contest, awards: [Award]) -> List<(Int, Int, Int)> {
 }
 
 // Casts what's unread of a ballot to help `rival` most against `entry`, and returns what `entry`
-// would then gain on it. `is_heard` says which of the ballot's `marks` have been read out.
-pub fn worst_swing(marks: [Mark], is_heard: [Bool], entry: Int, rival: Int) -> Int {
+// would then gain on it. `is_heard` says which of the ballot's marks have been read out. Those stay
+// where they are, and the judge's own entries keep their 0.
+pub fn worst_swing(ballot: Ballot, is_heard: [Bool], entry: Size, rival: Size) -> Int {
+  is_settled = List.filled_by(is_heard.size, other => is_heard[other] or ballot.own.has(other))
   var unread = List<Mark>()
-  for other, mark in marks {
-    if not is_heard[other] { unread.push(mark) }
+  for other, mark in ballot.marks {
+    if not is_settled[other] { unread.push(mark) }
   }
 
   unread.sort()
-  to_rival = if is_heard[rival] { marks[rival] } else { unread.remove(unread.size - 1) }
-  to_entry = if is_heard[entry] { marks[entry] } else { unread[0] }
+  to_rival = if is_settled[rival] { ballot.marks[rival] } else { unread.remove(unread.size - 1) }
+  to_entry = if is_settled[entry] { ballot.marks[entry] } else { unread[0] }
   Int(to_entry) - to_rival
 }
 
@@ -168,9 +170,7 @@ pub fn model_winner(ballots: [Ballot], awards: [Award]) -> Int? {
     entries.all(rival => {
       if rival == entry { return true }
       var lead = 0
-      for slot, ballot in ballots {
-        lead += worst_swing(ballot.marks, is_heard[slot], entry, rival)
-      }
+      for slot, ballot in ballots { lead += worst_swing(ballot, is_heard[slot], entry, rival) }
 
       lead > 0
     })

@@ -37,7 +37,7 @@ pub fn write(contest: Contest, played: Show, timeline: Timeline) -> Text {
       label = if is_lead_change { "NEW LEADER" } else { "In the lead" }
       turns.add(gutter.uncued("{label}: {describe_lead(contest, turn.ending())}"))
       if turn.ending().uncatchable is none {
-        turns.add(gutter.note(describe_chase(contest, turn.ending(), played.turns.size - slot - 1)))
+        turns.add(gutter.note(describe_chase(contest, turn.ending())))
       }
     }
   }
@@ -117,7 +117,7 @@ fn decision_note(contest: Contest, frame: Frame, gutter: Gutter) -> Text {
 }
 
 // `frame` ends a turn and is still open, so some rival can catch its leader.
-fn describe_chase(contest: Contest, frame: Frame, ballots_left: Size) -> Text {
+fn describe_chase(contest: Contest, frame: Frame) -> Text {
   leader = frame.prospects[frame.rows[0].entry]
   chasers = frame.rows[1..].filter(row => frame.prospects[row.entry].can_catch(leader))
   who = if chasers.size > 3 {
@@ -126,7 +126,9 @@ fn describe_chase(contest: Contest, frame: Frame, ballots_left: Size) -> Text {
     contest.names(chasers.map(row => row.entry))
   }
 
-  "Still open: with up to {ballots_left * contest.top_mark()} more each, {who} could catch up."
+  reaches = chasers.map(row => frame.prospects[row.entry].at_best - row.points)
+  most = reaches.max() else panic("the result is open")
+  "Still open: with up to {most} more each, {who} could catch up."
 }
 
 fn describe_lead(contest: Contest, frame: Frame) -> Text {

@@ -196,14 +196,14 @@ test "the script notes when the margin first exceeds all the unread points" (sam
 }
 
 // Every ballot that a judge could cast, as the mark for each entry.
-fn sound_ballots(contest: Contest) -> List<List<contest.Mark>> {
+fn sound_ballots(real: contest.Ballot) -> List<List<contest.Mark>> {
   var ballots: List<List<contest.Mark>> = [[]]
-  for mark in contest.ballots[0].marks {
+  for mark in real.marks {
     ballots =
       ballots.flat_map(it => List.filled_by(it.size + 1, at => it[..at] + [mark] + it[at..]))
   }
 
-  ballots
+  ballots.filter(marks => real.own.all(entry => marks[entry] == 0))
 }
 
 test "the script says that a rival could catch up just if some ballots would do it" (
@@ -212,20 +212,25 @@ test "the script says that a rival could catch up just if some ballots would do 
   contest = sample.contest()
   order = lineup.around_fixed(contest.ballots, lineup.free_judges(contest.ballots))
   ballots = order.map(judge => contest.ballots[judge])
-  possible = sound_ballots(contest)
+  possible = ballots.map(ballot => sound_ballots(ballot))
   for slot, turn in script_for(contest).split_text("  JUDGE ").list()[1..ballots.size] {
     heard = samples.awards_until(ballots, slot, Int.max_value())
     rows = samples.model_board(contest, heard)
     (_, leader, lead) = rows[0]
 
-    // A ballot that's best for a rival once is best for it every time.
-    left = ballots.size - slot - 1
+    // An entry that isn't in the lead may already be certain to win, and then there's no chase.
+    is_open = certain_winner(contest, heard) is none
+    left = possible[slot + 1..]
     chasers = rows[1..].filter(((_, rival, points)) => {
-      possible.any(marks => points + left * marks[rival] >= lead + left * marks[leader])
+      is_open and points >= lead + least(left, marks => Int(marks[leader]) - marks[rival])
     })
 
     expect not turn.contains("Nobody can catch up")
     expect turn.contains("could catch up") != chasers.is_empty()
+    if chasers.map(row => -least(left, marks => -Int(marks[row.1]))).max() is some(most) {
+      expect turn.contains("with up to {most} more each")
+    }
+
     if chasers.size > 3 {
       expect turn.contains("each, {chasers.size} entries could catch up")
     } else if chasers.size > 0 {
@@ -237,9 +242,10 @@ test "the script says that a rival could catch up just if some ballots would do 
 // Tries every sound ballot that agrees with `heard`, for every judge. Returns the entry that beats
 // each rival whichever are cast, the least that it can end with, and the most that another can.
 fn certain_winner(contest: Contest, heard: [samples.Award]) -> (Int, Int, Int)? {
-  possible = sound_ballots(contest)
-  choices = List.filled_by(contest.ballots.size, slot => {
+  order = lineup.around_fixed(contest.ballots, lineup.free_judges(contest.ballots))
+  choices = List.filled_by(order.size, slot => {
     said = heard.filter(award => award.slot == slot)
+    possible = sound_ballots(contest.ballots[order[slot]])
     possible.filter(marks => said.all(award => marks[award.entry] == award.mark))
   })
 
@@ -267,7 +273,9 @@ test "the script says DECIDED at the very mark that makes the winner certain" (s
     if words.starts_with("JUDGE") { slot += 1 }
     if words.contains(" to Entry ") { heard.append(samples.awards_in_cue(slot, words)) }
 
-    notes = if certain_winner(contest, heard) is some((winner, at_least, at_most)) {
+    // The `own:` lines alone may settle it, and then it's said at the first mark.
+    certain = if heard.is_empty() { none } else { certain_winner(contest, heard) }
+    notes = if certain is some((winner, at_least, at_most)) {
       has = samples.model_points(heard, winner)
       (reason, more) = if at_least > has {
         (

@@ -1,7 +1,7 @@
 // Works out the board after every mark. The script and the animation are both made from this.
 import ./board { Row }
 import ./contest { Ballot, Contest, Mark, TieBreak }
-import ./decision { Prospect }
+import ./decision { Prospect, Unread }
 import ./lineup
 import ./rules { Scene, scene, total }
 
@@ -52,16 +52,24 @@ fn card(contest: Contest, slot: Size, mark: Mark, entry: Size) -> board.Card {
   contest.ballots[..known].map(ballot => ballot.marks[entry])
 }
 
-fn prospect(contest: Contest, slot: Size, mark: Mark, entry: Size, points: Int) -> Prospect {
+// `later` is the entry's prospect if this turn has nothing more for it.
+fn prospect(contest: Contest, slot: Size, mark: Mark, entry: Size, later: Prospect) -> Prospect {
   require slot < contest.ballots.size, entry < contest.entries.size
   spec now = scene(contest, contest.ballots, slot, mark)
-  claim if points == now.points(entry) {
-    result.at_worst == now.worst_case(entry) and result.at_best == now.best_case(entry)
+  claim if later.at_worst == now.points(entry) + now.least_from_later(entry) {
+    result.at_worst == now.worst_case(entry)
   }
 
-  later = decision.prospect(contest, points, contest.ballots.size - slot - 1)
-  if is_known(contest.ballots[slot].marks[entry], mark, contest.top_mark()) { return later }
-  later.awaiting(contest.lowest_unread(mark), contest.top_mark())
+  claim if later.at_best == now.points(entry) + now.most_from_later(entry) {
+    result.at_best == now.best_case(entry)
+  }
+
+  ballot = contest.ballots[slot]
+  if is_known(ballot.marks[entry], mark, contest.top_mark()) or ballot.own.has(entry) {
+    return later
+  }
+
+  later.awaiting(contest.lowest_unread(ballot, mark), contest.top_mark())
 }
 
 fn merits(contest: Contest, cards: [board.Card]) -> List<board.Merit> {
@@ -110,8 +118,9 @@ fn frame(contest: Contest, slot: Size, mark: Mark) -> Frame {
   top_tie_break =
     board.deciding_step(contest.tie_rule, standings[rows[0].entry], standings[rows[1].entry])
 
+  unread = Unread(contest, contest.ballots[slot + 1..])
   prospects = List.filled_by(cards.size, entry => {
-    prospect(contest, slot, mark, entry, board.points(cards[entry]))
+    prospect(contest, slot, mark, entry, unread.prospect(entry, board.points(cards[entry])))
   })
 
   uncatchable = decision.uncatchable(prospects)

@@ -1,8 +1,8 @@
 // Measures how exciting an order is. It looks only at what it needs, since the search tries far too
 // many orders to work out all their frames.
 import ./board
-import ./contest { Contest, Mark }
-import ./decision
+import ./contest { Ballot, Contest, Mark }
+import ./decision { Unread }
 import ./show
 
 // Each part is a sum over an order's turns.
@@ -28,30 +28,63 @@ pub fn Suspense.beats(self, other: Suspense) -> Bool {
 // How things stand after some whole ballots, which doesn't depend on their order.
 pub data Standing { ballots_read: Size, leaders: List<Size>, margin: Int, is_open: Bool }
 
-pub fn no_points(contest: Contest) -> List<Int> { List.filled(contest.entries.size, 0) }
-
-pub fn add_ballot(edit sums: List<Int>, marks: [Mark]) {
-  for entry, mark in marks { sums[entry] += mark }
+// Each entry's points from some whole ballots, and what the rest can still give it.
+pub data Totals {
+  sums: List<Int>,
+  unread: Unread,
+  own_left: Size,  // How many own entries the rest have between them.
 }
 
-// `sums` has to be the totals of `judges`.
-pub fn standing(contest: Contest, judges: [Size], sums: [Int]) -> Standing {
+pub fn Totals.new(contest: Contest) -> Totals {
+  Totals {
+    sums: List.filled(contest.entries.size, 0),
+    unread: Unread(contest, contest.ballots),
+    own_left: contest.ballots.sum(ballot => ballot.own.size),
+  }
+}
+
+pub fn Totals.add(edit self, contest: Contest, judge: Size) {
+  ballot = contest.ballots[judge]
+  for entry, mark in ballot.marks { @sums[entry] += mark }
+  @unread.remove(contest, ballot)
+  @own_left -= ballot.own.size
+}
+
+// A certain winner would have the highest worst case, and be the only entry that can reach it.
+fn Totals.is_open(self) -> Bool {
+  var target = 0, first = 0, second = 0
+  for entry, points in @sums {
+    it = @unread.prospect(entry, points)
+    target = max(target, it.at_worst)
+    second = max(second, min(first, it.at_best))
+    first = max(first, it.at_best)
+  }
+
+  second >= target
+}
+
+// `totals` has to be those of `judges`.
+pub fn standing(contest: Contest, judges: [Size], totals: Totals) -> Standing {
   var first = 0, second = 0
-  for points in sums {
+  for points in totals.sums {
     second = max(second, min(first, points))
     first = max(first, points)
   }
 
   var leaders = List<Size>()
-  for entry, points in sums {
+  for entry, points in totals.sums {
     if points == first { leaders.push(entry) }
   }
 
   if leaders.size > 1 { leaders = break_tie(contest, judges, leaders) }
 
-  left = contest.ballots.size - judges.size
-  runner_up = decision.prospect(contest, second, left)
-  is_open = runner_up.can_catch(decision.prospect(contest, first, left))
+  // If the rest treat all entries alike, only the top two scores matter, which is a fifth faster.
+  is_open = if totals.own_left == 0 {
+    totals.unread.prospect(0, second).can_catch(totals.unread.prospect(0, first))
+  } else {
+    totals.is_open()
+  }
+
   Standing { ballots_read: judges.size, leaders, margin: first - second, is_open }
 }
 
@@ -69,10 +102,10 @@ pub fn is_lead_change(slot: Size, leaders_before: [Size], leaders_after: [Size])
   slot > 0 and leaders_after.any(entry => not leaders_before.has(entry))
 }
 
-// Measures one judge's turn. `sums` is the totals before it.
+// Measures one judge's turn. `totals` is from the end of it.
 pub fn of_turn(
   contest: Contest,
-  sums: [Int],
+  totals: Totals,
   before: Standing,
   judge: Size,
   after: Standing,
@@ -81,7 +114,7 @@ pub fn of_turn(
   open_frames = if after.is_open {
     contest.scale.size
   } else if before.is_open {
-    open_frames_in_turn(contest, sums, before.ballots_read, judge)
+    open_frames_in_turn(contest, totals, judge)
   } else {
     0
   }
@@ -93,20 +126,19 @@ pub fn of_turn(
   }
 }
 
-// `sums` is the totals before the turn.
-pub fn open_frames_in_turn(contest: Contest, sums: [Int], slot: Size, judge: Size) -> Size {
-  contest.scale.partition_point(mark => is_open_at(contest, sums, slot + 1, judge, mark))
+// `totals` is from the end of the turn.
+pub fn open_frames_in_turn(contest: Contest, totals: Totals, judge: Size) -> Size {
+  contest.scale.partition_point(mark => is_open_at(contest, totals, contest.ballots[judge], mark))
 }
 
-fn is_open_at(contest: Contest, sums: [Int], ballots_begun: Size, judge: Size, mark: Mark) -> Bool {
-  (lowest_unread, top_mark) = (contest.lowest_unread(mark), contest.top_mark())
-  left = contest.ballots.size - ballots_begun
-  prospects = List.filled_by(sums.size, entry => {
-    given = contest.ballots[judge].marks[entry]
-    if show.is_known(given, mark, top_mark) {
-      decision.prospect(contest, sums[entry] + given, left)
+fn is_open_at(contest: Contest, totals: Totals, ballot: Ballot, mark: Mark) -> Bool {
+  (lowest_unread, top_mark) = (contest.lowest_unread(ballot, mark), contest.top_mark())
+  prospects = List.filled_by(totals.sums.size, entry => {
+    given = ballot.marks[entry]
+    if show.is_known(given, mark, top_mark) or ballot.own.has(entry) {
+      totals.unread.prospect(entry, totals.sums[entry])
     } else {
-      decision.prospect(contest, sums[entry], left).awaiting(lowest_unread, top_mark)
+      totals.unread.prospect(entry, totals.sums[entry] - given).awaiting(lowest_unread, top_mark)
     }
   })
 
@@ -114,13 +146,12 @@ fn is_open_at(contest: Contest, sums: [Int], ballots_begun: Size, judge: Size, m
 }
 
 pub fn of_order(contest: Contest, order: [Size]) -> Suspense {
-  var sums = no_points(contest), next_sums = no_points(contest)
-  var before = standing(contest, [], sums), sum = Suspense {}
+  var totals = Totals(contest)
+  var before = standing(contest, [], totals), sum = Suspense {}
   for slot, judge in order {
-    add_ballot(edit next_sums, contest.ballots[judge].marks)
-    after = standing(contest, order[..=slot], next_sums)
-    sum = sum.plus(of_turn(contest, sums, before, judge, after))
-    add_ballot(edit sums, contest.ballots[judge].marks)
+    totals.add(contest, judge)
+    after = standing(contest, order[..=slot], totals)
+    sum = sum.plus(of_turn(contest, totals, before, judge, after))
     before = after
   }
 

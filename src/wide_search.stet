@@ -1,9 +1,9 @@
 // Searches among more judges than the exact search can. The decision still comes as late as any
 // order could make it, but the lead changes are only the most that were found.
 import random
-import ./contest { Contest }
+import ./contest { Ballot, Contest }
 import ./lineup
-import ./suspense { Suspense }
+import ./suspense { Suspense, Totals }
 
 // An order of just the free judges, and the suspense of the whole show with them in it.
 data Candidate { free: List<Size>, suspense: Suspense }
@@ -23,20 +23,27 @@ pub fn good_order(contest: Contest, swap_count: Size) -> List<Size> {
   lineup.around_fixed(contest.ballots, best.free)
 }
 
+// How much reading a ballot adds to the winner's worst case, and takes from the rival's best.
+fn setback(contest: Contest, ballot: Ballot, winner: Size, rival: Size) -> Int {
+  gained = Int(ballot.marks[winner]) - ballot.if_allowed(winner, contest.bottom_mark(ballot))
+  missed = Int(ballot.if_allowed(rival, contest.top_mark())) - ballot.marks[rival]
+  gained + missed
+}
+
 // The result is open while any one rival can catch the winner. A rival stays in reach longest if
-// the judges who favor it most over the winner go first. That settles which turn decides the
-// result, and leaves only the choice of its judge.
+// the judges who set it back least go first. That settles which turn decides the result, and leaves
+// only the choice of its judge.
 fn latest_decision(contest: Contest) -> Candidate {
-  var totals = suspense.no_points(contest)
-  for ballot in contest.ballots { suspense.add_ballot(edit totals, ballot.marks) }
-  winner = totals.find_max_by(points => points) else panic("a contest has entries")
+  var totals = Totals(contest)
+  for judge in 0..contest.ballots.size { totals.add(contest, judge) }
+  winner = totals.sums.find_max_by(points => points) else panic("a contest has entries")
 
   free = lineup.free_judges(contest.ballots)
   var chases = List<Candidate>()
   for rival in 0..contest.entries.size {
     if rival == winner { continue }
     chases.push(candidate(contest, free.sorted_by(judge => {
-      Int(contest.ballots[judge].marks[winner]) - contest.ballots[judge].marks[rival]
+      setback(contest, contest.ballots[judge], winner, rival)
     })))
   }
 
@@ -64,17 +71,15 @@ fn latest_decision(contest: Contest) -> Candidate {
 // each of 1,000 judges takes half a minute.
 fn best_to_move(contest: Contest, free: [Size], slot: Size, place: Size) -> Size {
   order = lineup.around_fixed(contest.ballots, free)
-  var through_slot = suspense.no_points(contest)
-  for judge in order[..=slot] {
-    suspense.add_ballot(edit through_slot, contest.ballots[judge].marks)
-  }
+  var before_slot = Totals(contest)
+  for judge in order[..slot] { before_slot.add(contest, judge) }
 
   open_frames = List.filled_by(free.size, from => {
     // A judge who comes from an earlier place leaves a gap, and the one who was in `place` moves
     // up.
-    left_out = contest.ballots[free[min(from, place)]].marks
-    sums = List.filled_by(left_out.size, entry => through_slot[entry] - left_out[entry])
-    suspense.open_frames_in_turn(contest, sums, slot, free[from])
+    var through_slot = copy before_slot
+    through_slot.add(contest, free[max(from, place)])
+    suspense.open_frames_in_turn(contest, through_slot, free[from])
   })
 
   open_frames.find_max_by(count => count) else panic("a free slot has a free judge")
