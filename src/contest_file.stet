@@ -30,7 +30,7 @@ type Checker { problems: List<Problem> = [] }
 pub fn parse(source: Str) -> Contest {
   spec written = read_lines(tidy_lines(source)).0
 
-  // No entry, judge, slot or vote in the file was lost, so each judge has a ballot.
+  // No entry, judge, slot, own entry or vote in the file was lost, so each judge has a ballot.
   claim if succeeds { is_draft_of(written, tidy_lines(source)) }
   claim if succeeds { result.entries == written.entries.map(entry => entry.text) }
   claim if succeeds {
@@ -54,6 +54,19 @@ pub fn parse(source: Str) -> Contest {
     every judge, ballot in result.ballots {
       ballot.fixed_slot == slot_on(written.papers[judge], written.papers.size)
     }
+  }
+
+  // A judge's own entries are just those that their `own:` lines name, and they get no points.
+  claim if succeeds {
+    every judge, ballot in result.ballots {
+      has_just_own(ballot.own, written.papers[judge].own, written.entries)
+        and every entry in ballot.own { ballot.marks.get(entry) == 0 }
+    }
+  }
+
+  // A file with a vote for the judge's own entry is refused, and not just stripped of that vote.
+  claim if succeeds {
+    every paper in written.papers { spares_own(paper) }
   }
 
   (draft, so_far) = read_lines(tidy_lines(source))
@@ -97,6 +110,14 @@ pub fn parse(source: Str) -> Contest {
     invariant if checker.problems.is_empty() {
       every judge, it in ballots {
         it.fixed_slot == slot_on(draft.papers[judge], draft.papers.size)
+      }
+    }
+
+    // And it has that paper's own entries, for which the paper has no vote.
+    invariant if checker.problems.is_empty() {
+      every judge, it in ballots {
+        has_just_own(it.own, draft.papers[judge].own, draft.entries)
+          and spares_own(draft.papers[judge])
       }
     }
 
@@ -174,6 +195,8 @@ fn Checker.read_line(edit self, edit draft: Draft, line: Size, text: Str) {
         == (old draft).papers.flat_map(judge_and_votes) + judge_or_vote(text)
       and draft.papers.flat_map(judge_and_slots)
         == (old draft).papers.flat_map(judge_and_slots) + judge_or_slot(text)
+      and draft.papers.flat_map(judge_and_own)
+        == (old draft).papers.flat_map(judge_and_own) + judge_or_own(text)
   }
 
   if text.char_list().any(c => Int(c) < 0x20 or 0x7f <= Int(c) <= 0x9f) {
@@ -311,6 +334,17 @@ fn Checker.read_slot(edit self, paper: Paper, judge_count: Size, earlier: [Ballo
 
 // Returns the entries that a judge may not vote for, in the order that they performed.
 fn Checker.read_own(edit self, paper: Paper, entry_ids: Map<Text, Size>) -> List<Size> {
+  claim @problems.size >= old @problems.size
+  claim every at in result {
+    any name in paper.own { entry_ids.get(name_key(name.text)) == at }
+  }
+
+  claim if @problems.size == old @problems.size {
+    every name in paper.own {
+      entry_ids.get(name_key(name.text)) is some(at) and result.has(at)
+    }
+  }
+
   judge = paper.judge.text
   var own = List<Size>()
   for field in paper.own {
@@ -358,6 +392,12 @@ fn Checker.read_votes(
 
   claim if @problems.size == old @problems.size {
     paper.votes.all_distinct(vote => name_key(vote.entry))
+  }
+
+  claim if @problems.size == old @problems.size {
+    every vote in paper.votes {
+      entry_ids.get(name_key(vote.entry)) is some(at) and not own.has(at)
+    }
   }
 
   judge = paper.judge.text

@@ -8,7 +8,7 @@ spec fn value_of(key: [u8], line: [u8]) -> [[u8]] {
   if start.trim().lower_ascii() == key { [rest.trim()] } else { [] }
 }
 
-spec type Said = judge([u8]) | slot([u8]) | vote(Int, [u8])
+spec type Said = judge([u8]) | slot([u8]) | own([u8]) | vote(Int, [u8])
 
 spec fn judge_or_vote(line: [u8]) -> [Said] {
   if line.size > 0 and line[0].is_digit() {
@@ -24,6 +24,11 @@ spec fn judge_or_slot(line: [u8]) -> [Said] {
     + value_of("slot", line).map(word => Said.slot(word))
 }
 
+spec fn judge_or_own(line: [u8]) -> [Said] {
+  value_of("judge", line).map(name => Said.judge(name))
+    + value_of("own", line).map(name => Said.own(name))
+}
+
 spec fn judge_and_votes(paper: Paper) -> [Said] {
   [Said.judge(paper.judge.text)] + paper.votes.map(vote => Said.vote(vote.mark, vote.entry))
 }
@@ -32,13 +37,18 @@ spec fn judge_and_slots(paper: Paper) -> [Said] {
   [Said.judge(paper.judge.text)] + paper.slots.map(slot => Said.slot(slot.text))
 }
 
-// The draft has the file's points and entries, and each of its judges with the votes and the slot
-// that are written below them.
+spec fn judge_and_own(paper: Paper) -> [Said] {
+  [Said.judge(paper.judge.text)] + paper.own.map(name => Said.own(name.text))
+}
+
+// The draft has the file's points and entries, and each of its judges with the votes, the slot and
+// the own entries that are written below them.
 spec fn is_draft_of(draft: Draft, lines: [Field]) -> Bool {
   draft.points.map(it => it.text) == lines.flat_map(it => value_of("points", it.text))
     and draft.entries.map(it => it.text) == lines.flat_map(it => value_of("entry", it.text))
     and draft.papers.flat_map(judge_and_votes) == lines.flat_map(it => judge_or_vote(it.text))
     and draft.papers.flat_map(judge_and_slots) == lines.flat_map(it => judge_or_slot(it.text))
+    and draft.papers.flat_map(judge_and_own) == lines.flat_map(it => judge_or_own(it.text))
 }
 
 // The numbers on a `points:` line.
@@ -61,6 +71,27 @@ spec fn has_just_votes(given: [Mark], votes: [Vote], entries: [Field]) -> Bool {
         name_key(entry.text) == name_key(vote.entry) and given[at] == vote.mark
       }
     }
+}
+
+// Each `own:` line names one of the entries in `own`, and each of those is named by one.
+spec fn has_just_own(own: [Size], names: [Field], entries: [Field]) -> Bool {
+  (every name in names {
+    any at in own { is_named(entries, at, name) }
+  })
+    and every at in own {
+      any name in names { is_named(entries, at, name) }
+    }
+}
+
+spec fn is_named(entries: [Field], at: Int, name: Field) -> Bool {
+  0 <= at < entries.size and name_key(entries[at].text) == name_key(name.text)
+}
+
+// No vote on the paper is for a name that's on one of its `own:` lines.
+spec fn spares_own(paper: Paper) -> Bool {
+  every vote in paper.votes {
+    every name in paper.own { name_key(vote.entry) != name_key(name.text) }
+  }
 }
 
 // The slot that a paper asks for, counting from 0.
