@@ -1,5 +1,6 @@
 // Decides when the winner is certain.
 import ./contest { Ballot, Contest, Mark }
+import ./rules { least_above, least_from, most_from }
 
 // An entry's points so far, and the least and the most that it can end with.
 pub data Prospect { points: Int, at_worst: Int, at_best: Int } where points <= at_worst <= at_best
@@ -11,9 +12,31 @@ data Reach { least: Int = 0, most: Int = 0 }
 // that each entry is barred from. So a ballot only touches the rows of its own entries.
 pub type Unread { unbarred: Reach, barred: List<Reach> }
 
-pub fn Unread.new(contest: Contest, ballots: [Ballot]) -> Unread {
+pub spec fn Unread.least(self, entry: Int) -> Int {
+  @unbarred.least - (@barred.get(entry)?.least else 0)
+}
+
+pub spec fn Unread.most(self, entry: Int) -> Int {
+  @unbarred.most - (@barred.get(entry)?.most else 0)
+}
+
+pub spec fn Unread.is_of(self, contest: Contest, ballots: [Ballot]) -> Bool {
+  @barred.size == contest.entries.size and every entry in 0..contest.entries.size {
+    @least(entry) == ballots.sum(ballot => least_from(ballot, entry, least_above(contest, 0)))
+      and @most(entry) == ballots.sum(ballot => most_from(ballot, entry, contest.top_mark()))
+  }
+}
+
+// The contest's ballots from the one at `first` on.
+pub fn Unread.new(contest: Contest, first: Size) -> Unread {
+  require first <= contest.ballots.size
+  claim result.is_of(contest, contest.ballots[first..])
+
+  ballots = contest.ballots[first..]
   var unread = Unread { unbarred: Reach {}, barred: List.filled(contest.entries.size, Reach {}) }
-  for ballot in ballots {
+  for done, ballot in ballots {
+    invariant unread.is_of(contest, ballots[..done])
+
     unread.adjust(ballot.own, contest.bottom_mark(ballot), contest.top_mark())
   }
 
@@ -25,6 +48,13 @@ pub fn Unread.remove(edit self, contest: Contest, ballot: Ballot) {
 }
 
 fn Unread.adjust(edit self, own: [Size], least: Int, most: Int) {
+  claim @unbarred == (old @unbarred).plus(least, most) and @barred.size == old @barred.size
+  claim if own.all_distinct(it => it) {
+    every entry, it in old @barred {
+      @barred[entry] == if own.any(other => other == entry) { it.plus(least, most) } else { it }
+    }
+  }
+
   @unbarred = @unbarred.plus(least, most)
   for entry in own { @barred[entry] = @barred[entry].plus(least, most) }
 }

@@ -135,6 +135,7 @@ fn is_beaten_in_any_order(contest: Contest, duel: Duel, mark: Mark) -> Bool {
     }
   } by {
     lead_is_at_least(contest, order, duel, par)
+    sure_lead_is_a_sum(contest, order, duel, mark)
     prove contest.ballots.has(order[duel.slot])
   }
 
@@ -173,4 +174,40 @@ proof fn lead_is_at_least(contest: Contest, order: [Ballot], duel: Duel, par: Ga
 
   prove earlier.sum(it => duel.least_change(contest, it, par))
     <= earlier.sum(it => duel.gain(contest, it)) - earlier.size * par
+}
+
+// The lead that the winner is sure of starts as the swings of all the ballots unread. It grows by
+// the gain of each that's been read, and by part of the one in the slot.
+proof fn sure_lead_is_a_sum(contest: Contest, order: [Ballot], duel: Duel, mark: Mark) {
+  require is_allowed(contest, order), duel.slot < contest.ballots.size
+
+  spec now = scene(contest, order, duel.slot, mark)
+  claim order.size == contest.ballots.size
+  claim now.worst_case(duel.winner) - now.best_case(duel.rival)
+    == contest.ballots.sum(it => duel.swing(contest, it, 0))
+      + order[..duel.slot].sum(it => duel.gain(contest, it))
+      + duel.swing(contest, order[duel.slot], mark)
+      - duel.swing(contest, order[duel.slot], 0)
+
+  (earlier, later) = (order[..duel.slot], order[duel.slot + 1..])
+  prove every it in order { contest.ballots.has(it) }
+  prove order.sum(it => duel.swing(contest, it, 0))
+    == earlier.sum(it => duel.swing(contest, it, 0))
+      + duel.swing(contest, order[duel.slot], 0)
+      + later.sum(it => duel.swing(contest, it, 0))
+  prove every it in earlier {
+    duel.gain(contest, it) + duel.swing(contest, it, 0)
+      == mark_for(it, duel.winner) - mark_for(it, duel.rival)
+  }
+
+  prove earlier.sum(it => duel.gain(contest, it)) + earlier.sum(it => duel.swing(contest, it, 0))
+    == total(earlier, duel.winner) - total(earlier, duel.rival)
+  prove every it in later {
+    duel.swing(contest, it, 0)
+      == rules.least_from(it, duel.winner, now.bottom_mark)
+        - rules.most_from(it, duel.rival, now.top_mark)
+  }
+
+  prove later.sum(it => duel.swing(contest, it, 0))
+    == now.least_from_later(duel.winner) - now.most_from_later(duel.rival)
 }

@@ -33,11 +33,13 @@ pub spec fn scene(contest: Contest, ballots: [Ballot], slot: Int, mark: Int) -> 
   }
 }
 
-spec fn least_above(contest: Contest, mark: Int) -> Int {
+pub spec fn least_above(contest: Contest, mark: Int) -> Int {
   contest.scale.first_where(it => it > mark) else 0
 }
 
 pub spec fn mark_for(ballot: Ballot, entry: Int) -> Int { ballot.marks.get(entry) else 0 }
+
+pub spec fn is_own(ballot: Ballot, entry: Int) -> Bool { ballot.own.any(it => it == entry) }
 
 // The judge passes over only their own entries, so they have to mark all the others.
 pub spec fn marks_all_others(ballot: Ballot) -> Bool {
@@ -46,7 +48,7 @@ pub spec fn marks_all_others(ballot: Ballot) -> Bool {
 
 // The most that a judge can give an entry, if `top` is the highest of their unread marks.
 pub spec fn most_from(ballot: Ballot, entry: Int, top: Int) -> Int {
-  if ballot.own.any(it => it == entry) { 0 } else { top }
+  if is_own(ballot, entry) { 0 } else { top }
 }
 
 // The least that a judge can give an entry, if `low` is the lowest of their unread marks.

@@ -13,7 +13,7 @@ pub proof fn clinched_just_if_safe(
   spec now = scene(contest, order, slot, mark)
   claim now.is_clinched_by(winner) == now.is_safe_for(winner)
 
-  prove every ballot in order { now.is_sound(ballot.marks) } by {
+  prove every ballot in order { now.is_sound(ballot) } by {
     ballots_are_sound(contest, order, slot, mark, ballot)
   }
 
@@ -32,30 +32,47 @@ pub proof fn clinched_just_if_safe(
 
 spec fn is_unread(given: Int, read_to: Int) -> Bool { given == 0 or given > read_to }
 
-// Of a ballot's marks that are unread once it's been read up to `read_to`, the lowest is `low`.
+// Of a ballot's marks above `read_to`, the lowest is `low`. That's 0 if there are none.
 spec fn is_lowest_unread(marks: [Mark], read_to: Int, low: Int) -> Bool {
-  every given in marks {
-    if is_unread(given, read_to) {
-      low <= given and is_unread(low, read_to) and marks.any(it => it == low)
-    }
-  }
+  (every given in marks {
+    if given > read_to { read_to < low <= given }
+  }) and (low == 0 or (low > read_to and marks.any(it => it == low)))
 }
 
-// The scene's top, bottom and lowest unread marks are true of a ballot with these marks.
-spec fn Scene.is_sound(self, marks: [Mark]) -> Bool {
-  marks.size == @entry_count
+// `own` lists different entries, and none of them has a mark.
+spec fn spares(marks: [Mark], own: [Size]) -> Bool {
+  own.all_distinct(it => it) and every entry in own { entry < marks.size and marks[entry] == 0 }
+}
+
+// The scene's top, bottom and lowest unread marks are true of the ballot, and it spares its own.
+spec fn Scene.is_sound(self, ballot: Ballot) -> Bool {
+  ballot.marks.size == @entry_count
     and @top_mark > 0
-    and marks.any(it => it == @top_mark)
-    and (every given in marks { given <= @top_mark })
-    and is_lowest_unread(marks, 0, @bottom_mark)
-    and is_lowest_unread(marks, @mark, @lowest_unread)
+    and ballot.marks.any(it => it == @top_mark)
+    and (every given in ballot.marks { given <= @top_mark })
+    and is_lowest_unread(ballot.marks, 0, @bottom_mark)
+    and is_lowest_unread(ballot.marks, @mark, @lowest_unread)
+    and spares(ballot.marks, ballot.own)
+}
+
+// A ballot has as many zeros as own entries just if it marks every other entry.
+proof fn zeros_are_own(marks: [Mark], own: [Size]) {
+  require spares(marks, own)
+  claim marks.count(it => it == 0) >= own.size
+  claim (marks.count(it => it == 0) == own.size)
+    == every entry, given in marks { given > 0 or own.any(it => it == entry) }
+
+  if own.last() is some(last) {
+    count_with(marks, last, 1, it => it == 0)
+    zeros_are_own(marks.with_item_at(last, 1), own[..own.size - 1])
+  }
 }
 
 // The bound is a List's greatest size, since the recast ballots have to fit in one.
 spec fn Scene.is_real(self) -> Bool {
   0 <= @slot < @ballots.size <= 1 << 48
     and @mark >= 0
-    and every ballot in @ballots { @is_sound(ballot.marks) }
+    and every ballot in @ballots { @is_sound(ballot) }
 }
 
 proof fn ballots_are_sound(
@@ -66,7 +83,7 @@ proof fn ballots_are_sound(
   ballot: Ballot,
 ) {
   require contest.ballots.has(ballot), mark >= 0
-  claim scene(contest, order, slot, mark).is_sound(ballot.marks)
+  claim scene(contest, order, slot, mark).is_sound(ballot)
 
   // The scale is the ballot's different marks, in rising order.
   prove contest.scale == ballot.marks.filter(it => it > 0).sorted().deduped()
@@ -76,6 +93,7 @@ proof fn ballots_are_sound(
     every low in 0..high { contest.scale[low] < contest.scale[high] }
   }
 
+  prove spares(ballot.marks, ballot.own)
   prove is_lowest_unread(ballot.marks, 0, least_above(contest, 0))
   prove is_lowest_unread(ballot.marks, mark, least_above(contest, mark))
 }
@@ -95,24 +113,112 @@ proof fn a_clinch_is_safe(now: Scene, winner: Int) {
   }
 }
 
+// However a judge casts the marks above `read_to`, an entry that's still waiting gets one in reach.
+proof fn mark_is_in_reach(
+  now: Scene,
+  real: Ballot,
+  cast: Ballot,
+  read_to: Int,
+  low: Int,
+  entry: Int,
+) {
+  require now.is_sound(real),
+    is_lowest_unread(real.marks, read_to, low),
+    0 <= entry < now.entry_count
+  require is_permutation(cast.marks, real.marks), every it in real.own { mark_for(cast, it) == 0 }
+  claim if is_unread(mark_for(cast, entry), read_to) {
+    least_from(real, entry, low) <= mark_for(cast, entry) <= most_from(real, entry, now.top_mark)
+  }
+
+  claim mark_for(cast, entry) <= now.top_mark
+
+  prove cast.marks.count(it => it == 0) == real.marks.count(it => it == 0)
+
+  zeros_are_own(cast.marks, real.own)
+  prove real.marks.has(cast.marks[entry])
+}
+
+proof fn sums_compare(xs: [Ballot], f: fn(Ballot) -> Int, ys: [Ballot], g: fn(Ballot) -> Int) {
+  require xs.size == ys.size, every at, x in xs { f(x) <= g(ys[at]) }
+  claim xs.sum(f) <= ys.sum(g)
+
+  if xs.size > 0 { sums_compare(xs[..xs.size - 1], f, ys[..ys.size - 1], g) }
+}
+
 proof fn total_is_in_reach(now: Scene, other: [Ballot], entry: Int) {
   require now.is_real(), now.could_be(other), 0 <= entry < now.entry_count
   claim now.worst_case(entry) <= total(other, entry) <= now.best_case(entry)
 
-  (earlier, unread) = (other[..now.slot], other[now.slot + 1..])
-  sum_bounds(unread, it => mark_for(it, entry), now.bottom_mark, now.top_mark)
+  (earlier, later, unread) = (other[..now.slot], other[now.slot + 1..], now.ballots[now.slot + 1..])
+  prove every at, it in unread {
+    least_from(it, entry, now.bottom_mark)
+      <= mark_for(later[at], entry)
+      <= most_from(it, entry, now.top_mark)
+  } by {
+    mark_is_in_reach(now, it, later[at], 0, now.bottom_mark, entry)
+  }
+
+  sums_compare(
+    unread,
+    it => least_from(it, entry, now.bottom_mark),
+    later,
+    it => mark_for(it, entry),
+  )
+  sums_compare(later, it => mark_for(it, entry), unread, it => most_from(it, entry, now.top_mark))
+  mark_is_in_reach(now, now.ballots[now.slot], other[now.slot], now.mark, now.lowest_unread, entry)
   prove total(earlier, entry) == total(now.ballots[..now.slot], entry)
+  prove total(other, entry)
+    == total(earlier, entry) + mark_for(other[now.slot], entry) + total(later, entry)
 }
 
-// Gives `mark` to `entry` by trading two marks, if neither has been read out.
-spec fn traded(marks: [Mark], read_to: Int, entry: Int, mark: Int) -> [Mark] {
-  holder = marks.find_where(it => it == mark) else return marks
-  may_trade =
-    0 <= entry < marks.size and is_unread(marks[entry], read_to) and is_unread(mark, read_to)
-  if may_trade { marks.swapped(entry, holder) } else { marks }
+// The judge could still give the entry any of their unread marks.
+spec fn is_waiting(ballot: Ballot, read_to: Int, entry: Int) -> Bool {
+  0 <= entry < ballot.marks.size
+    and not is_own(ballot, entry)
+    and is_unread(ballot.marks[entry], read_to)
 }
 
-// The ballot with its top mark for `rival` and `low` for `winner`, as far as they're still unread.
+// Gives `mark` to `entry` by trading with an entry that has it, if both are still waiting.
+spec fn traded(ballot: Ballot, read_to: Int, entry: Int, mark: Int) -> Ballot {
+  holder = range_list(0, ballot.marks.size).first_where(it => {
+    is_waiting(ballot, read_to, it) and mark_for(ballot, it) == mark
+  }) else return ballot
+
+  if not is_waiting(ballot, read_to, entry) { return ballot }
+  Ballot { ..ballot, marks: ballot.marks.swapped(entry, holder) }
+}
+
+// `cast` differs from `ballot` only in which of the waiting entries has which mark.
+spec fn is_recasting(cast: Ballot, ballot: Ballot, read_to: Int) -> Bool {
+  cast.own == ballot.own
+    and cast.marks.size == ballot.marks.size
+    and is_permutation(cast.marks, ballot.marks)
+    and every entry, given in ballot.marks {
+      if is_waiting(ballot, read_to, entry) {
+        is_unread(cast.marks[entry], read_to)
+      } else {
+        cast.marks[entry] == given
+      }
+    }
+}
+
+proof fn trading(ballot: Ballot, read_to: Int, entry: Int, mark: Int) {
+  spec cast = traded(ballot, read_to, entry, mark)
+  claim is_recasting(cast, ballot, read_to)
+  claim every holder, given in ballot.marks {
+    if given == mark
+        and is_waiting(ballot, read_to, holder)
+        and is_waiting(ballot, read_to, entry) {
+      mark_for(cast, entry) == mark
+    }
+  }
+
+  claim every other, given in ballot.marks {
+    other == entry or given == mark or mark_for(cast, other) == given
+  }
+}
+
+// The ballot with its top mark for `rival` and the least for `winner`, as far as they're waiting.
 spec fn Scene.recast(
   self,
   ballot: Ballot,
@@ -121,10 +227,12 @@ spec fn Scene.recast(
   winner: Int,
   rival: Int,
 ) -> Ballot {
-  Ballot {
-    ..ballot,
-    marks: traded(traded(ballot.marks, read_to, rival, @top_mark), read_to, winner, low),
-  }
+  traded(
+    traded(ballot, read_to, rival, @top_mark),
+    read_to,
+    winner,
+    least_from(ballot, winner, low),
+  )
 }
 
 proof fn recasting_does_its_worst(
@@ -135,18 +243,27 @@ proof fn recasting_does_its_worst(
   winner: Int,
   rival: Int,
 ) {
-  require now.is_sound(ballot.marks), is_lowest_unread(ballot.marks, read_to, low), read_to >= 0
+  require now.is_sound(ballot), is_lowest_unread(ballot.marks, read_to, low), read_to >= 0
   require 0 <= winner < now.entry_count, 0 <= rival < now.entry_count, winner != rival
 
-  spec (was, marks) = (ballot.marks, now.recast(ballot, read_to, low, winner, rival).marks)
-  claim is_permutation(marks, was) and marks.size == was.size
-  claim every entry, given in was {
-    if is_unread(given, read_to) { is_unread(marks[entry], read_to) } else { marks[entry] == given }
+  spec cast = now.recast(ballot, read_to, low, winner, rival)
+  claim is_recasting(cast, ballot, read_to)
+  claim every entry in ballot.own { mark_for(cast, entry) == 0 }
+  claim if is_unread(ballot.marks[winner], read_to) {
+    mark_for(cast, winner) == least_from(ballot, winner, low)
   }
 
-  claim if is_unread(was[winner], read_to) { marks[winner] == low }
-  claim if is_unread(was[rival], read_to) and read_to < now.top_mark {
-    marks[rival] == now.top_mark
+  claim if is_unread(ballot.marks[rival], read_to) and read_to < now.top_mark {
+    mark_for(cast, rival) == most_from(ballot, rival, now.top_mark)
+  }
+
+  (half, least) = (traded(ballot, read_to, rival, now.top_mark), least_from(ballot, winner, low))
+  trading(ballot, read_to, rival, now.top_mark)
+  trading(half, read_to, winner, least)
+  prove half.marks.count(it => it == 0) == ballot.marks.count(it => it == 0)
+  zeros_are_own(half.marks, ballot.own)
+  prove if is_waiting(ballot, read_to, winner) {
+    any holder, given in half.marks { given == least and is_waiting(half, read_to, holder) }
   }
 }
 
@@ -163,15 +280,21 @@ proof fn a_rival_in_reach_can_catch_up(now: Scene, winner: Int, rival: Int) {
   recasting_does_its_worst(now, now.ballots[now.slot], now.mark, now.lowest_unread, winner, rival)
   prove every at, it in later {
     is_permutation(it.marks, unread[at].marks)
-      and mark_for(it, winner) == now.bottom_mark
-      and mark_for(it, rival) == now.top_mark
+      and (every entry in unread[at].own { mark_for(it, entry) == 0 })
+      and mark_for(it, winner) == least_from(unread[at], winner, now.bottom_mark)
+      and mark_for(it, rival) == most_from(unread[at], rival, now.top_mark)
   } by {
     recasting_does_its_worst(now, unread[at], 0, now.bottom_mark, winner, rival)
   }
 
-  sum_bounds(later, it => mark_for(it, winner), now.bottom_mark, now.bottom_mark)
-  sum_bounds(later, it => mark_for(it, rival), now.top_mark, now.top_mark)
-  prove total(other, winner) == now.worst_case(winner)
+  sums_compare(
+    later,
+    it => mark_for(it, winner),
+    unread,
+    it => least_from(it, winner, now.bottom_mark),
+  )
+  sums_compare(unread, it => most_from(it, rival, now.top_mark), later, it => mark_for(it, rival))
+  prove total(other, winner) <= now.worst_case(winner)
   prove total(other, rival) >= now.best_case(rival)
   prove now.could_be(other)
 }

@@ -118,7 +118,12 @@ fn frame(contest: Contest, slot: Size, mark: Mark) -> Frame {
   top_tie_break =
     board.deciding_step(contest.tie_rule, standings[rows[0].entry], standings[rows[1].entry])
 
-  unread = Unread(contest, contest.ballots[slot + 1..])
+  unread = Unread(contest, slot + 1)
+  prove every entry in 0..contest.entries.size {
+    unread.least(entry) == now.least_from_later(entry)
+      and unread.most(entry) == now.most_from_later(entry)
+  }
+
   prospects = List.filled_by(cards.size, entry => {
     prospect(contest, slot, mark, entry, unread.prospect(entry, board.points(cards[entry])))
   })

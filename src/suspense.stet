@@ -38,7 +38,7 @@ pub data Totals {
 pub fn Totals.new(contest: Contest) -> Totals {
   Totals {
     sums: List.filled(contest.entries.size, 0),
-    unread: Unread(contest, contest.ballots),
+    unread: Unread(contest, 0),
     own_left: contest.ballots.sum(ballot => ballot.own.size),
   }
 }
