@@ -20,6 +20,7 @@ pub spec fn Unread.most(self, entry: Int) -> Int {
   @unbarred.most - (@barred.get(entry)?.most else 0)
 }
 
+// For each entry, it has the least and the most that those ballots can give by the rules.
 pub spec fn Unread.is_of(self, contest: Contest, ballots: [Ballot]) -> Bool {
   @barred.size == contest.entries.size and every entry in 0..contest.entries.size {
     @least(entry) == ballots.sum(ballot => least_from(ballot, entry, least_above(contest, 0)))

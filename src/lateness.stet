@@ -166,8 +166,10 @@ proof fn lead_is_at_least(contest: Contest, order: [Ballot], duel: Duel, par: Ga
       + duel.least_change(contest, order[duel.slot], par)
       + later.sum(it => duel.least_change(contest, it, par))
 
-  // A later ballot's term is never above 0, and an earlier one's is never above its real change.
+  // A later ballot's term is never above 0.
   prove every it in later { duel.least_change(contest, it, par) <= 0 }
+
+  // An earlier one's is never above its real change.
   prove every it in earlier {
     duel.least_change(contest, it, par) <= duel.gain(contest, it) - par
   }

@@ -63,7 +63,6 @@ proof fn zeros_are_own(marks: [Mark], own: [Size]) {
     == every entry, given in marks { given > 0 or own.any(it => it == entry) }
 
   if own.last() is some(last) {
-    count_with(marks, last, 1, it => it == 0)
     zeros_are_own(marks.with_item_at(last, 1), own[..own.size - 1])
   }
 }
@@ -132,17 +131,7 @@ proof fn mark_is_in_reach(
 
   claim mark_for(cast, entry) <= now.top_mark
 
-  prove cast.marks.count(it => it == 0) == real.marks.count(it => it == 0)
-
   zeros_are_own(cast.marks, real.own)
-  prove real.marks.has(cast.marks[entry])
-}
-
-proof fn sums_compare(xs: [Ballot], f: fn(Ballot) -> Int, ys: [Ballot], g: fn(Ballot) -> Int) {
-  require xs.size == ys.size, every at, x in xs { f(x) <= g(ys[at]) }
-  claim xs.sum(f) <= ys.sum(g)
-
-  if xs.size > 0 { sums_compare(xs[..xs.size - 1], f, ys[..ys.size - 1], g) }
 }
 
 proof fn total_is_in_reach(now: Scene, other: [Ballot], entry: Int) {
@@ -158,17 +147,9 @@ proof fn total_is_in_reach(now: Scene, other: [Ballot], entry: Int) {
     mark_is_in_reach(now, it, later[at], 0, now.bottom_mark, entry)
   }
 
-  sums_compare(
-    unread,
-    it => least_from(it, entry, now.bottom_mark),
-    later,
-    it => mark_for(it, entry),
-  )
-  sums_compare(later, it => mark_for(it, entry), unread, it => most_from(it, entry, now.top_mark))
+  prove now.least_from_later(entry) <= total(later, entry) <= now.most_from_later(entry)
   mark_is_in_reach(now, now.ballots[now.slot], other[now.slot], now.mark, now.lowest_unread, entry)
   prove total(earlier, entry) == total(now.ballots[..now.slot], entry)
-  prove total(other, entry)
-    == total(earlier, entry) + mark_for(other[now.slot], entry) + total(later, entry)
 }
 
 // The judge could still give the entry any of their unread marks.
@@ -287,13 +268,6 @@ proof fn a_rival_in_reach_can_catch_up(now: Scene, winner: Int, rival: Int) {
     recasting_does_its_worst(now, unread[at], 0, now.bottom_mark, winner, rival)
   }
 
-  sums_compare(
-    later,
-    it => mark_for(it, winner),
-    unread,
-    it => least_from(it, winner, now.bottom_mark),
-  )
-  sums_compare(unread, it => most_from(it, rival, now.top_mark), later, it => mark_for(it, rival))
   prove total(other, winner) <= now.worst_case(winner)
   prove total(other, rival) >= now.best_case(rival)
   prove now.could_be(other)

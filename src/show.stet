@@ -143,6 +143,7 @@ fn frame(contest: Contest, slot: Size, mark: Mark) -> Frame {
     rules.clinched_just_if_safe(contest, contest.ballots, slot, mark, entry)
   }
 
+  // The real ballots are one way of casting the unread marks, so a safe entry does win.
   prove now.could_be(contest.ballots)
   Frame { mark, rows, top_tie_break, prospects, uncatchable }
 }
