@@ -24,6 +24,13 @@ expect_text host.txt DECIDED
 ls -l host.txt > mode
 expect_text mode -rw-------
 
+# The village has no `own:` line, so its show is just what it was before there were such lines.
+cat show.svg host.txt | cksum > sum
+expect_text sum '709107013 211100'
+expect_exit 0 "$PROGRAM" village.txt --live --svg show.svg --script host.txt
+cat show.svg host.txt | cksum > sum
+expect_text sum '82708626 219707'
+
 # A link is another name for the ballots, which mustn't be overwritten.
 ln -s village.txt link.txt
 expect_exit 2 "$PROGRAM" village.txt --svg link.txt
