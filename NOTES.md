@@ -33,7 +33,8 @@
   when the margin exceeds all the unread points added up, which is never earlier.
 - A rival can still get the top mark from each unread ballot, and from the one that's being read
   unless it has had its mark from that judge. It can get nothing from a judge whose own entry it is,
-  since that ballot wouldn't be sound. So `own:` lines can bring DECIDED forward, and change the order.
+  since that ballot wouldn't be sound. So `own:` lines can bring DECIDED forward, and change the
+  order.
 - A judge with just as many marks as entries that they may vote for has to mark all of those. Each
   is sure of the lowest mark if that ballot isn't yet begun, or of its lowest unread mark if it's
   being read and hasn't named it. The board shows only the points that have been read out, so the

@@ -62,11 +62,13 @@ frames a second. With 1,000 judges it took most of a minute to open, and seconds
 Each judge gives every mark on the `points:` line, each to a different entry. `slot:` is optional,
 and fixes a judge at `first`, `last` or a number.
 
-`own:` is optional too, and names one entry that the judge may not vote for. A judge may have several
-such lines, anywhere below their `judge:` line, and a vote for one of those entries spoils the ballot.
-The judge still gives every mark. So where judges rank all the entries, none of them can have an
-`own:` line. The script has a note such as `[May not vote for Cedar.]` below that judge's heading,
-which isn't a cue and isn't on the screen.
+`own:` is optional too, and names one entry that the judge may not vote for. A judge may have
+several such lines, anywhere below their `judge:` line, and a vote for one of those entries spoils
+the ballot. The judge still gives every mark. So where judges rank all the entries, none of them can
+have an `own:` line. The script has a note such as `[May not vote for Cedar.]` below that judge's
+heading, which isn't a cue and isn't on the screen. Since an entry can get nothing from such a
+judge, `own:` lines can make the winner certain sooner. DECIDED and the order of the judges both
+allow for that.
 
 `ties:` lists the steps that settle level points, and has to end with one of the last three:
 
@@ -94,14 +96,16 @@ The proofs cover runs that don't crash. src/rules.stet, src/ties.stet and
 src/contest_file_terms.stet define the words that they use.
 
 **Proved of a file that's accepted:**
-- Each `judge:` line has a ballot, with just the votes and the slot that are written below it.
+- Each `judge:` line has a ballot, with just the votes, the slot and the own entries that are
+  written below it.
 - Each ballot gives just the marks on the `points:` line, each to a different entry.
+- No judge has a vote for an entry on one of their `own:` lines, and no ballot gives one any points.
 
 If a file is rejected, it's proved that nothing is saved, no script is printed and the exit code
 is 1. These proofs start once the file has been split into lines, and its blank lines and comments
 dropped. That step is only tested. So are telling whether two names are the same, refusing a judge
-who appears twice, reading the title and the `ties:` line, the messages, and that a sound file is
-accepted.
+who appears twice or a repeated `own:` line, reading the title and the `ties:` line, the messages,
+and that a sound file is accepted.
 
 **Proved of the frames,** whatever order the search chooses:
 - Every ballot is revealed exactly once and unchanged, and the last frame has each entry's true
@@ -109,7 +113,8 @@ accepted.
 - The opening board and every frame have each entry once, with the points that have been read out so
   far. The order and the places follow those points and the organizer's tie rule.
 - A frame calls an entry uncatchable just if it would end with more points than every other, however
-  the unread marks had been cast on sound ballots. So that's never too soon, and never too late.
+  the unread marks had been cast on sound ballots, which give nothing to a judge's own entries. So
+  that's never too soon, and never too late.
 
 It's proved that the script and the SVG are given the same frames and the same timetable.
 
@@ -133,7 +138,10 @@ press does.
   closest race. That's compared with every order for up to 6 judges.
 - The script reads out each mark once, and names the right leader for the right reason. Its DECIDED
   notes and its "open until" are at the very mark that makes the winner certain, with the right
-  figures. It says that a rival could catch up just if some ballots would do it.
+  figures, or at the first mark if the `own:` lines alone settle it. Until then, it says that a
+  rival could catch up just if some ballots would do it.
+- The script has a note of each judge's own entries, and the SVG is the same without them if the
+  order is.
 - The SVG shows what the frames hold, has each of the script's cues at its time, and names the
   winner only after the last mark. The tests play it from its markup, with up to 5 entries.
 - A live script is the timed one with its cues numbered. Each cue rests on just what the script has
