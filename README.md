@@ -102,36 +102,40 @@ src/contest_file_terms.stet define the words that they use.
 - No judge has a vote for an entry on one of their `own:` lines, and no ballot gives one any points.
 
 If a file is rejected, it's proved that nothing is saved, no script is printed and the exit code
-is 1. These proofs start once the file has been split into lines, and its blank lines and comments
-dropped. That step is only tested. So are telling whether two names are the same, refusing a judge
-who appears twice or a repeated `own:` line, reading the title and the `ties:` line, the messages,
-and that a sound file is accepted.
+is 1. These parts of reading a file are only tested:
+- Splitting it into lines, and dropping its blank lines and comments.
+- Telling whether two names are the same, and refusing a judge who appears twice. A ballot that's
+  entered under two spellings of its judge's name counts twice, even if only an apostrophe differs.
+- Refusing a repeated `own:` line, and reading the title and the `ties:` line.
+- The messages, and that a sound file is accepted.
 
-**Proved of the frames,** whatever order the search chooses:
+**Proved of the frames,** whatever order the search chooses. A frame is the board as it stands after
+one mark. The program works them all out first, and then makes the script and the SVG from them.
 - Every ballot is revealed exactly once and unchanged, and the last frame has each entry's true
   total.
 - The opening board and every frame have each entry once, with the points that have been read out so
   far. The order and the places follow those points and the organizer's tie rule.
-- A frame calls an entry uncatchable just if it would end with more points than every other, however
-  the unread marks had been cast on sound ballots, which give nothing to a judge's own entries. So
-  that's never too soon, and never too late.
-
-It's proved that the script and the SVG are given the same frames and the same timetable.
+- A frame counts the result as decided exactly when one entry is sure to end with more points than
+  every other, however the unread marks were cast on sound ballots. A sound ballot gives nothing to
+  its judge's own entries.
+- The script and the SVG are given the same frames and the same timetable.
 
 **Proved of a live show's timetable:**
-- Each number from 0 to the winner's belongs to exactly one cue, and the stretch of the animation
-  that's listed under that number is that cue's.
-- That stretch ends before any cue with a higher number starts, unless the timed show would last
-  30,000 years.
+- Each number from 0 to the winner's belongs to exactly one cue, and has that cue's stretch of the
+  animation.
+- That stretch ends before any later cue starts, in any show that's shorter than 30,000 years.
 
-The proofs stop there: what the script and the SVG print and draw is only tested, and so is what a
-press does.
-
-**Checked on every run,** before anything is made. If one failed, the program would crash:
+**Checked on every run,** in the frames, before anything is made. If one failed, the program would
+crash:
 - A fixed judge is in their slot.
-- No other order that keeps the fixed slots would be decided later. The check is proved right for a
-  jury of any size. That the search always passes it is only tested, on juries of up to 1,000.
-- The marks that are read out for each judge are just the ones on their ballot, lowest first.
+- No other order that keeps the fixed slots would be decided later. It's proved that the check would
+  catch such an order, for a jury of any size. That the search always passes it is only tested, on
+  juries of up to 1,000.
+- A judge's frames go through just the marks on their ballot, lowest first.
+
+The proofs and the checks stop at the frames and the timetable. All that you read in the script or
+see on the screen is only tested, including the marks, DECIDED and the winner's name. So are what a
+press does, and that the timetable has a cue for every judge and mark.
 
 **Only tested,** against slow models on generated contests:
 - Among the orders with the latest decision, a small jury gets the most lead changes and then the
