@@ -80,3 +80,80 @@ order, the mark that DECIDED comes at, or `own:` lines.
   four runs at once. No ballots were lost, and the script never reached the animation.
 - A live show in Chromium, cue by cue against its script at four paces from 100ms to 60s, some odd
   addresses, and stills of three shows. I tried no other browser.
+
+## 2027-01-09, a second review, of c5ee125
+Two small bugs, both in reading the file. The code hasn't changed since the review above, so its two
+are still open. I found no fault in the order, the totals, the ties or the board on the screen.
+
+### Bugs
+**1. A judge's name with a space left out is counted as another judge, which can change the winner.**
+
+    title: T
+    points: 1
+    ties: performed first
+    entry: Ash
+    entry: Birch
+    judge: North
+    1 Ash
+    judge: J. R. Hartley
+    1 Birch
+    judge: J.R. Hartley
+    1 Birch
+
+- Right: exit code 1, with `the judge "J.R. Hartley" is already on line 8`. NOTES.md says that names
+  match "whatever their case, spacing and invisible characters", and these differ only in spacing.
+  With the ballot counted once, Ash wins on the tie rule. If the owner wants `Jo Ann` and `Joann` to
+  be two judges, then it's that line of NOTES.md that's wrong.
+- Seen: no warning, and `THE WINNER: Birch with 2 points, 1 ahead of Ash.` `山田 太郎` and `山田太郎`
+  do the same. A vote for `J.R. Hartley` "isn't an entry" below `entry: J. R. Hartley`.
+
+**2. Joining ballots that were saved with a byte-order mark gives errors that are untrue.** Some
+Windows editors put that invisible mark at the start of a file.
+
+    printf 'title: T\npoints: 1\nties: performed first\nentry: Ash\nentry: Birch\n' > top.txt
+    printf '\357\273\277judge: North\n1 Ash\n' > north.txt
+    cat top.txt north.txt > all.txt
+
+- Right: a show that Ash wins, as with `cat north.txt top.txt`, or else a message that names the
+  invisible character. The file looks sound, and the host can't tell from these what to mend.
+- Seen: exit code 1, so nothing wrong is made, and:
+
+      scoreboard: there's no `judge:` line
+      scoreboard: line 6: `judge:` isn't one of title, points, ties, entry, judge, slot and own
+      scoreboard: line 7: a vote needs a `judge:` above it
+
+  A vote that starts with a left-to-right mark (U+200E), or a line with only a zero-width space, gets
+  ``expected a line such as `entry: NAME` or `12 NAME` ``.
+
+### More inputs for the first review's bugs
+- Its bug 1 happens in Greek too, where capitals drop their accents: `Νίκος` and `ΝΙΚΟΣ` are two judges.
+- Its bug 2 doesn't need many entries if the lead is often tied. With `points: 1` and
+  `ties: countback, performed first`, 30 entries and random ballots took 0.2 s with 16 judges and 9 s
+  with 17. With as many entries as judges, and one vote for each, 16 took 0.2 s, 17 took 14 s, 40 took
+  36 s and 100 took 105 s. README.md gives "up to a minute" for 100 level entries and 1,000 judges.
+
+### For the owner to decide
+- Should an `own:` line that's set apart from one ballot, and sits just above the next `judge:` line,
+  be queried? It goes to the judge above, as README.md says. So a blank line and then `own: Birch`,
+  `judge: South`, `1 Birch` makes a show in which South votes for Birch, unless the judge above did
+  too. The only sign is that the script's note is under the other judge.
+- Should the flags of England, Scotland and Wales tell names apart? As emoji they differ only in
+  invisible characters, so `Choir` with England's and `Choir` with Scotland's are refused as one entry.
+
+### What I tried
+- The order, for juries that the first review didn't compare. 400 contests with 7 to 12 judges,
+  `own:` lines and fixed slots matched a search of my own in lateness, lead changes and closeness, and
+  gave the same script twice. In 40 with 17 judges, fixing any one judge first never gave a later
+  decision or more lead changes. 554 with 17 to 45 judges kept their slots and totals, and none crashed.
+- Rule 12 of NOTES.md: on 300 files with no `own:` line, timed and live, the script and the SVG were
+  byte for byte those of a build of b0c82bb.
+- The board in Chromium, with up to 40 entries, against places and totals that I worked out from the
+  script. 600 jumps among the cues of 40 live shows matched, and so did the ends of 12 timed shows
+  that played on the real clock through a stall. I tried no other browser.
+- A live show that was frozen, printed, left and returned to, pressed 520 times in a rush, and put in
+  `<img>`, `<object>` and a sandboxed frame. It never ran on. After the rush, its address was out of
+  date for some seconds.
+- Odd paces, a Latin-1 file, devices as outputs, `..` through a link, and a script saved over a file
+  that all could read.
+- Times for 3,000 entries, 10,000 judges and ballots that rank 300 entries, each under 10 s. The
+  slowest without ties was 46 s, for 26 entries and 1,000 judges with only the first and last 8 free.
