@@ -18,7 +18,7 @@ fn harvest(points: Str, rest: Str) -> Text {
     """
 }
 
-fn expect_refusal(source: Str, problem: Str) {
+pub fn expect_refusal(source: Str, problem: Str) {
   scenarios.run(main.main, autostart: false, files: [("contest", source)], () => {
     expect run_command("contest --svg show")
       == CommandResult { exit_code: 1, stderr: "scoreboard: {problem}\n" }
@@ -53,7 +53,7 @@ test "a judge who has to rank every entry can't have one of their own" with scen
   )
 }
 
-fn expect_script(options: Str, source: Str, script: Str) {
+pub fn expect_script(options: Str, source: Str, script: Str) {
   scenarios.run(main.main, autostart: false, files: [("contest", source)], () => {
     expect run_command("contest {options}") == CommandResult { stdout: script }
   })

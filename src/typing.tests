@@ -1,0 +1,92 @@
+// Contest files as people really type, paste and join them, run through the real main.
+import server/scenarios
+import ./own_entries { expect_refusal, expect_script }
+
+test "a judge who is entered under two spellings is refused" with scenarios {
+  (first, second) = each(
+    ("The Women's Institute", "The Women’s Institute"),
+    ("J. R. Hartley", "J.R. Hartley"),
+    ("Aydın", "AYDIN"),
+    ("Νίκος", "ΝΙΚΟΣ"),
+    ("Zoë", "Zoe"),
+  )
+  source = """
+    title: Harvest Songs
+    points: 1
+    ties: performed first
+    entry: Ash
+    entry: Birch
+    judge: North
+    1 Ash
+    judge: {first}
+    1 Birch
+    judge: {second}
+    1 Birch
+    """
+  expect_refusal(source, "line 10: the judge \"{second}\" is already on line 8")
+}
+
+test "a vote may spell its entry another way, and names are shown as they were entered"
+    with scenarios {
+  source = """
+    title: Harvest Songs
+    points: 3 1
+    ties: countback, performed first
+    entry: Zoë Appleyard
+    entry: Işık
+    entry: Νίκος
+    entry: J. R. Hartley
+    entry: Tom's "Big" Band
+    entry: Ali
+    judge: ハン
+    slot: 1
+    own: ALİ
+    3 ZOE APPLEYARD
+    1 IŞIK
+    judge: パン
+    slot: 2
+    3 ΝΙΚΟΣ
+    1 J.R.Hartley
+    judge: South
+    slot: 3
+    3 Tom’s “Big” Band
+    1 Zoe\u{308} Appleyard
+    """
+  expect_script("", source, """
+    PRIVATE: THE HOST'S SCRIPT GIVES AWAY THE RESULT
+
+    Harvest Songs
+    Ties: more of the highest marks, then performed first.
+    The lead changes 0 times, and the result is open until 0:36.
+    Times count from the start of the animation. Notes in brackets are for you alone.
+
+      0:04  JUDGE 1 OF 3: ハン (fixed slot)
+            [May not vote for Ali.]
+      0:08    1 point to Işık
+      0:12    3 points to Zoë Appleyard
+            In the lead: Zoë Appleyard with 3 points, 2 ahead of Işık.
+            [Still open: with up to 6 more each, 5 entries could catch up.]
+
+      0:16  JUDGE 2 OF 3: パン (fixed slot)
+      0:20    1 point to J. R. Hartley
+      0:24    3 points to Νίκος
+            In the lead: Zoë Appleyard with 3 points, level with Νίκος but ahead by the tie rule (performed first).
+            [Still open: with up to 3 more each, 5 entries could catch up.]
+
+      0:28  JUDGE 3 OF 3: South (fixed slot)
+      0:32    1 point to Zoë Appleyard
+      0:36    3 points to Tom's "Big" Band
+            [*** DECIDED *** The lead now exceeds everything that a rival can still be awarded.]
+            [Zoë Appleyard has 4, and nobody else can pass 3. You may name the winner.]
+
+      0:40  THE WINNER: Zoë Appleyard with 4 points, 1 ahead of Νίκος.
+
+            1.  Zoë Appleyard     4
+            2.  Νίκος             3
+            3.  Tom's "Big" Band  3
+            4.  Işık              1
+            5.  J. R. Hartley     1
+            6.  Ali               0
+
+    """)
+}
