@@ -37,6 +37,9 @@ pub fn parse(source: Str) -> Contest {
     result.ballots.map(it => it.judge) == written.papers.map(it => it.judge.text)
   }
 
+  // No judge has two ballots under names that match.
+  claim if succeeds { result.ballots.all_distinct(it => name_key(it.judge)) }
+
   // Each ballot gives just the marks on the `points:` line, and just as its judge wrote them.
   claim if succeeds {
     written.points.size == 1
@@ -295,6 +298,7 @@ fn name_key(name: Str) -> Text {
 fn Checker.index_names(edit self, kind: Str, names: [Field]) -> Map<Text, Size> {
   claim @problems.size >= old @problems.size
   claim if @problems.size == old @problems.size { result.size == names.size }
+  claim if @problems.size == old @problems.size { names.all_distinct(it => name_key(it.text)) }
   claim every key, at in result { at < names.size and name_key(names[at].text) == key }
 
   var positions = Map<Text, Size>()

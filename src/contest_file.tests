@@ -216,25 +216,77 @@ fn invisible_chars() -> List<Char> {
   found
 }
 
-// Another way of writing `name` that a reader would take for the same one.
+const spaces = " \t\u{a0}\u{2009}\u{202f}\u{3000}"
+
+// The characters in each group are one to a reader.
+const look_alikes: List<Text> = ["iıIİ", "'‘’", "\"“”"]
+
+fn is_accent_mark(c: Char) -> Bool { 0x300 <= Int(c) <= 0x36f }
+
+// Another way of writing `name` that's the same one by README.md's rule.
 fn respelled(name: Str, seed: u32) -> Text {
   var rng = random.new(seed), written = ""
-  for c in (if rng.below(2) == 0 { unicode.nfd(name) } else { Text(name) }).chars {
-    written.push_char(if rng.below(2) == 0 { unicode.upper_char(c) } else { c })
-    if rng.below(3) == 0 { written.push_char(invisible[rng.below(invisible.size)]) }
-    if c == ' ' and rng.below(2) == 0 { written.add("\u{a0}") }
+  for c in unicode.nfd(name).chars {
+    if (c == ' ' or is_accent_mark(c)) and rng.below(2) == 0 { continue }
+    alike = look_alikes.first_where(group => group.contains("{c}"))?.char_list() else {
+      [c, unicode.upper_char(c), unicode.lower_char(c)]
+    }
+
+    written.push_char(alike[rng.below(alike.size)])
+    for extras in [invisible, spaces.char_list()] {
+      if rng.below(4) == 0 { written.push_char(extras[rng.below(extras.size)]) }
+    }
+
+    if rng.below(4) == 0 {
+      written.push_char(Char.of(u32(0x300 + rng.below(0x70))) else c)
+    }
   }
 
-  written
+  if rng.below(2) == 0 { unicode.nfc(written) } else { written }
 }
 
 test "names that read the same are the same, wherever they're compared" (seed: u32) {
-  name = "Zoë of the Mill"
+  name = each("Zoë of the Mill", `Tom's "Big" Band`, "Işık İpek", "Νίκος Ἄλφα", "山田 パン")
   other = respelled(name, seed)
   source = valid.replace("Ash", name).replace("Ann", name)
   expect parse(source.replace("3 {name}", "3 {other}")) == parse(source)
+  expect problems_with(valid, source.replace("1 Birch", "1 {other}")).ends_with("again")
+  expect problems_with(valid, source + "\nown: {other}").ends_with("which is their own entry")
 
   (kind, line) = each(("judge", "judge: Bob"), ("entry", "entry: Cedar"))
   expect problems_with(valid, source.replace(line, "{kind}: {other}"))
     .contains("is already on line")
+}
+
+test "in every alphabet, case and accents don't count, and any other difference does" {
+  set_time_limit(120s)
+
+  // Above these are only ideographs, tags and private characters.
+  for code in 0..0x2_0000 {
+    c = Char.of(u32(code)) else continue
+    (name, parts) = ("{c}", unicode.nfd("{c}").char_list())
+    bare = parts.filter(it => not is_accent_mark(it)).map(it => "{it}").join("")
+    expect name_key(name) == name_key(bare)
+    expect name_key(name) == name_key(unicode.upper(bare))
+    expect name_key(name) == name_key(unicode.lower(bare))
+
+    if c.is_space() or unicode.is_default_ignorable(c) {
+      expect name_key("a{c}b") == name_key("ab")
+    } else if bare.char_count() == parts.size and not "ı‘’“”".contains(name) {
+      expect name_key(name) == unicode.name_key(name)
+    }
+  }
+}
+
+test "names that differ in any other way are two judges" {
+  (first, second) = each(
+    ("ハン", "パン"),
+    ("Søren", "Soren"),
+    ("J. R. Hartley", "J R Hartley"),
+    ("Tom's", "Toms"),
+    ("Tom's", `Tom"s`),
+    ("कल", "कुल"),
+  )
+  expect parse(valid.replace("Ann", first).replace("Bob", second)).ballots.map(it => it.judge)
+    == [first, second]
 }
