@@ -25,6 +25,7 @@
 11. No show is ever made in which a judge gives points to their own entry.
 12. A sound file with no `own:` line gives exactly the script and the animation that it did before
     there were such lines.
+13. No judge is counted twice under names that match by README.md's rule.
 
 ## Other rules
 - A judge's marks are read out from the lowest to the highest, and the board is reordered after
@@ -63,8 +64,9 @@
   becomes `#0`. Presses add nothing to the browser's history.
 - A saved script can be read only by its owner.
 - A line ends at LF, CR LF, a lone CR or any other of Unicode's line breaks, and so does a comment.
-- Names match whatever their case, spacing and invisible characters. No two entries, or two judges,
-  may have the same one.
+- The invisible characters are those that Unicode calls default ignorable. An accent is built into a
+  letter if Unicode takes the letter apart so, as with `й` but not `ø` or `ł`. Greek's iota subscript
+  is an accent, so `ᾳ` matches `α` and not `ΑΙ`.
 - A contest has at least two entries and one judge. A mark is a whole number from 1 to 4,294,967,295.
 - Ballots are checked only once the rest of the file is right, and so are the names on `own:` lines.
 - An `own:` line covers the votes above it too. A judge with too few entries left for their marks has

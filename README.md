@@ -70,6 +70,15 @@ heading, which isn't a cue and isn't on the screen. Since an entry can get nothi
 judge, `own:` lines can make the winner certain sooner. DECIDED and the order of the judges both
 allow for that.
 
+Judges, entries, votes and `own:` lines all match names by one rule, and no two judges or entries
+may have names that match. A name is shown as it's written on its `judge:` or `entry:` line.
+- Case, invisible characters, all spaces and accents don't count, so `Zoë` is `ZOE`, and
+  `J. R. Hartley` is `J.R. Hartley`. An accent is a mark from U+0300 to U+036F, whether it's typed
+  separately or built into its letter.
+- `ı` is `i`, and ‘’“” match their straight forms.
+- Any other difference counts. So `ハン` and `パン` are two judges, and so are `Søren` and `Soren`, or
+  `J. R. Hartley` and `J R Hartley`. A ballot that's entered under both counts twice, with no warning.
+
 `ties:` lists the steps that settle level points, and has to end with one of the last three:
 
 | Step | Who is ahead |
@@ -98,14 +107,14 @@ src/contest_file_terms.stet define the words that they use.
 **Proved of a file that's accepted:**
 - Each `judge:` line has a ballot, with just the votes, the slot and the own entries that are
   written below it.
+- No two ballots have judges whose names match.
 - Each ballot gives just the marks on the `points:` line, each to a different entry.
 - No judge has a vote for an entry on one of their `own:` lines, and no ballot gives one any points.
 
 If a file is rejected, it's proved that nothing is saved, no script is printed and the exit code
 is 1. These parts of reading a file are only tested:
 - Splitting it into lines, and dropping its blank lines and comments.
-- Telling whether two names are the same, and refusing a judge who appears twice. A ballot that's
-  entered under two spellings of its judge's name counts twice, even if only an apostrophe differs.
+- Telling whether two names match by the rule above.
 - Refusing a repeated `own:` line, and reading the title and the `ties:` line.
 - The messages, and that a sound file is accepted.
 

@@ -283,15 +283,25 @@ fn Checker.read_tie_rule(edit self, ties: Field?) -> List<TieBreak> {
   rule
 }
 
-// Names that read the same have the same key. Invisible characters are left out of just the key,
-// since an emoji or a Persian word may need them to be drawn right.
+// Names match just if they have the same key. README.md gives the rule. Invisible characters stay
+// in the name that's shown, since an emoji or a Persian word may need them to be drawn right.
 fn name_key(name: Str) -> Text {
-  var visible = ""
-  for c in name.chars {
-    if not unicode.is_default_ignorable(c) { visible.push_char(c) }
+  var plain = ""
+  for c in unicode.nfd(name).chars {
+    if c.is_space() or unicode.is_default_ignorable(c) or is_accent(c) { continue }
+    plain.push_char(plain_form(c))
   }
 
-  unicode.name_key(unicode.words(visible).join(" "))
+  unicode.name_key(plain)
+}
+
+fn is_accent(c: Char) -> Bool { c is '\u{300}'..='\u{36f}' }
+
+table plain_form(c: Char) -> Char {
+  'ı'        => 'i'
+  '‘' or '’' => '\''
+  '“' or '”' => '"'
+  else       => c
 }
 
 // Returns each name's position, by its key.
