@@ -90,3 +90,51 @@ test "a vote may spell its entry another way, and names are shown as they were e
 
     """)
 }
+
+test "joined files and pasted lines are read as they look" with scenarios {
+  source = """
+    \u{feff}title: Harvest Songs
+    points: \u{200e}12 1
+    ties: \u{200e}countback, performed first
+    entry: Ash
+    entry: Birch
+    entry: Cedar
+    \u{feff}judge: North
+    slot: \u{200e}first
+    \u{200e}1 Ash
+    1\u{200b}2 Birch
+    \u{200b}
+    \u{feff}# East's ballot
+    judge\u{200e}: East
+    slot: 2
+    12 Ash
+    1 Cedar
+    """
+  expect_script("", source, """
+    PRIVATE: THE HOST'S SCRIPT GIVES AWAY THE RESULT
+
+    Harvest Songs
+    Ties: more of the highest marks, then performed first.
+    The lead changes 1 time, and the result is open until 0:24.
+    Times count from the start of the animation. Notes in brackets are for you alone.
+
+      0:04  JUDGE 1 OF 2: North (fixed slot)
+      0:08    1 point to Ash
+      0:12    12 points to Birch
+            In the lead: Birch with 12 points, 11 ahead of Ash.
+            [Still open: with up to 12 more each, Ash and Cedar could catch up.]
+
+      0:16  JUDGE 2 OF 2: East (fixed slot)
+      0:20    1 point to Cedar
+      0:24    12 points to Ash
+            [*** DECIDED *** The lead now exceeds everything that a rival can still be awarded.]
+            [Ash has 13, and nobody else can pass 12. You may name the winner.]
+
+      0:28  THE WINNER: Ash with 13 points, 1 ahead of Birch.
+
+            1.  Ash    13
+            2.  Birch  12
+            3.  Cedar   1
+
+    """)
+}
