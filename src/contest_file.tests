@@ -290,3 +290,46 @@ test "names that differ in any other way are two judges" {
   expect parse(valid.replace("Ann", first).replace("Bob", second)).ballots.map(it => it.judge)
     == [first, second]
 }
+
+// Puts invisible characters anywhere in a line, and sometimes a space too where it wouldn't show.
+fn with_invisibles(line: Str, edit rng: random.Rng) -> Text {
+  var written = "", is_in_gap = true
+  for c in "{line} ".chars {
+    while rng.below(4) == 0 {
+      written.push_char(invisible[rng.below(invisible.size)])
+      if (is_in_gap or c == ' ') and rng.below(2) == 0 { written.add(" ") }
+    }
+
+    written.push_char(c)
+    is_in_gap = c == ' '
+  }
+
+  written
+}
+
+// What comes of reading some lines, as it would look on a screen.
+fn outcome(lines: [Text]) -> Text {
+  source = lines.join("\n")
+  var said = problems_with(valid, source)
+  if said.is_empty() { said = samples.file_lines(parse(source)).join("\n") }
+  said.char_list()
+    .filter(c => c != ' ' and not unicode.is_default_ignorable(c))
+    .map(c => "{c}")
+    .join("")
+}
+
+test "any file, sound or not, is read as it looks" (sample: Sample, pick: u8) {
+  var rng = random.new(sample.seed), lines = samples.file_lines(sample.contest())
+  more: Text =
+    each("", "# own: Entry 0", "slot: last", "Oops", "song : Ash", "judge:", "12", "12 Elm")
+  lines.insert(Int(pick) % (lines.size + 1), more)
+  expect outcome(lines.map(line => with_invisibles(line, edit rng))) == outcome(lines)
+}
+
+test "a title or a name keeps its invisible characters" {
+  name = each("\u{200f}Oak", "\u{200e} Oak \u{200e}", "👩\u{200d}🎤: Oak\u{200c}en")
+  contest = parse(valid.replace("Fete", name).replace("Ash", name).replace("Ann", name))
+  expect contest.title == name and contest.entries[0] == name and contest.ballots[0].judge == name
+  expect problems_with("1 Birch", "1 {name}s")
+    == "9: Ann votes for \"{name}s\", which isn't an entry"
+}
