@@ -64,9 +64,10 @@
   becomes `#0`. Presses add nothing to the browser's history.
 - A saved script can be read only by its owner.
 - A line ends at LF, CR LF, a lone CR or any other of Unicode's line breaks, and so does a comment.
-- The invisible characters are those that Unicode calls default ignorable. An accent is built into a
-  letter if Unicode takes the letter apart so, as with `й` but not `ø` or `ł`. Greek's iota subscript
-  is an accent, so `ᾳ` matches `α` and not `ΑΙ`.
+- The invisible characters are those that Unicode calls default ignorable. A title or a name keeps
+  them when it's shown, but one that has nothing else is missing.
+- An accent is built into a letter if Unicode takes the letter apart so, as with `й` but not `ø` or
+  `ł`. Greek's iota subscript is an accent, so `ᾳ` matches `α` and not `ΑΙ`.
 - A contest has at least two entries and one judge. A mark is a whole number from 1 to 4,294,967,295.
 - Ballots are checked only once the rest of the file is right, and so are the names on `own:` lines.
 - An `own:` line covers the votes above it too. A judge with too few entries left for their marks has

@@ -70,6 +70,10 @@ heading, which isn't a cue and isn't on the screen. Since an entry can get nothi
 judge, `own:` lines can make the winner certain sooner. DECIDED and the order of the judges both
 allow for that.
 
+Every line is read as it looks, so files can be joined even if each begins with a byte-order mark.
+Invisible characters change nothing in a keyword, a number, a setting or a comment's `#`, and a line
+with only those and spaces is blank.
+
 Judges, entries, votes and `own:` lines all match names by one rule, and no two judges or entries
 may have names that match. A name is shown as it's written on its `judge:` or `entry:` line.
 - Case, invisible characters, all spaces and accents don't count, so `Zoë` is `ZOE`, and
@@ -113,7 +117,7 @@ src/contest_file_terms.stet define the words that they use.
 
 If a file is rejected, it's proved that nothing is saved, no script is printed and the exit code
 is 1. These parts of reading a file are only tested:
-- Splitting it into lines, and dropping its blank lines and comments.
+- Splitting it into lines, and dropping its blank lines, comments and invisible characters.
 - Telling whether two names match by the rule above.
 - Refusing a repeated `own:` line, and reading the title and the `ties:` line.
 - The messages, and that a sound file is accepted.

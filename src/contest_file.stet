@@ -158,11 +158,11 @@ fn Checker.stop_if_any_problem(self) {
   fail Rejected { problems: @problems.sorted_by(problem => problem.line else 0) }
 }
 
-// Returns the lines that aren't blank or comments, with single spaces between their words.
+// Returns the lines that aren't blank or comments.
 fn tidy_lines(source: Str) -> List<Field> {
   var lines = List<Field>()
   for index, written in split_lines(source) {
-    text = unicode.words(written).join(" ")
+    text = tidy(written)
     if not text.is_empty() and not text.starts_with("#") {
       lines.push(Field { line: index + 1, text })
     }
@@ -170,6 +170,28 @@ fn tidy_lines(source: Str) -> List<Field> {
 
   lines
 }
+
+// Returns a line as it looks, with single spaces between its words. Only a title or a name keeps
+// its invisible characters, since an emoji or a Persian word may need them to be drawn right.
+fn tidy(written: Str) -> Text {
+  seen = single_spaced(visible(written))
+  is_vote = seen.get(0)?.is_digit() == true
+  key = seen.cut(':').0.trim().lower_ascii()
+  if not is_vote and key is not ("title" | "entry" | "judge" | "own") { return seen }
+
+  line = single_spaced(unicode.split_prefix_where(written, is_unseen).1)
+  gap = line.find(if is_vote { ' ' } else { ':' }) else return seen
+  has_name = not line[gap + 1..].char_list().all(is_unseen)
+  if has_name { visible(line[..gap]) + line[gap..] } else { seen }
+}
+
+fn single_spaced(text: Str) -> Text { unicode.words(text).join(" ") }
+
+fn visible(text: Str) -> Text {
+  unicode.split_where(text, unicode.is_default_ignorable).join("")
+}
+
+fn is_unseen(c: Char) -> Bool { c.is_space() or unicode.is_default_ignorable(c) }
 
 // `lines` knows only LF and CR LF, and text that was pasted from another program may have others.
 fn split_lines(source: Str) -> List<Str> {
@@ -283,13 +305,11 @@ fn Checker.read_tie_rule(edit self, ties: Field?) -> List<TieBreak> {
   rule
 }
 
-// Names match just if they have the same key. README.md gives the rule. Invisible characters stay
-// in the name that's shown, since an emoji or a Persian word may need them to be drawn right.
+// Names match just if they have the same key. README.md gives the rule.
 fn name_key(name: Str) -> Text {
   var plain = ""
   for c in unicode.nfd(name).chars {
-    if c.is_space() or unicode.is_default_ignorable(c) or is_accent(c) { continue }
-    plain.push_char(plain_form(c))
+    if not is_unseen(c) and not is_accent(c) { plain.push_char(plain_form(c)) }
   }
 
   unicode.name_key(plain)
