@@ -138,3 +138,97 @@ test "joined files and pasted lines are read as they look" with scenarios {
 
     """)
 }
+
+test "an `own:` or `slot:` line just above its judge doesn't go to the judge before"
+    with scenarios {
+  stray = each("own: Birch", "slot: last")
+  source = """
+    title: Harvest Songs
+    points: 1
+    ties: performed first
+    entry: Ash
+    entry: Birch
+
+    judge: North
+    1 Ash
+
+    {stray}
+    judge: South
+    1 Birch
+
+    judge: East
+    1 Birch
+    """
+  expect_refusal(
+    source,
+    "line 10: this is set apart from North's ballot: put it below the `judge:` line that it's for",
+  )
+}
+
+test "in any other layout, those lines belong to the judge above" with scenarios {
+  source = """
+    title: Harvest Songs
+    points: 3 1
+    ties: countback, performed first
+    entry: Ash
+    entry: Birch
+    entry: Cedar
+    entry: Damson
+
+    judge: North
+    1 Ash
+    3 Birch
+
+    own: Cedar
+    slot: first
+
+    # East's ballot
+    judge: East
+
+    slot: 2
+    1 Ash
+    3 Cedar
+    own: Birch
+    judge: South
+    3 Ash
+    1 Cedar
+
+    slot: last
+    """
+  expect_script("", source, """
+    PRIVATE: THE HOST'S SCRIPT GIVES AWAY THE RESULT
+
+    Harvest Songs
+    Ties: more of the highest marks, then performed first.
+    The lead changes 1 time, and the result is open until 0:36.
+    Times count from the start of the animation. Notes in brackets are for you alone.
+
+      0:04  JUDGE 1 OF 3: North (fixed slot)
+            [May not vote for Cedar.]
+      0:08    1 point to Ash
+      0:12    3 points to Birch
+            In the lead: Birch with 3 points, 2 ahead of Ash.
+            [Still open: with up to 6 more each, Ash, Cedar and Damson could catch up.]
+
+      0:16  JUDGE 2 OF 3: East (fixed slot)
+            [May not vote for Birch.]
+      0:20    1 point to Ash
+      0:24    3 points to Cedar
+            In the lead: Birch with 3 points, level with Cedar but ahead by the tie rule (performed first).
+            [Still open: with up to 3 more each, Cedar, Ash and Damson could catch up.]
+
+      0:28  JUDGE 3 OF 3: South (fixed slot)
+      0:32    1 point to Cedar
+      0:36    3 points to Ash
+            [*** DECIDED *** The lead now exceeds everything that a rival can still be awarded.]
+            [Ash has 5, and nobody else can pass 4. You may name the winner.]
+
+      0:40  THE WINNER: Ash with 5 points, 1 ahead of Cedar.
+
+            1.  Ash     5
+            2.  Cedar   4
+            3.  Birch   3
+            4.  Damson  0
+
+    """)
+}
