@@ -333,3 +333,59 @@ test "a title or a name keeps its invisible characters" {
   expect problems_with("1 Birch", "1 {name}s")
     == "9: Ann votes for \"{name}s\", which isn't an entry"
 }
+
+// Each kind of line has a letter, so that a layout can be spelled as a word.
+table Kind | letter: Str | written: Str {
+  blank    | "_"         | " \u{200b}"
+  comment  | "#"         | "# judge: Nobody"
+  own      | "o"         | "OWN : Ash"
+  slot     | "o"         | "\u{feff}slot: last"
+  vote     | "x"         | "1 own: Ash"
+  entry    | "x"         | "entry: Elm"
+  judge    | "J"         | "Judge: Cy"
+}
+
+// Returns what should be said of the `own:` and `slot:` lines that are set apart, if `layout`
+// follows the valid file.
+fn model_set_apart(layout: [Kind]) -> List<Text> {
+  word = layout.map(kind => kind.letter).join("")
+  var said = List<Text>()
+  for at, kind in layout {
+    (above, below) = (word[..at], word[at..])
+    is_apart = above.replace("o", "").replace("#", "").ends_with("_")
+      and below.replace("o", "").replace("#", "").starts_with("J")
+    if kind.letter == "o" and is_apart {
+      judge = if above.has('J') { "Cy" } else { "Bob" }
+      said.push(
+        "{14 + at}: this is set apart from {judge}'s ballot: put it below the `judge:` line that it's for"
+      )
+    }
+  }
+
+  said
+}
+
+fn expect_set_apart(layout: [Kind]) {
+  source = "{valid}\n" + layout.map(kind => kind.written).join("\n")
+  expect problems_with(valid, source).lines().filter(it => it.contains("set apart")).join("\n")
+    == model_set_apart(layout).join("\n")
+}
+
+test "in every short layout, just the lines that are set apart are refused as that" {
+  expect_set_apart([each(Kind.all), each(Kind.all), each(Kind.all), each(Kind.all)])
+}
+
+test "lines that are set apart are refused between any two judges" (
+  gaps: List<(Kind, Kind, Kind)>,
+) {
+  var layout = List<Kind>()
+  for (a, b, c) in gaps { layout.extend([:blank, a, b, c, :judge]) }
+  expect_set_apart(layout)
+}
+
+test "above the first judge, a line that's set apart just needs a judge" {
+  expect problems_with("judge: Ann", "\nown: Cedar\nslot: last\njudge: Ann") == """
+    8: `own:` needs a `judge:` above it
+    9: a slot needs a `judge:` above it
+    """
+}
