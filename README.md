@@ -70,6 +70,11 @@ heading, which isn't a cue and isn't on the screen. Since an entry can get nothi
 judge, `own:` lines can make the winner certain sooner. DECIDED and the order of the judges both
 allow for that.
 
+An `own:` or `slot:` line belongs to the judge above it. If nothing but such lines and comments lie
+between a blank line and the next `judge:` line, they look like that judge's, so each is a mistake.
+No other layout is caught. With no blank line above it, or with one below it too, a line that was
+meant for the next judge still goes to the one before, with no warning.
+
 Every line is read as it looks, so files can be joined even if each begins with a byte-order mark.
 Invisible characters change nothing in a keyword, a number, a setting or a comment's `#`, and a line
 with only those and spaces is blank.
@@ -117,9 +122,10 @@ src/contest_file_terms.stet define the words that they use.
 
 If a file is rejected, it's proved that nothing is saved, no script is printed and the exit code
 is 1. These parts of reading a file are only tested:
-- Splitting it into lines, and dropping its blank lines, comments and invisible characters.
+- Splitting it into lines, and dropping its comments and invisible characters.
 - Telling whether two names match by the rule above.
-- Refusing a repeated `own:` line, and reading the title and the `ties:` line.
+- Refusing a repeated `own:` line, or an `own:` or `slot:` line that's set apart from its ballot.
+- Reading the title and the `ties:` line.
 - The messages, and that a sound file is accepted.
 
 **Proved of the frames,** whatever order the search chooses. A frame is the board as it stands after

@@ -72,8 +72,10 @@ pub fn parse(source: Str) -> Contest {
     every paper in written.papers { spares_own(paper) }
   }
 
-  (draft, so_far) = read_lines(tidy_lines(source))
+  lines = tidy_lines(source)
+  (draft, so_far) = read_lines(lines)
   var checker = copy so_far
+  checker.refuse_set_apart(lines, draft.papers)
   title = checker.only("title", draft.titles)
   marks = checker.read_marks(checker.only("points", draft.points))
   tie_rule = checker.read_tie_rule(checker.only("ties", draft.ties))
@@ -158,14 +160,12 @@ fn Checker.stop_if_any_problem(self) {
   fail Rejected { problems: @problems.sorted_by(problem => problem.line else 0) }
 }
 
-// Returns the lines that aren't blank or comments.
+// Returns the lines that aren't comments. A blank one has no text.
 fn tidy_lines(source: Str) -> List<Field> {
   var lines = List<Field>()
   for index, written in split_lines(source) {
     text = tidy(written)
-    if not text.is_empty() and not text.starts_with("#") {
-      lines.push(Field { line: index + 1, text })
-    }
+    if not text.starts_with("#") { lines.push(Field { line: index + 1, text }) }
   }
 
   lines
@@ -176,13 +176,17 @@ fn tidy_lines(source: Str) -> List<Field> {
 fn tidy(written: Str) -> Text {
   seen = single_spaced(visible(written))
   is_vote = seen.get(0)?.is_digit() == true
-  key = seen.cut(':').0.trim().lower_ascii()
-  if not is_vote and key is not ("title" | "entry" | "judge" | "own") { return seen }
+  if not is_vote and keyword(seen) is not ("title" | "entry" | "judge" | "own") { return seen }
 
   line = single_spaced(unicode.split_prefix_where(written, is_unseen).1)
   gap = line.find(if is_vote { ' ' } else { ':' }) else return seen
   has_name = not line[gap + 1..].char_list().all(is_unseen)
   if has_name { visible(line[..gap]) + line[gap..] } else { seen }
+}
+
+// Returns what comes before a line's colon, in lower case, or "" if it has none.
+fn keyword(line: Str) -> Text {
+  if line.cut(':') is (key, some(_)) { key.trim().lower_ascii() } else { "" }
 }
 
 fn single_spaced(text: Str) -> Text { unicode.words(text).join(" ") }
@@ -224,6 +228,7 @@ fn Checker.read_line(edit self, edit draft: Draft, line: Size, text: Str) {
         == (old draft).papers.flat_map(judge_and_own) + judge_or_own(text)
   }
 
+  if text.is_empty() { return }
   if text.char_list().any(c => Int(c) < 0x20 or 0x7f <= Int(c) <= 0x9f) {
     return @report(line, "the line has a control character")
   }
@@ -254,6 +259,23 @@ fn Checker.read_line(edit self, edit draft: Draft, line: Size, text: Str) {
       paper.own.push(field)
     }
     else => @report(line, "`{key}:` isn't one of title, points, ties, entry, judge, slot and own")
+  }
+}
+
+// An `own:` or `slot:` line belongs to the judge above it. But with a blank line before it and the
+// next judge right after, it looks like theirs.
+fn Checker.refuse_set_apart(edit self, lines: [Field], papers: [Paper]) {
+  claim @problems.size >= old @problems.size
+
+  for at, next in lines {
+    if keyword(next.text) != "judge" { continue }
+    gap = lines[..at].find_last_where(it => keyword(it.text) is not ("own" | "slot")) else continue
+    if not lines[gap].text.is_empty() { continue }
+    for stray in lines[gap + 1..at] {
+      above = papers.last_where(paper => paper.judge.line < stray.line) else continue
+      advice = "put it below the `judge:` line that it's for"
+      @report(stray.line, "this is set apart from {above.judge.text}'s ballot: {advice}")
+    }
   }
 }
 
