@@ -375,3 +375,135 @@ test "the leader may already have lost, and then nobody is said to be chasing" w
     """)
   expect not script.contains("Still open")
 }
+
+test "rivals who can get different amounts each have their own figure" with scenarios {
+  source = """
+    title: Harvest Songs
+    points: 3 1
+    ties: countback, performed first
+    entry: Ash
+    entry: Birch
+    entry: Cedar
+    entry: Damson
+    judge: North
+    slot: 1
+    3 Ash
+    1 Birch
+    judge: East
+    slot: 2
+    1 Ash
+    3 Birch
+    judge: South
+    slot: 3
+    1 Cedar
+    3 Damson
+    judge: West
+    slot: 4
+    own: Birch
+    3 Cedar
+    1 Damson
+    """
+  expect_script("", source, """
+    PRIVATE: THE HOST'S SCRIPT GIVES AWAY THE RESULT
+
+    Harvest Songs
+    Ties: more of the highest marks, then performed first.
+    The lead changes 0 times, and the result is open until 0:52.
+    Times count from the start of the animation. Notes in brackets are for you alone.
+
+      0:04  JUDGE 1 OF 4: North (fixed slot)
+      0:08    1 point to Birch
+      0:12    3 points to Ash
+            In the lead: Ash with 3 points, 2 ahead of Birch.
+            [Still open for Birch (6 more at most), Cedar (9 more at most) and Damson (9 more at most).]
+
+      0:16  JUDGE 2 OF 4: East (fixed slot)
+      0:20    1 point to Ash
+      0:24    3 points to Birch
+            In the lead: Ash with 4 points, level with Birch but ahead by the tie rule (performed first).
+            [Still open for Birch (3 more at most), Cedar (6 more at most) and Damson (6 more at most).]
+
+      0:28  JUDGE 3 OF 4: South (fixed slot)
+      0:32    1 point to Cedar
+      0:36    3 points to Damson
+            In the lead: Ash with 4 points, level with Birch but ahead by the tie rule (performed first).
+            [Still open for Birch (level), Damson (3 more at most) and Cedar (3 more at most).]
+
+      0:40  JUDGE 4 OF 4: West (fixed slot)
+            [May not vote for Birch.]
+      0:44    1 point to Damson
+      0:48    3 points to Cedar
+
+      0:52  THE WINNER: Ash with 4 points, level with Birch but ahead by the tie rule (performed first).
+            [*** DECIDED *** only now, by the tie rule.]
+
+            1.  Ash     4
+            2.  Birch   4
+            3.  Cedar   4
+            4.  Damson  4
+
+    """)
+}
+
+test "rivals are still counted with their largest figure, and one that can get nothing is level"
+    with scenarios {
+  source = """
+    title: Harvest Songs
+    points: 3 1
+    ties: countback, performed first
+    entry: Ash
+    entry: Birch
+    entry: Cedar
+    entry: Damson
+    entry: Elm
+    judge: North
+    slot: 1
+    3 Ash
+    1 Birch
+    judge: East
+    slot: 2
+    1 Ash
+    3 Birch
+    judge: South
+    slot: 3
+    own: Birch
+    1 Ash
+    3 Elm
+    """
+  expect_script("--live", source, """
+    PRIVATE: THE HOST'S SCRIPT GIVES AWAY THE RESULT
+
+    Harvest Songs
+    Ties: more of the highest marks, then performed first.
+    The lead changes 0 times, and the result is open until cue 8.
+    Press Space once at each number, or Left to go back. Notes in brackets are for you alone.
+
+         1  JUDGE 1 OF 3: North (fixed slot)
+         2    1 point to Birch
+         3    3 points to Ash
+            In the lead: Ash with 3 points, 2 ahead of Birch.
+            [Still open for 4 entries (6 more at most).]
+
+         4  JUDGE 2 OF 3: East (fixed slot)
+         5    1 point to Ash
+         6    3 points to Birch
+            In the lead: Ash with 4 points, level with Birch but ahead by the tie rule (performed first).
+            [Still open for Birch (level).]
+
+         7  JUDGE 3 OF 3: South (fixed slot)
+            [May not vote for Birch.]
+         8    1 point to Ash
+            [*** DECIDED *** The lead now exceeds everything that a rival can still be awarded.]
+            [Ash has 5, and nobody else can pass 4. You may name the winner.]
+         9    3 points to Elm
+
+        10  THE WINNER: Ash with 5 points, 1 ahead of Birch.
+
+            1.  Ash     5
+            2.  Birch   4
+            3.  Elm     3
+            4.  Cedar   0
+            5.  Damson  0
+
+    """)
+}
