@@ -507,3 +507,11 @@ test "rivals are still counted with their largest figure, and one that can get n
 
     """)
 }
+
+test "rivals who are counted may all be level" with scenarios {
+  level = ["Ash", "Birch", "Cedar", "Damson", "Elm"]
+  var rest = "entry: Elm\nentry: Fir\njudge: Last\nslot: last\n1 Fir\n"
+  for name in level { rest.add("own: {name}\n") }
+  for judge in 0..10 { rest.add("judge: J{judge}\n1 {level[judge % 5]}\n") }
+  expect script_of(harvest("1", rest)).contains("[Still open for 4 entries (level).]")
+}

@@ -206,7 +206,7 @@ fn sound_ballots(real: contest.Ballot) -> List<List<contest.Mark>> {
   ballots.filter(marks => real.own.all(entry => marks[entry] == 0))
 }
 
-test "the script says that a rival could catch up just if some ballots would do it" (
+test "a note has just the rivals that some ballots would let catch up, and what each can get" (
   sample: Sample,
 ) {
   contest = sample.contest()
@@ -226,17 +226,34 @@ test "the script says that a rival could catch up just if some ballots would do 
     })
 
     expect not turn.contains("Nobody can catch up")
-    expect turn.contains("could catch up") != chasers.is_empty()
-    if chasers.map(row => -least(left, marks => -Int(marks[row.1]))).max() is some(most) {
-      expect turn.contains("with up to {most} more each")
-    }
+    reaches = chasers.map(row => (row.1, -least(left, marks => -Int(marks[row.1]))))
+    notes = turn.lines().filter(line => line.contains("Still open") or line.contains("catch up"))
+    expect notes.map(line => line.trim()).join("\n") == model_chase(contest, reaches)
 
-    if chasers.size > 3 {
-      expect turn.contains("each, {chasers.size} entries could catch up")
-    } else if chasers.size > 0 {
-      expect turn.contains("each, {contest.names(chasers.map(row => Size(row.1)))} could catch up")
+    // Whatever the words, a rival that's called level has the leader's points.
+    for (_, rival, points) in rows {
+      if turn.contains("Entry {rival} (level)") { expect points == lead }
     }
   }
+}
+
+// The note for some rivals, each with the most that any sound ballots would still give it.
+fn model_chase(contest: Contest, reaches: [(Int, Int)]) -> Text {
+  most = reaches.map(it => it.1).max() else return ""
+  if reaches.all(it => it.1 == most) and most > 0 {
+    names = contest.names(reaches.map(it => Size(it.0)))
+    who = if reaches.size > 3 { "{reaches.size} entries" } else { names }
+    return "[Still open: with up to {most} more each, {who} could catch up.]"
+  }
+
+  note = match reaches.map(((rival, more)) => "Entry {rival} ({more} more at most)") {
+    [a] => "[Still open for {a}.]"
+    [a, b] => "[Still open for {a} and {b}.]"
+    [a, b, c] => "[Still open for {a}, {b} and {c}.]"
+    else => "[Still open for {reaches.size} entries ({most} more at most).]"
+  }
+
+  note.replace("(0 more at most)", "(level)")
 }
 
 // Tries every sound ballot that agrees with `heard`, for every judge. Returns the entry that beats
