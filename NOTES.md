@@ -1,11 +1,7 @@
 # Notes
 
 ## Open questions
-- Should "Still open: with up to 6 more each" give each rival's own figure? One that belongs to a
-  judge who is still to come can get less than the others. For now the note keeps its words, and has
-  the most that any of the rivals that it names or counts can get.
-- `own:` lines alone can settle a contest, as when there are two entries and one is every judge's
-  own. Should the script say so at the top? For now it says DECIDED at the first mark.
+None.
 
 ## Rules that must always hold
 1. Every ballot is revealed exactly once and unchanged, so the final totals never depend on the
@@ -26,6 +22,7 @@
 12. A sound file with no `own:` line gives exactly the script and the animation that it did before
     there were such lines.
 13. No judge is counted twice under names that match by README.md's rule.
+14. Every figure in a "Still open" note is true of the rivals that it's given for.
 
 ## Other rules
 - A judge's marks are read out from the lowest to the highest, and the board is reordered after
@@ -40,6 +37,11 @@
   is sure of the lowest mark if that ballot isn't yet begun, or of its lowest unread mark if it's
   being read and hasn't named it. The board shows only the points that have been read out, so the
   certain winner may be behind on it.
+- Where `own:` lines alone settle a contest, DECIDED is at the first mark.
+- A "Still open" note names the rivals that could catch the leader, in the board's order, or counts
+  them if there are more than three. If they can all get the same amount, above 0, it says "with up
+  to 6 more each". Otherwise each has its figure, as in "Birch (6 more at most)", and a count has the
+  largest. A figure of 0 reads "(level)".
 - If the winner is bound to get more points, the DECIDED notes say what it's bound to reach.
 - If a rival could still draw level, the result is open, even if the tie rule would go against that
   rival. So a final tie on points is decided only at the end.

@@ -162,7 +162,8 @@ press does, and that the timetable has a cue for every judge and mark.
 - The script reads out each mark once, and names the right leader for the right reason. Its DECIDED
   notes and its "open until" are at the very mark that makes the winner certain, with the right
   figures, or at the first mark if the `own:` lines alone settle it. Until then, it says that a
-  rival could catch up just if some ballots would do it.
+  rival could catch up just if some ballots would do it, and gives the most that the rival can still
+  get, or the largest such figure if it only counts the rivals.
 - The script has a note of each judge's own entries, and the SVG is the same without them if the
   order is.
 - The SVG shows what the frames hold, has each of the script's cues at its time, and names the

@@ -70,12 +70,15 @@ pub fn Contest.describe_tie_rule(self) -> Text {
   @tie_rule.map(step => step.meaning).join(", then ")
 }
 
-// Lists some entries as a host would say them, as in "Ash, Birch and Cedar".
 pub fn Contest.names(self, entries: [Size]) -> Text {
-  require entries.size > 0
+  listed(entries.map(entry => @entries[entry]))
+}
 
-  last = @entries[entries[entries.size - 1]]
-  others = entries[..entries.size - 1].map(entry => @entries[entry])
+// Lists some things as a host would say them, as in "Ash, Birch and Cedar".
+pub fn listed(items: [Text]) -> Text {
+  require items.size > 0
+
+  (others, last) = (items[..items.size - 1], items[items.size - 1])
   if others.is_empty() { last } else { "{others.join(", ")} and {last}" }
 }
 

@@ -1,6 +1,6 @@
 // Writes the host's private script.
 import unicode
-import ./contest { Contest }
+import ./contest { Contest, listed }
 import ./show { Frame, Show }
 import ./suspense
 import ./timeline { Cue, Timeline }
@@ -120,15 +120,26 @@ fn decision_note(contest: Contest, frame: Frame, gutter: Gutter) -> Text {
 fn describe_chase(contest: Contest, frame: Frame) -> Text {
   leader = frame.prospects[frame.rows[0].entry]
   chasers = frame.rows[1..].filter(row => frame.prospects[row.entry].can_catch(leader))
-  who = if chasers.size > 3 {
-    "{chasers.size} entries"
-  } else {
-    contest.names(chasers.map(row => row.entry))
-  }
-
   reaches = chasers.map(row => frame.prospects[row.entry].at_best - row.points)
   most = reaches.max() else panic("the result is open")
-  "Still open: with up to {most} more each, {who} could catch up."
+  is_alike = most > 0 and reaches.all(reach => reach == most)
+  rivals: List<(Text, Int)> = if chasers.size > 3 {
+    [("{chasers.size} entries", most)]
+  } else {
+    List.filled_by(chasers.size, at => (contest.entries[chasers[at].entry], reaches[at]))
+  }
+
+  if is_alike {
+    who = listed(rivals.map(((name, _)) => name))
+    return "Still open: with up to {most} more each, {who} could catch up."
+  }
+
+  "Still open for {listed(rivals.map(((name, reach)) => "{name} ({describe_reach(reach)})"))}."
+}
+
+// A rival that can catch the leader with no more points is level already.
+fn describe_reach(reach: Int) -> Text {
+  if reach == 0 { "level" } else { "{reach} more at most" }
 }
 
 fn describe_lead(contest: Contest, frame: Frame) -> Text {
