@@ -1,0 +1,49 @@
+#!/usr/bin/env python3
+# Times the search for more than 16 free judges. It has a fixed amount of work to spend, so no contest
+# should take much longer than an ordinary one does on the same machine.
+import os
+import random
+import re
+import subprocess
+
+DOUZE = [12, 10, 8, 7, 6, 5, 4, 3, 2, 1]
+
+
+# Each of these chooses the entries that a judge gives the marks to.
+def at_random(rng, judge, entries, marks):
+    return rng.sample(range(entries), len(marks))
+
+
+def in_rotation(rng, judge, entries, marks):
+    return [(judge + at) % entries for at in range(len(marks))]
+
+
+# Returns the processor time that the program took, and the script's lead changes.
+def run(entries, judges, marks, ties, choose):
+    rng = random.Random(1)
+    lines = ["title: T", f"points: {' '.join(map(str, marks))}", f"ties: {ties}"]
+    lines += [f"entry: Song {entry}" for entry in range(entries)]
+    for judge in range(judges):
+        lines.append(f"judge: Judge {judge}")
+        lines += [f"{mark} Song {entry}" for mark, entry in zip(marks, choose(rng, judge, entries, marks))]
+    with open("contest.txt", "w") as file:
+        file.write("\n".join(lines))
+
+    start = os.times().children_user
+    subprocess.run([os.environ["PROGRAM"], "contest.txt", "--script", "host.txt"], check=True)
+    with open("host.txt") as file:
+        return os.times().children_user - start, int(re.search(r"The lead changes (\d+)", file.read())[1])
+
+
+ordinary_seconds, _ = run(26, 40, DOUZE, "countback, most judges, performed first", at_random)
+
+
+def expect_quick(*contest):
+    seconds, lead_changes = run(*contest)
+    assert seconds < 5 * ordinary_seconds, (contest, seconds, ordinary_seconds)
+    return lead_changes
+
+
+expect_quick(500, 17, DOUZE, "countback, most judges, performed first", in_rotation)
+expect_quick(17, 17, [1], "countback, performed first", in_rotation)
+expect_quick(100, 100, [1], "countback, performed first", in_rotation)
