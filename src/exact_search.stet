@@ -3,6 +3,7 @@
 import ./contest { Contest }
 import ./lineup
 import ./suspense { Standing, Suspense, Totals }
+import ./tie_breaker { TieBreaker }
 
 // Time and memory double with each judge whose slot is free.
 pub const max_free_judges = 16
@@ -17,7 +18,8 @@ pub fn best_order(contest: Contest) -> List<Size> {
 
   free = lineup.free_judges(contest.ballots)
   totals = Totals(contest)
-  standing = suspense.standing(contest, [], totals)
+  var ties = TieBreaker()
+  standing = suspense.standing(contest, [], totals, edit ties)
   var openings = Openings()
   openings[0] = Opening { order: [], totals, standing, suspense: Suspense {} }
   for holder in lineup.slot_holders(contest.ballots) {
@@ -55,9 +57,9 @@ fn offer(edit openings: Openings, key: Int, contest: Contest, opening: Opening, 
   }
 
   order = opening.order + [judge]
-  var totals = copy opening.totals
+  var totals = copy opening.totals, ties = TieBreaker()
   totals.add(contest, judge)
-  standing = suspense.standing(contest, order, totals)
+  standing = suspense.standing(contest, order, totals, edit ties)
   turn = suspense.of_turn(contest, totals, opening.standing, judge, standing)
   openings[key] = Opening { order, totals, standing, suspense: opening.suspense.plus(turn) }
 }

@@ -1,9 +1,9 @@
 // Measures how exciting an order is. It looks only at what it needs, since the search tries far too
 // many orders to work out all their frames.
-import ./board
 import ./contest { Ballot, Contest, Mark }
 import ./decision { Unread }
 import ./show
+import ./tie_breaker { TieBreaker }
 
 // Each part is a sum over an order's turns.
 pub data Suspense {
@@ -63,8 +63,13 @@ fn Totals.is_open(self) -> Bool {
   second >= target
 }
 
-// `totals` has to be those of `judges`.
-pub fn standing(contest: Contest, judges: [Size], totals: Totals) -> Standing {
+// `totals` has to be those of `judges`, and `ties` has to be new or from earlier in their order.
+pub fn standing(
+  contest: Contest,
+  judges: [Size],
+  totals: Totals,
+  edit ties: TieBreaker,
+) -> Standing {
   var first = 0, second = 0
   for points in totals.sums {
     second = max(second, min(first, points))
@@ -76,7 +81,7 @@ pub fn standing(contest: Contest, judges: [Size], totals: Totals) -> Standing {
     if points == first { leaders.push(entry) }
   }
 
-  if leaders.size > 1 { leaders = break_tie(contest, judges, leaders) }
+  if leaders.size > 1 { ties.settle(contest, judges, edit leaders) }
 
   // If the rest treat all entries alike, only the top two scores matter, which is a fifth faster.
   is_open = if totals.own_left == 0 {
@@ -88,18 +93,16 @@ pub fn standing(contest: Contest, judges: [Size], totals: Totals) -> Standing {
   Standing { ballots_read: judges.size, leaders, margin: first - second, is_open }
 }
 
-fn break_tie(contest: Contest, judges: [Size], tied: [Size]) -> List<Size> {
-  merits = tied.map(entry => {
-    board.merit(contest.tie_rule, entry, judges.map(judge => contest.ballots[judge].marks[entry]))
-  })
-
-  board.rank(merits).filter(row => row.place == 1).map(row => tied[row.entry])
-}
-
 // The lead changes when a ballot puts an entry in first place that wasn't there before it. The
-// first ballot doesn't count, since there was no lead to take.
+// first ballot doesn't count, since there was no lead to take. Both lists are in the order that the
+// entries performed, so one pass is enough, even if hundreds share the lead.
 pub fn is_lead_change(slot: Size, leaders_before: [Size], leaders_after: [Size]) -> Bool {
-  slot > 0 and leaders_after.any(entry => not leaders_before.has(entry))
+  var still_leading = 0
+  for entry in leaders_before {
+    if leaders_after.get(still_leading) == entry { still_leading += 1 }
+  }
+
+  slot > 0 and still_leading < leaders_after.size
 }
 
 // Measures one judge's turn. `totals` is from the end of it.
@@ -146,11 +149,11 @@ fn is_open_at(contest: Contest, totals: Totals, ballot: Ballot, mark: Mark) -> B
 }
 
 pub fn of_order(contest: Contest, order: [Size]) -> Suspense {
-  var totals = Totals(contest)
-  var before = standing(contest, [], totals), sum = Suspense {}
+  var totals = Totals(contest), ties = TieBreaker()
+  var before = standing(contest, [], totals, edit ties), sum = Suspense {}
   for slot, judge in order {
     totals.add(contest, judge)
-    after = standing(contest, order[..=slot], totals)
+    after = standing(contest, order[..=slot], totals, edit ties)
     sum = sum.plus(of_turn(contest, totals, before, judge, after))
     before = after
   }

@@ -21,3 +21,11 @@ test "drawing level in a shared place is a lead change, and pulling away again i
   expect not is_lead_change(2, [0, 1], [1])
   expect not is_lead_change(0, [0], [1])
 }
+
+test "any new leader is a lead change, however many share the lead" {
+  (before, after) = (each(1..16), each(1..16))
+  entries: List<Size> = [0, 1, 2, 3]
+  leaders_before = entries.filter(entry => (before & (1 << entry)) != 0)
+  leaders_after = entries.filter(entry => (after & (1 << entry)) != 0)
+  expect is_lead_change(1, leaders_before, leaders_after) == ((after & ~before) != 0)
+}
