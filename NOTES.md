@@ -10,7 +10,8 @@ None.
 3. On every frame, the board is in order of points, and ties follow the organizer's stated rule.
 4. A judge whose slot is fixed is revealed in that slot.
 5. A spoiled ballot is never counted, repaired or skipped: the host is told, and nothing is made.
-6. No other order that keeps the fixed slots would leave the winner in doubt for longer.
+6. No other order that keeps the fixed slots would leave the winner in doubt for longer. So a faster
+   search never decides the result sooner.
 7. The animation and the host's script tell the same story at the same times. In a live show, they
    agree on every cue's number instead.
 8. The script says DECIDED at the very mark that makes the winner certain, never sooner and never
@@ -19,8 +20,8 @@ None.
 10. A cue at rest looks the same however it was reached, so going back and forward never counts a
     mark twice or loses one.
 11. No show is ever made in which a judge gives points to their own entry.
-12. A sound file with no `own:` line gives exactly the script and the animation that it did before
-    there were such lines.
+12. A sound file with no `own:` line, and at most 16 judges whose slots are free, gives exactly the
+    script and the animation that it did before there were such lines.
 13. No judge is counted twice under names that match by README.md's rule.
 14. Every figure in a "Still open" note is true of the rivals that it's given for.
 
@@ -49,7 +50,8 @@ None.
   all have 0. Entries that share a place are listed in the order that they performed.
 - A late decision comes before lead changes, which only choose among the orders that have it.
 - A jury of hundreds needs the latest decision, but not the most lead changes. The search has a
-  fixed amount of work to spend on those, and the times in README.md are fast enough.
+  fixed amount of work to spend on those, which covers settling ties, and the times in README.md are
+  fast enough.
 - A lead change is a whole ballot, after the first, that puts an entry in first place or a share of
   it that wasn't there before.
 - The animation names the winner only after the last mark, even if the result was decided sooner. A

@@ -104,10 +104,10 @@ to 16 judges whose slots are free, it finds the best of all orders. With more, t
 as late as it can be, but another order may have more lead changes, and far more if there are a
 thousand judges. The same file always gives the same show.
 
-With `points: 12 10 8 7 6 5 4 3 2 1`, 26 entries and 40 judges take one or two seconds, and 100
-entries and 1,000 judges three to five. Ties for the lead slow a large jury down: 1,000 judges with
-`points: 1` take 10 to 15 seconds, and up to a minute if 100 entries keep drawing level. If 1,000
-judges each rank all of 100 entries, it takes about 35 seconds.
+With `points: 12 10 8 7 6 5 4 3 2 1`, 26 entries and 40 judges take one or two seconds, as do 500
+entries and 17 judges, and 100 entries and 1,000 judges take three to five. Ties for the lead add a
+second or so. Working out the boards takes longer in a huge contest: about 25 seconds for 3,000
+entries, and up to a minute if 1,000 judges each rank all of 100 entries.
 
 ## What's proved, and what's tested
 The proofs cover runs that don't crash. src/rules.stet, src/ties.stet and

@@ -6,6 +6,6 @@ test "no allowed order has more suspense" (sample: Sample) {
   allowed = samples.allowed_orders(contest)
   expect allowed.has(found)
 
-  best = suspense.of_order(contest, found)
-  expect not allowed.any(order => suspense.of_order(contest, order).beats(best))
+  (best, _) = suspense.of_order(contest, found)
+  expect not allowed.any(order => suspense.of_order(contest, order).0.beats(best))
 }

@@ -5,14 +5,11 @@ import ./lineup
 import ./wide_search
 
 // `work_budget` is how many marks the wide search may add up, and the default takes about a second,
-// apart from settling ties. It's a count and not a time, so that a slow machine finds the same
-// order.
+// or two with many ties. It's a count and not a time, so that a slow machine finds the same order.
 pub fn choose_order(contest: Contest, work_budget: Size = 300_000_000) -> List<Size> {
   if lineup.free_judges(contest.ballots).size <= exact_search.max_free_judges {
     return exact_search.best_order(contest)
   }
 
-  // A turn costs about as much as 30 marks, apart from its own.
-  work_per_order = contest.ballots.size * (contest.entries.size + 30)
-  wide_search.good_order(contest, work_budget / work_per_order)
+  wide_search.good_order(contest, work_budget / wide_search.work_per_order(contest))
 }

@@ -148,7 +148,8 @@ fn is_open_at(contest: Contest, totals: Totals, ballot: Ballot, mark: Mark) -> B
   decision.uncatchable(prospects) is none
 }
 
-pub fn of_order(contest: Contest, order: [Size]) -> Suspense {
+// Also returns the steps that it took to settle the order's ties.
+pub fn of_order(contest: Contest, order: [Size]) -> (Suspense, Int) {
   var totals = Totals(contest), ties = TieBreaker()
   var before = standing(contest, [], totals, edit ties), sum = Suspense {}
   for slot, judge in order {
@@ -158,5 +159,5 @@ pub fn of_order(contest: Contest, order: [Size]) -> Suspense {
     before = after
   }
 
-  sum
+  (sum, ties.steps())
 }

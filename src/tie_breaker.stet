@@ -1,6 +1,5 @@
-// Settles ties for the lead as the search goes through an order. The search's budget allows a turn
-// about one step for each entry, so a tie mustn't cost much more, however many entries are level
-// and however many ballots have been read. src/board.stet ranks the frames that are shown.
+// Settles ties for the lead as the search goes through an order. It compares each level entry once,
+// and counts each mark at most once. src/board.stet ranks the frames that are shown.
 import ./contest { Contest, Mark, TieBreak }
 
 // The marks that an entry has had from the first `ballots_read` judges of the order.
@@ -16,14 +15,19 @@ data Tally {
 pub type TieBreaker {
   tallies: List<Tally>,
   positions: List<Size?>,  // Where each entry's tally is.
+  compared: Int,
 }
 
-pub fn TieBreaker.new() -> TieBreaker { TieBreaker { tallies: [], positions: [] } }
+pub fn TieBreaker.new() -> TieBreaker { TieBreaker { tallies: [], positions: [], compared: 0 } }
+
+// How many entries it has compared, and marks it has counted.
+pub fn TieBreaker.steps(self) -> Int { @compared + @tallies.sum(tally => tally.judges) }
 
 // Keeps just those of `tied` that the rule puts first. `judges` has to begin with those of any
 // earlier call.
 pub fn TieBreaker.settle(edit self, contest: Contest, judges: [Size], edit tied: List<Size>) {
   @positions.grow_to(contest.entries.size, none)
+  @compared += tied.size
   var best = @catch_up(contest, judges, tied[0]), kept = 1
   for at in 1..tied.size {
     rival = @catch_up(contest, judges, tied[at])

@@ -6,18 +6,28 @@ import ./lineup
 import ./suspense { Suspense, Totals }
 
 // An order of just the free judges, and the suspense of the whole show with them in it.
-data Candidate { free: List<Size>, suspense: Suspense }
+data Candidate { free: List<Size>, suspense: Suspense, tie_steps: Int }
 
 fn candidate(contest: Contest, take free: List<Size>) -> Candidate {
-  measured = suspense.of_order(contest, lineup.around_fixed(contest.ballots, free))
-  Candidate { free, suspense: measured }
+  (measured, tie_steps) = suspense.of_order(contest, lineup.around_fixed(contest.ballots, free))
+  Candidate { free, suspense: measured, tie_steps }
 }
 
 fn Candidate.keep_better(edit self, other: Candidate) {
   if other.suspense.beats(@suspense) { self = other }
 }
 
-// Tries `swap_count` changes. The same contest always gives the same order.
+// What it costs to measure an order, apart from its ties, in marks added up. A turn costs about as
+// much as 30 marks, apart from its own.
+pub fn work_per_order(contest: Contest) -> Size {
+  contest.ballots.size * (contest.entries.size + 30)
+}
+
+// A step in settling a tie costs about as much as this many marks.
+const work_per_tie_step = 3
+
+// Tries `swap_count` changes, or fewer if their ties cost as much as whole orders. The same contest
+// always gives the same order.
 pub fn good_order(contest: Contest, swap_count: Size) -> List<Size> {
   best = add_lead_changes(contest, latest_decision(contest), swap_count)
   lineup.around_fixed(contest.ballots, best.free)
@@ -89,14 +99,15 @@ fn best_to_move(contest: Contest, free: [Size], slot: Size, place: Size) -> Size
 // often. It never gives up an open frame.
 fn add_lead_changes(contest: Contest, start: Candidate, swap_count: Size) -> Candidate {
   if start.free.size < 2 { return start }
-  var rng = random.new(0), best = copy start, current = copy start
-  for step in 0..swap_count {
+  var rng = random.new(0), best = copy start, current = copy start, swaps_left = Int(swap_count)
+  while swaps_left > 0 {
     var free = copy current.free
     free.swap(rng.below(free.size), rng.below(free.size))
     next = candidate(contest, free)
+    temperature = 0.4 * F64(swaps_left) / F64(swap_count)
+    swaps_left -= 1 + next.tie_steps * work_per_tie_step / work_per_order(contest)
     if next.suspense.open_frames < current.suspense.open_frames { continue }
 
-    temperature = 0.4 * F64(swap_count - step) / F64(swap_count)
     gain = appeal(contest, next.suspense) - appeal(contest, current.suspense)
     if gain >= 0.0 or rng.float() < (gain / temperature).exp() {
       best.keep_better(next)
