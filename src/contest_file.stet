@@ -355,9 +355,17 @@ fn Checker.index_names(edit self, kind: Str, names: [Field]) -> Map<Text, Size> 
 
   var positions = Map<Text, Size>()
   for position, name in names {
-    first = positions.get_or_insert(name_key(name.text), position)
-    if first != position {
+    // Until a repeat is reported, each name so far has added a key of its own.
+    invariant if @problems.size == old @problems.size {
+      positions.size == position
+        and every at in 0..position { positions.get(name_key(names[at].text)) == at }
+    }
+
+    key = name_key(name.text)
+    if positions.get(key) is some(first) {
       @report(name.line, "the {kind} \"{name.text}\" is already on line {names[first].line}")
+    } else {
+      positions[key] = position
     }
   }
 
