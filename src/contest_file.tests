@@ -167,7 +167,7 @@ test "a damaged file is rejected, or still has whole ballots" (position: u16, ne
 
 test "any sound contest is accepted, and read as it was written" (sample: Sample) {
   contest = sample.contest()
-  expect parse(samples.file_lines(contest).join("\n")) == contest
+  expect parse(samples.file_text(contest)) == contest
 }
 
 // All that Unicode says must end a line.
@@ -311,7 +311,7 @@ fn with_invisibles(line: Str, edit rng: random.Rng) -> Text {
 fn outcome(lines: [Text]) -> Text {
   source = lines.join("\n")
   var said = problems_with(valid, source)
-  if said.is_empty() { said = samples.file_lines(parse(source)).join("\n") }
+  if said.is_empty() { said = samples.file_text(parse(source)) }
   said.char_list()
     .filter(c => c != ' ' and not unicode.is_default_ignorable(c))
     .map(c => "{c}")

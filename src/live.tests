@@ -2,14 +2,14 @@
 import html
 import json
 import server/scenarios { read_file, run_command }
-import ./main
+import ./command { with_contest }
 import ./player
 import ./samples { Award, Sample, model_rows }
 import ./timeline { Pace }
 
 fn with_show(contest: Contest, options: Str, check: fn(Str, [html.Token])) {
-  source = samples.file_lines(contest).join("\n")
-  scenarios.run(main.main, autostart: false, files: [("contest", source)], () => {
+  source = samples.file_text(contest)
+  with_contest(source, () => {
     printed = run_command("contest --svg show {options}")
     svg = read_file("show") else panic("the animation was saved")
     check(printed.stdout, html.tokens(svg))

@@ -1,14 +1,8 @@
 // Whole scripts for live shows, from the real main.
 import server/scenarios { CommandResult, read_file, run_command }
-import ./main
+import ./command { expect_script, with_contest }
 import ./samples { Sample }
 import ./timeline { Pace }
-
-fn expect_script(options: Str, source: Str, script: Str) {
-  scenarios.run(main.main, autostart: false, files: [("contest", source)], () => {
-    expect run_command("contest {options}") == CommandResult { stdout: script }
-  })
-}
 
 test "each cue has a number in place of its time" with scenarios {
   source = """
@@ -367,7 +361,7 @@ test "a spoiled ballot still stops everything" with scenarios {
     3 Ash
     1 Cedar
     """
-  scenarios.run(main.main, autostart: false, files: [("contest", source)], () => {
+  with_contest(source, () => {
     refused = run_command("contest --live --svg show.svg")
     expect refused.exit_code == 1 and refused.stdout == "" and refused.stderr.contains("Damson")
     expect read_file("show.svg") is none
@@ -395,8 +389,8 @@ fn numbered(timed: Str) -> Text {
 
 test "a live script is the timed one with its cues numbered" (sample: Sample, pace: Pace)
     with scenarios {
-  source = samples.file_lines(sample.contest()).join("\n")
-  scenarios.run(main.main, autostart: false, files: [("contest", source)], () => {
+  source = samples.file_text(sample.contest())
+  with_contest(source, () => {
     timed = run_command("contest --pace 1s").stdout
     expect run_command("contest --live --pace {pace.micros()}us")
       == CommandResult { stdout: numbered(timed) }

@@ -1,40 +1,36 @@
 // These tests run the real main on a simulated machine.
 import html
 import server/scenarios { CommandResult, read_file, run_command }
+import ./command { with_contest }
 import ./contest { Contest }
 import ./player
 import ./samples { Award, Sample, model_rows }
 
 const village: Str = embed "../examples/village.txt"
 
-fn with_tool(scene: fn()) {
-  spoiled = village.replace("judge: The Vicar\n", "judge: The Vicar\n7 Nobody\n")
-  scenarios.run(main, autostart: false, files: [("village", village), ("spoiled", spoiled)], scene)
-}
-
 test "the script is printed, or else saved" with scenarios {
-  with_tool(() => {
-    printed = run_command("village")
+  with_contest(village, () => {
+    printed = run_command("contest")
     expect printed.exit_code == 0 and printed.stdout.contains("the result is open until 3:00")
     expect printed.stdout.contains("JUDGE 1 OF 9: The Vicar (fixed slot)")
     expect printed.stdout.contains("JUDGE 9 OF 9: The Mayor (fixed slot)")
 
-    expect run_command("village --script host") == CommandResult {}
+    expect run_command("contest --script host") == CommandResult {}
     expect read_file("host") == printed.stdout
   })
 }
 
 test "the animation is saved, and is the same each time" with scenarios {
-  with_tool(() => {
-    expect run_command("village --svg one --script host") == CommandResult {}
-    expect run_command("village --svg two").stdout == read_file("host")
+  with_contest(village, () => {
+    expect run_command("contest --svg one --script host") == CommandResult {}
+    expect run_command("contest --svg two").stdout == read_file("host")
     expect read_file("one") is some(svg) and svg.starts_with("<svg") and read_file("two") == svg
   })
 }
 
 test "the script never takes the animation's place" with scenarios {
-  with_tool(() => {
-    expect run_command("village --svg out --script ./out") == CommandResult {
+  with_contest(village, () => {
+    expect run_command("contest --svg out --script ./out") == CommandResult {
       exit_code: 2,
       stderr: "scoreboard: --script and --svg are the same file\n",
     }
@@ -42,40 +38,40 @@ test "the script never takes the animation's place" with scenarios {
 }
 
 test "a folder isn't taken for a file that's inside it" with scenarios {
-  with_tool(() => {
-    failed = run_command("village --svg . --script host")
+  with_contest(village, () => {
+    failed = run_command("contest --svg . --script host")
     expect failed.exit_code == 3 and failed.stderr.contains("the animation wasn't written")
   })
 }
 
 test "the pace sets the times, within its range" with scenarios {
-  with_tool(() => {
-    expect run_command("village --pace 1s").stdout.contains("the result is open until 1:30")
-    refused = run_command("village --pace {each("0s", "61s")}")
+  with_contest(village, () => {
+    expect run_command("contest --pace 1s").stdout.contains("the result is open until 1:30")
+    refused = run_command("contest --pace {each("0s", "61s")}")
     expect refused.exit_code == 2 and refused.stderr.contains("must be from 100ms to 60s")
   })
 }
 
 test "a cue that falls between two seconds isn't given early" with scenarios {
-  with_tool(() => {
-    expect run_command("village --pace 1.5s").stdout.contains("0:07.5    3 points to Old Tom's")
-    expect run_command("village --pace 300ms").stdout.contains("0:27.6  THE WINNER")
+  with_contest(village, () => {
+    expect run_command("contest --pace 1.5s").stdout.contains("0:07.5    3 points to Old Tom's")
+    expect run_command("contest --pace 300ms").stdout.contains("0:27.6  THE WINNER")
   })
 }
 
 test "the ballots are never overwritten" with scenarios {
-  with_tool(() => {
+  with_contest(village, () => {
     option = each("--svg", "--script")
-    expect run_command("village {option} ./village")
+    expect run_command("contest {option} ./contest")
       == CommandResult { exit_code: 2, stderr: "scoreboard: {option} is the contest file\n" }
-    expect read_file("village") == village
+    expect read_file("contest") == village
   })
 }
 
 test "an output that can't be written is reported" with scenarios {
-  with_tool(() => {
+  with_contest(village, () => {
     (option, output) = each(("--svg", "animation"), ("--script", "script"))
-    failed = run_command("village {option} nowhere/out")
+    failed = run_command("contest {option} nowhere/out")
     expect failed.exit_code == 3 and failed.stderr.contains("the {output} wasn't written")
   })
 }
@@ -101,7 +97,7 @@ test "the host is warned just if the animation is saved and the script isn't" wi
     3 Ash
     2 Cedar
     """
-  scenarios.run(main, autostart: false, files: [("contest", source)], () => {
+  with_contest(source, () => {
     expect run_command("contest --svg whole --script host") == CommandResult {}
 
     error = "scoreboard: the script wasn't written: \"missing/host\": no such file or folder\n"
@@ -118,8 +114,9 @@ test "the host is warned just if the animation is saved and the script isn't" wi
 }
 
 test "a spoiled ballot is reported, and nothing is made" with scenarios {
-  with_tool(() => {
-    expect run_command("spoiled --svg show --script host") == CommandResult {
+  spoiled = village.replace("judge: The Vicar\n", "judge: The Vicar\n7 Nobody\n")
+  with_contest(spoiled, () => {
+    expect run_command("contest --svg show --script host") == CommandResult {
       exit_code: 1,
       stderr: """
         scoreboard: line 17: The Vicar gives the mark 7, which isn't on the `points:` line
@@ -133,7 +130,7 @@ test "a spoiled ballot is reported, and nothing is made" with scenarios {
 }
 
 test "a missing file is reported" with scenarios {
-  with_tool(() => {
+  with_contest(village, () => {
     expect run_command("x")
       == CommandResult { exit_code: 2, stderr: "scoreboard: \"x\": no such file or folder\n" }
   })
@@ -191,9 +188,9 @@ test "the animation shows each cue of the script at its time" (
   unit: Unit,
 ) with scenarios {
   contest = sample.contest()
-  source = samples.file_lines(contest).join("\n")
+  source = samples.file_text(contest)
   pace = "{drawn.micros().round_up(unit.length.micros())}us"
-  scenarios.run(main, autostart: false, files: [("contest", source)], () => {
+  with_contest(source, () => {
     printed = run_command("contest --svg show --pace {pace}")
     expect printed.exit_code == 0
     svg = read_file("show") else panic("the animation was saved")

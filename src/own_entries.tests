@@ -1,7 +1,7 @@
 // Contests in which judges have entries of their own, run through the real main.
-import server/scenarios { CommandResult, read_file, run_command }
+import server/scenarios { read_file, run_command, write_file }
+import ./command { expect_refusal, expect_script, unindented_script, with_contest }
 import ./contest { Ballot, Contest }
-import ./main
 import ./samples { Sample }
 
 // `rest` starts on line 8.
@@ -16,14 +16,6 @@ fn harvest(points: Str, rest: Str) -> Text {
     entry: Damson
     {rest}
     """
-}
-
-pub fn expect_refusal(source: Str, problem: Str) {
-  scenarios.run(main.main, autostart: false, files: [("contest", source)], () => {
-    expect run_command("contest --svg show")
-      == CommandResult { exit_code: 1, stderr: "scoreboard: {problem}\n" }
-    expect read_file("show") is none
-  })
 }
 
 test "nothing is made if a judge votes for their own entry" with scenarios {
@@ -51,12 +43,6 @@ test "a judge who has to rank every entry can't have one of their own" with scen
     harvest("4 3 2 1", ballot + "\n1 Damson"),
     `line 13: North votes for "Damson", which is their own entry`,
   )
-}
-
-pub fn expect_script(options: Str, source: Str, script: Str) {
-  scenarios.run(main.main, autostart: false, files: [("contest", source)], () => {
-    expect run_command("contest {options}") == CommandResult { stdout: script }
-  })
 }
 
 test "a note follows the heading of a judge who has an entry of their own" with scenarios {
@@ -247,9 +233,9 @@ test "the note is in just the right turns, and isn't a cue or on the screen" (sa
     }),
   }
 
-  source = samples.file_lines(contest).join("\n")
-  plain = source.replace("own:", "# own:")
-  scenarios.run(main.main, autostart: false, files: [("contest", source), ("plain", plain)], () => {
+  source = samples.file_text(contest)
+  with_contest(source, () => {
+    write_file("plain", source.replace("own:", "# own:"))
     live = each("", "--live")
     script = run_command("contest --svg show {live}").stdout
     expect run_command("plain --svg plain-show {live}").exit_code == 0
@@ -265,18 +251,8 @@ test "the note is in just the right turns, and isn't a cue or on the screen" (sa
   })
 }
 
-// The script's lines, without their indents.
-fn script_of(source: Str) -> Text {
-  var script = ""
-  scenarios.run(main.main, autostart: false, files: [("contest", source)], () => {
-    script = run_command("contest").stdout
-  })
-
-  script.lines().map(line => line.trim()).join("\n")
-}
-
 test "a rival can't catch up by the points of a judge whose own it is" with scenarios {
-  script = script_of(
+  script = unindented_script(
     harvest(
       "3 1",
       """
@@ -302,12 +278,12 @@ test "a rival can't catch up by the points of a judge whose own it is" with scen
     """)
 
   duel = "judge: North\nslot: 1\n3 Ash\n1 Birch\njudge: East\nown: Birch\n3 Ash\n1 Cedar"
-  expect script_of(harvest("3 1", duel))
+  expect unindented_script(harvest("3 1", duel))
     .contains("[Still open: with up to 3 more each, Cedar and Damson could catch up.]")
 }
 
 test "a judge who has to mark all the other entries makes some points sure" with scenarios {
-  script = script_of(
+  script = unindented_script(
     harvest(
       "3 2 1",
       """
@@ -337,7 +313,7 @@ test "a judge who has to mark all the other entries makes some points sure" with
 }
 
 test "a judge whose marks are foregone isn't kept for last" with scenarios {
-  script = script_of(
+  script = unindented_script(
     harvest(
       "1",
       """
@@ -357,7 +333,7 @@ test "a judge whose marks are foregone isn't kept for last" with scenarios {
 test "a result that the `own:` lines settle is DECIDED at the first mark" with scenarios {
   ballots =
     ["North", "East"].map(name => "judge: {name}\nown: Birch\nown: Cedar\nown: Damson\n1 Ash")
-  expect script_of(harvest("1", ballots.join("\n"))).contains("""
+  expect unindented_script(harvest("1", ballots.join("\n"))).contains("""
     0:10    1 point to Ash
     [*** DECIDED *** No way of casting the unread marks can change the winner.]
     [Ash has 1 and is bound to reach 2, and nobody else can pass 0. You may name the winner.]
@@ -366,7 +342,7 @@ test "a result that the `own:` lines settle is DECIDED at the first mark" with s
 
 test "the leader may already have lost, and then nobody is said to be chasing" with scenarios {
   later = "own: Ash\nown: Cedar\nown: Damson\n1 Birch"
-  script = script_of(
+  script = unindented_script(
     harvest("1", "judge: North\nslot: 1\n1 Ash\njudge: East\n{later}\njudge: South\n{later}")
   )
   expect script.contains("""
@@ -513,5 +489,5 @@ test "rivals who are counted may all be level" with scenarios {
   var rest = "entry: Elm\nentry: Fir\njudge: Last\nslot: last\n1 Fir\n"
   for name in level { rest.add("own: {name}\n") }
   for judge in 0..10 { rest.add("judge: J{judge}\n1 {level[judge % 5]}\n") }
-  expect script_of(harvest("1", rest)).contains("[Still open for 4 entries (level).]")
+  expect unindented_script(harvest("1", rest)).contains("[Still open for 4 entries (level).]")
 }

@@ -238,6 +238,8 @@ pub fn file_lines(contest: Contest) -> List<Text> {
   lines
 }
 
+pub fn file_text(contest: Contest) -> Text { file_lines(contest).join("\n") }
+
 // The board for `counted`, with a chip on the row of each of `chips`.
 pub fn model_rows(contest: Contest, counted: [Award], chips: [Award]) -> List<Text> {
   rows = model_board(contest, counted)

@@ -1,6 +1,6 @@
 // Contest files as people really type, paste and join them, run through the real main.
 import server/scenarios
-import ./own_entries { expect_refusal, expect_script }
+import ./command { expect_refusal, expect_script }
 
 test "a judge who is entered under two spellings is refused" with scenarios {
   (first, second) = each(
