@@ -1,15 +1,15 @@
 import html
-import ./lineup
 import ./player
 import ./samples { Award, Sample, model_rows }
+import ./staging { ballots_in_file_order, file_order }
 
 data Staged { ballots: List<contest.Ballot>, timeline: Timeline, svg: List<html.Token> }
 
 fn stage(contest: Contest) -> Staged {
-  order = lineup.around_fixed(contest.ballots, lineup.free_judges(contest.ballots))
+  order = file_order(contest)
   timeline = Timeline { pace: 2s, marks_per_turn: contest.scale.size, turn_count: order.size }
   svg = html.tokens(draw(contest, show.play(contest, order), timeline))
-  Staged { ballots: order.map(judge => contest.ballots[judge]), timeline, svg }
+  Staged { ballots: ballots_in_file_order(contest), timeline, svg }
 }
 
 fn Staged.board_at(self, time: Duration?) -> List<Text> { player.board_at(@svg, time) }

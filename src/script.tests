@@ -1,17 +1,6 @@
 import ./contest_file
-import ./lineup
 import ./samples { Sample }
-
-// Returns the script for revealing the free judges in the order that they're listed.
-fn script_for(contest: Contest) -> Text {
-  played =
-    show.play(contest, lineup.around_fixed(contest.ballots, lineup.free_judges(contest.ballots)))
-  write(contest, played, Timeline {
-    pace: 1s,
-    marks_per_turn: contest.scale.size,
-    turn_count: contest.ballots.size,
-  })
-}
+import ./staging { ballots_in_file_order, file_order, script_in_file_order }
 
 // Each ballot is two entries, of which the first gets 3 points and the second 1.
 fn script_of(ties: Str, ballots: [(Str, Str)]) -> Text {
@@ -20,7 +9,7 @@ fn script_of(ties: Str, ballots: [(Str, Str)]) -> Text {
     source.add("judge: J{number + 1}\n3 {first}\n1 {second}\n")
   }
 
-  script_for(contest_file.parse(source))
+  script_in_file_order(contest_file.parse(source))
 }
 
 test "a whole script" {
@@ -81,7 +70,7 @@ test "a tie at the end is only decided at the end, by the rule" {
 test "a rival isn't said to have a chance that the leader's sure points rule out" {
   var source = "title: Duel\npoints: 2 1\nties: shared place\nentry: Ash\nentry: Birch\n"
   for judge in 1..=3 { source.add("judge: J{judge}\n2 Ash\n1 Birch\n") }
-  turns = script_for(contest_file.parse(source)).split_text("  JUDGE ").list()
+  turns = script_in_file_order(contest_file.parse(source)).split_text("  JUDGE ").list()
   expect turns[1].contains("Birch could catch up")
   expect not turns[2].contains("could catch up")  // It's 4 to 2, and would end 5 to 4 at worst.
 }
@@ -90,9 +79,8 @@ test "the script reads out every mark once, and is marked just when the model ha
   sample: Sample,
 ) {
   contest = sample.contest()
-  order = lineup.around_fixed(contest.ballots, lineup.free_judges(contest.ballots))
-  ballots = order.map(judge => contest.ballots[judge])
-  text = script_for(contest)
+  ballots = ballots_in_file_order(contest)
+  text = script_in_file_order(contest)
   lines = text.lines()
   expect lines.count(line => line.contains("DECIDED")) == 1
 
@@ -147,10 +135,9 @@ fn model_lead(contest: Contest, heard: [samples.Award]) -> Text {
 
 test "after each judge, the script gives the model's leader and the reason" (sample: Sample) {
   contest = sample.contest()
-  order = lineup.around_fixed(contest.ballots, lineup.free_judges(contest.ballots))
-  ballots = order.map(judge => contest.ballots[judge])
-  text = script_for(contest)
-  lead_changes = samples.model_suspense(contest, order).1
+  ballots = ballots_in_file_order(contest)
+  text = script_in_file_order(contest)
+  lead_changes = samples.model_suspense(contest, file_order(contest)).1
   expect text.contains("The lead changes {lead_changes} time")
 
   var leaders = List<Int>()
@@ -176,7 +163,7 @@ test "the script notes when the margin first exceeds all the unread points" (sam
   var slot = -1, heard = List<samples.Award>(), is_noted = false
 
   // A sample's show is over within a minute, so every cue starts in the same way.
-  for cue_and_notes in script_for(contest).split_text("  0:").list()[1..] {
+  for cue_and_notes in script_in_file_order(contest).split_text("  0:").list()[1..] {
     words = cue_and_notes.lines()[0][2..].trim()
     if words.starts_with("JUDGE") { slot += 1 }
     if words.contains(" to Entry ") { heard.append(samples.awards_in_cue(slot, words)) }
@@ -210,16 +197,15 @@ test "a note has just the rivals that some ballots would let catch up, and what 
   sample: Sample,
 ) {
   contest = sample.contest()
-  order = lineup.around_fixed(contest.ballots, lineup.free_judges(contest.ballots))
-  ballots = order.map(judge => contest.ballots[judge])
+  ballots = ballots_in_file_order(contest)
   possible = ballots.map(ballot => sound_ballots(ballot))
-  for slot, turn in script_for(contest).split_text("  JUDGE ").list()[1..ballots.size] {
+  for slot, turn in script_in_file_order(contest).split_text("  JUDGE ").list()[1..ballots.size] {
     heard = samples.awards_until(ballots, slot, Int.max_value())
     rows = samples.model_board(contest, heard)
     (_, leader, lead) = rows[0]
 
     // An entry that isn't in the lead may already be certain to win, and then there's no chase.
-    is_open = certain_winner(contest, heard) is none
+    is_open = certain_winner(ballots, heard) is none
     left = possible[slot + 1..]
     chasers = rows[1..].filter(((_, rival, points)) => {
       is_open and points >= lead + least(left, marks => Int(marks[leader]) - marks[rival])
@@ -258,15 +244,14 @@ fn model_chase(contest: Contest, reaches: [(Int, Int)]) -> Text {
 
 // Tries every sound ballot that agrees with `heard`, for every judge. Returns the entry that beats
 // each rival whichever are cast, the least that it can end with, and the most that another can.
-fn certain_winner(contest: Contest, heard: [samples.Award]) -> (Int, Int, Int)? {
-  order = lineup.around_fixed(contest.ballots, lineup.free_judges(contest.ballots))
-  choices = List.filled_by(order.size, slot => {
+fn certain_winner(ballots: [contest.Ballot], heard: [samples.Award]) -> (Int, Int, Int)? {
+  choices = List.filled_by(ballots.size, slot => {
     said = heard.filter(award => award.slot == slot)
-    possible = sound_ballots(contest.ballots[order[slot]])
+    possible = sound_ballots(ballots[slot])
     possible.filter(marks => said.all(award => marks[award.entry] == award.mark))
   })
 
-  entries = List.filled_by(contest.entries.size, entry => Int(entry))
+  entries = List.filled_by(ballots[0].marks.size, entry => Int(entry))
   winner = try entries.first_where(entry => {
     entries.all(rival => rival == entry or least(choices, it => Int(it[entry]) - it[rival]) > 0)
   })
@@ -282,7 +267,8 @@ fn least(choices: [List<List<contest.Mark>>], term: fn([contest.Mark]) -> Int) -
 
 test "the script says DECIDED at the very mark that makes the winner certain" (sample: Sample) {
   contest = sample.contest()
-  text = script_for(contest)
+  ballots = ballots_in_file_order(contest)
+  text = script_in_file_order(contest)
   var slot = -1, heard = List<samples.Award>()
   for cue_and_notes in text.split_text("  0:").list()[1..] {
     lines = cue_and_notes.lines().map(line => line.trim())
@@ -291,7 +277,7 @@ test "the script says DECIDED at the very mark that makes the winner certain" (s
     if words.contains(" to Entry ") { heard.append(samples.awards_in_cue(slot, words)) }
 
     // The `own:` lines alone may settle it, and then it's said at the first mark.
-    certain = if heard.is_empty() { none } else { certain_winner(contest, heard) }
+    certain = if heard.is_empty() { none } else { certain_winner(ballots, heard) }
     notes = if certain is some((winner, at_least, at_most)) {
       has = samples.model_points(heard, winner)
       (reason, more) = if at_least > has {

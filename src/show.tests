@@ -1,15 +1,11 @@
 import random
 import ./samples { Sample }
-
-fn file_order(contest: Contest) -> List<Size> {
-  lineup.around_fixed(contest.ballots, lineup.free_judges(contest.ballots))
-}
+import ./staging { ballots_in_file_order, file_order }
 
 test "every frame matches the model" (sample: Sample) {
   contest = sample.contest()
-  order = file_order(contest)
-  ballots = order.map(judge => contest.ballots[judge])
-  played = play(contest, order)
+  ballots = ballots_in_file_order(contest)
+  played = play(contest, file_order(contest))
   expect played.opening.map(row => (row.place, Int(row.entry), row.points))
     == samples.model_board(contest, [])
   expect played.turns.map(turn => turn.ballot) == ballots
