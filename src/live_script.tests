@@ -1,30 +1,16 @@
 // Whole scripts for live shows, from the real main.
 import server/scenarios { CommandResult, read_file, run_command }
 import ./command { expect_script, with_contest }
+import ./sample_files { harvest, trees }
 import ./samples { Sample }
 import ./timeline { Pace }
 
 test "each cue has a number in place of its time" with scenarios {
-  source = """
-    title: Harvest Songs
-    points: 3 1
-    ties: countback, performed first
-    entry: Ash
-    entry: Birch
-    entry: Cedar
-    judge: North
-    slot: 1
-    1 Ash
-    3 Birch
-    judge: East
-    slot: 2
-    1 Ash
-    3 Cedar
-    judge: South
-    slot: 3
-    3 Ash
-    1 Cedar
-    """
+  source = harvest("3 1", trees(3), [
+    "judge: North; slot: 1; 1 Ash; 3 Birch",
+    "judge: East; slot: 2; 1 Ash; 3 Cedar",
+    "judge: South; slot: 3; 3 Ash; 1 Cedar",
+  ])
   expect_script("--live --svg show.svg", source, """
     PRIVATE: THE HOST'S SCRIPT GIVES AWAY THE RESULT
 
@@ -61,27 +47,11 @@ test "each cue has a number in place of its time" with scenarios {
 }
 
 test "the order and the deciding mark count sure points, as without --live" with scenarios {
-  source = """
-    title: Harvest Songs
-    points: 3 2 1
-    ties: countback, performed first
-    entry: Ash
-    entry: Birch
-    entry: Cedar
-    judge: North
-    slot: 1
-    2 Ash
-    1 Birch
-    3 Cedar
-    judge: South
-    1 Ash
-    2 Birch
-    3 Cedar
-    judge: East
-    2 Ash
-    1 Birch
-    3 Cedar
-    """
+  source = harvest("3 2 1", trees(3), [
+    "judge: North; slot: 1; 2 Ash; 1 Birch; 3 Cedar",
+    "judge: South; 1 Ash; 2 Birch; 3 Cedar",
+    "judge: East; 2 Ash; 1 Birch; 3 Cedar",
+  ])
   expect_script("--live", source, """
     PRIVATE: THE HOST'S SCRIPT GIVES AWAY THE RESULT
 
@@ -121,36 +91,12 @@ test "the order and the deciding mark count sure points, as without --live" with
 }
 
 test "equal marks are one cue" with scenarios {
-  source = """
-    title: Harvest Songs
-    points: 5 2 2 1
-    ties: countback, performed first
-    entry: Ash
-    entry: Birch
-    entry: Cedar
-    entry: Damson
-    judge: North
-    1 Ash
-    5 Birch
-    2 Cedar
-    2 Damson
-    judge: South
-    2 Ash
-    1 Birch
-    2 Cedar
-    5 Damson
-    judge: East
-    1 Ash
-    2 Birch
-    2 Cedar
-    5 Damson
-    judge: West
-    slot: 4
-    2 Ash
-    5 Birch
-    1 Cedar
-    2 Damson
-    """
+  source = harvest("5 2 2 1", trees(4), [
+    "judge: North; 1 Ash; 5 Birch; 2 Cedar; 2 Damson",
+    "judge: South; 2 Ash; 1 Birch; 2 Cedar; 5 Damson",
+    "judge: East; 1 Ash; 2 Birch; 2 Cedar; 5 Damson",
+    "judge: West; slot: 4; 2 Ash; 5 Birch; 1 Cedar; 2 Damson",
+  ])
   expect_script("--live", source, """
     PRIVATE: THE HOST'S SCRIPT GIVES AWAY THE RESULT
 
@@ -199,22 +145,12 @@ test "equal marks are one cue" with scenarios {
 }
 
 test "a tie at the end is open until the winner's cue" with scenarios {
-  source = """
-    title: Harvest Songs
-    points: 3 1
-    ties: countback, shared place
-    entry: Ash
-    entry: Birch
-    entry: Cedar
-    judge: North
-    slot: 1
-    3 Ash
-    1 Birch
-    judge: South
-    slot: 2
-    1 Ash
-    3 Birch
-    """
+  source = harvest(
+    "3 1",
+    trees(3),
+    ["judge: North; slot: 1; 3 Ash; 1 Birch", "judge: South; slot: 2; 1 Ash; 3 Birch"],
+    ties: "countback, shared place",
+  )
   expect_script("--live", source, """
     PRIVATE: THE HOST'S SCRIPT GIVES AWAY THE RESULT
 
@@ -244,30 +180,12 @@ test "a tie at the end is open until the winner's cue" with scenarios {
 }
 
 test "the numbers take six columns, whatever the pace" with scenarios {
-  source = """
-    title: Harvest Songs
-    points: 3 1
-    ties: countback, performed first
-    entry: Ash
-    entry: Birch
-    entry: Cedar
-    judge: North
-    slot: 1
-    3 Ash
-    1 Birch
-    judge: South
-    slot: 2
-    3 Ash
-    1 Cedar
-    judge: East
-    slot: 3
-    3 Ash
-    1 Birch
-    judge: West
-    slot: 4
-    3 Birch
-    1 Cedar
-    """
+  source = harvest("3 1", trees(3), [
+    "judge: North; slot: 1; 3 Ash; 1 Birch",
+    "judge: South; slot: 2; 3 Ash; 1 Cedar",
+    "judge: East; slot: 3; 3 Ash; 1 Birch",
+    "judge: West; slot: 4; 3 Birch; 1 Cedar",
+  ])
   expect_script("--live --pace 1250ms", source, """
     PRIVATE: THE HOST'S SCRIPT GIVES AWAY THE RESULT
 
@@ -310,15 +228,7 @@ test "the numbers take six columns, whatever the pace" with scenarios {
 }
 
 test "the smallest contest has three cues" with scenarios {
-  source = """
-    title: Harvest Songs
-    points: 1
-    ties: countback, performed first
-    entry: Ash
-    entry: Birch
-    judge: The Mayor
-    1 Birch
-    """
+  source = harvest("1", trees(2), ["judge: The Mayor; 1 Birch"])
   expect_script("--live", source, """
     PRIVATE: THE HOST'S SCRIPT GIVES AWAY THE RESULT
 
@@ -341,26 +251,11 @@ test "the smallest contest has three cues" with scenarios {
 }
 
 test "a spoiled ballot still stops everything" with scenarios {
-  source = """
-    title: Harvest Songs
-    points: 3 1
-    ties: countback, performed first
-    entry: Ash
-    entry: Birch
-    entry: Cedar
-    judge: North
-    slot: 1
-    1 Ash
-    3 Birch
-    judge: East
-    slot: 2
-    1 Ash
-    3 Damson
-    judge: South
-    slot: 3
-    3 Ash
-    1 Cedar
-    """
+  source = harvest("3 1", trees(3), [
+    "judge: North; slot: 1; 1 Ash; 3 Birch",
+    "judge: East; slot: 2; 1 Ash; 3 Damson",
+    "judge: South; slot: 3; 3 Ash; 1 Cedar",
+  ])
   with_contest(source, () => {
     refused = run_command("contest --live --svg show.svg")
     expect refused.exit_code == 1 and refused.stdout == "" and refused.stderr.contains("Damson")

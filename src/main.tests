@@ -4,6 +4,7 @@ import server/scenarios { CommandResult, read_file, run_command }
 import ./command { with_contest }
 import ./contest { Contest }
 import ./player
+import ./sample_files { harvest, trees }
 import ./samples { Award, Sample, model_rows }
 
 const village: Str = embed "../examples/village.txt"
@@ -77,26 +78,11 @@ test "an output that can't be written is reported" with scenarios {
 }
 
 test "the host is warned just if the animation is saved and the script isn't" with scenarios {
-  source = """
-    title: Harvest Songs
-    points: 3 2
-    ties: countback, performed first
-    entry: Ash
-    entry: Birch
-    entry: Cedar
-    judge: North
-    slot: 1
-    3 Ash
-    2 Birch
-    judge: South
-    slot: 2
-    3 Ash
-    2 Birch
-    judge: East
-    slot: 3
-    3 Ash
-    2 Cedar
-    """
+  source = harvest("3 2", trees(3), [
+    "judge: North; slot: 1; 3 Ash; 2 Birch",
+    "judge: South; slot: 2; 3 Ash; 2 Birch",
+    "judge: East; slot: 3; 3 Ash; 2 Cedar",
+  ])
   with_contest(source, () => {
     expect run_command("contest --svg whole --script host") == CommandResult {}
 

@@ -2,68 +2,43 @@
 import server/scenarios { read_file, run_command, write_file }
 import ./command { expect_refusal, expect_script, unindented_script, with_contest }
 import ./contest { Ballot, Contest }
+import ./sample_files { harvest, harvest_header, trees }
 import ./samples { Sample }
 
-// `rest` starts on line 8.
-fn harvest(points: Str, rest: Str) -> Text {
-  """
-    title: Harvest Songs
-    points: {points}
-    ties: countback, performed first
-    entry: Ash
-    entry: Birch
-    entry: Cedar
-    entry: Damson
-    {rest}
-    """
-}
-
 test "nothing is made if a judge votes for their own entry" with scenarios {
+  ballots = ["judge: North; 1 Ash; 3 Birch", "judge: East; 3 Ash; 1 Cedar; own: Cedar"]
   expect_refusal(
-    harvest("3 1", "judge: North\n1 Ash\n3 Birch\njudge: East\n3 Ash\n1 Cedar\nown: Cedar"),
+    harvest("3 1", trees(4), ballots),
     `line 13: East votes for "Cedar", which is their own entry`,
   )
 }
 
 test "nothing is made if an `own:` line names no entry, or repeats one" with scenarios {
   expect_refusal(
-    harvest("3 1", "judge: North\nown: Rowan\n1 Ash\n3 Birch"),
+    harvest("3 1", trees(4), ["judge: North; own: Rowan; 1 Ash; 3 Birch"]),
     `line 9: North calls "Rowan" their own, but it isn't an entry`,
   )
   expect_refusal(
-    harvest("3 1", "judge: North\nown: Damson\nown: Damson\n1 Ash\n3 Birch"),
+    harvest("3 1", trees(4), ["judge: North; own: Damson; own: Damson; 1 Ash; 3 Birch"]),
     `line 10: North calls "Damson" their own again`,
   )
 }
 
 test "a judge who has to rank every entry can't have one of their own" with scenarios {
-  ballot = "judge: North\nown: Damson\n4 Ash\n3 Birch\n2 Cedar"
-  expect_refusal(harvest("4 3 2 1", ballot), "line 8: North hasn't given every mark. Missing: 1")
+  source = harvest("4 3 2 1", trees(4), ["judge: North; own: Damson; 4 Ash; 3 Birch; 2 Cedar"])
+  expect_refusal(source, "line 8: North hasn't given every mark. Missing: 1")
   expect_refusal(
-    harvest("4 3 2 1", ballot + "\n1 Damson"),
+    source + "\n1 Damson",
     `line 13: North votes for "Damson", which is their own entry`,
   )
 }
 
 test "a note follows the heading of a judge who has an entry of their own" with scenarios {
-  source = harvest(
-    "3 1",
-    """
-      judge: North
-      slot: 1
-      own: Cedar
-      1 Ash
-      3 Birch
-      judge: East
-      slot: 2
-      1 Ash
-      3 Cedar
-      judge: South
-      slot: 3
-      3 Ash
-      1 Cedar
-      """,
-  )
+  source = harvest("3 1", trees(4), [
+    "judge: North; slot: 1; own: Cedar; 1 Ash; 3 Birch",
+    "judge: East; slot: 2; 1 Ash; 3 Cedar",
+    "judge: South; slot: 3; 3 Ash; 1 Cedar",
+  ])
   expect_script("--svg show.svg", source, """
     PRIVATE: THE HOST'S SCRIPT GIVES AWAY THE RESULT
 
@@ -105,25 +80,12 @@ test "a live script has the note too, with the entries in the order that they pe
     with scenarios {
   source = harvest(
     "3 1",
-    """
-      entry: Old Elm
-      entry: Fir
-      judge: North
-      Own:  old   ELM
-      slot: 1
-      3 Birch
-      own: ash
-      1 Damson
-      own: Cedar
-      judge: East
-      slot: 2
-      3 Ash
-      1 Damson
-      judge: South
-      slot: 3
-      1 Ash
-      3 Damson
-      """,
+    ["Ash", "Birch", "Cedar", "Damson", "Old Elm", "Fir"],
+    [
+      "judge: North; Own:  old   ELM; slot: 1; 3 Birch; own: ash; 1 Damson; own: Cedar",
+      "judge: East; slot: 2; 3 Ash; 1 Damson",
+      "judge: South; slot: 3; 1 Ash; 3 Damson",
+    ],
   )
   expect_script("--live", source, """
     PRIVATE: THE HOST'S SCRIPT GIVES AWAY THE RESULT
@@ -165,25 +127,11 @@ test "a live script has the note too, with the entries in the order that they pe
 }
 
 test "each judge has their own note" with scenarios {
-  source = harvest(
-    "3 1",
-    """
-      judge: North
-      slot: 1
-      own: Damson
-      1 Ash
-      3 Birch
-      judge: East
-      slot: 2
-      own: Birch
-      3 Cedar
-      1 Damson
-      judge: South
-      slot: 3
-      1 Ash
-      3 Birch
-      """,
-  )
+  source = harvest("3 1", trees(4), [
+    "judge: North; slot: 1; own: Damson; 1 Ash; 3 Birch",
+    "judge: East; slot: 2; own: Birch; 3 Cedar; 1 Damson",
+    "judge: South; slot: 3; 1 Ash; 3 Birch",
+  ])
   expect_script("", source, """
     PRIVATE: THE HOST'S SCRIPT GIVES AWAY THE RESULT
 
@@ -252,59 +200,30 @@ test "the note is in just the right turns, and isn't a cue or on the screen" (sa
 }
 
 test "a rival can't catch up by the points of a judge whose own it is" with scenarios {
-  script = unindented_script(
-    harvest(
-      "3 1",
-      """
-        judge: North
-        slot: 1
-        3 Ash
-        1 Birch
-        judge: East
-        slot: 2
-        3 Ash
-        1 Birch
-        judge: South
-        own: Birch
-        3 Cedar
-        1 Damson
-        """,
-    )
-  )
+  source = harvest("3 1", trees(4), [
+    "judge: North; slot: 1; 3 Ash; 1 Birch",
+    "judge: East; slot: 2; 3 Ash; 1 Birch",
+    "judge: South; own: Birch; 3 Cedar; 1 Damson",
+  ])
+  script = unindented_script(source)
   expect script.contains("""
     0:24    3 points to Ash
     [*** DECIDED *** The lead now exceeds everything that a rival can still be awarded.]
     [Ash has 6, and nobody else can pass 3. You may name the winner.]
     """)
 
-  duel = "judge: North\nslot: 1\n3 Ash\n1 Birch\njudge: East\nown: Birch\n3 Ash\n1 Cedar"
-  expect unindented_script(harvest("3 1", duel))
+  duel = ["judge: North; slot: 1; 3 Ash; 1 Birch", "judge: East; own: Birch; 3 Ash; 1 Cedar"]
+  expect unindented_script(harvest("3 1", trees(4), duel))
     .contains("[Still open: with up to 3 more each, Cedar and Damson could catch up.]")
 }
 
 test "a judge who has to mark all the other entries makes some points sure" with scenarios {
-  script = unindented_script(
-    harvest(
-      "3 2 1",
-      """
-        judge: North
-        slot: 1
-        3 Ash
-        2 Birch
-        1 Cedar
-        judge: East
-        slot: 2
-        3 Ash
-        2 Damson
-        1 Birch
-        judge: South
-        own: Damson
-        3 Birch
-        2 Ash
-        1 Cedar
-        """,
-    )
-  )
+  source = harvest("3 2 1", trees(4), [
+    "judge: North; slot: 1; 3 Ash; 2 Birch; 1 Cedar",
+    "judge: East; slot: 2; 3 Ash; 2 Damson; 1 Birch",
+    "judge: South; own: Damson; 3 Birch; 2 Ash; 1 Cedar",
+  ])
+  script = unindented_script(source)
   expect script.contains("""
     0:28    3 points to Ash
     [*** DECIDED *** No way of casting the unread marks can change the winner.]
@@ -313,27 +232,20 @@ test "a judge who has to mark all the other entries makes some points sure" with
 }
 
 test "a judge whose marks are foregone isn't kept for last" with scenarios {
-  script = unindented_script(
-    harvest(
-      "1",
-      """
-        judge: North
-        1 Ash
-        judge: East
-        own: Birch
-        own: Cedar
-        own: Damson
-        1 Ash
-        """,
-    )
-  )
+  source = harvest("1", trees(4), [
+    "judge: North; 1 Ash",
+    "judge: East; own: Birch; own: Cedar; own: Damson; 1 Ash",
+  ])
+  script = unindented_script(source)
   expect script.contains("JUDGE 1 OF 2: East") and script.contains("open until 0:20")
 }
 
 test "a result that the `own:` lines settle is DECIDED at the first mark" with scenarios {
-  ballots =
-    ["North", "East"].map(name => "judge: {name}\nown: Birch\nown: Cedar\nown: Damson\n1 Ash")
-  expect unindented_script(harvest("1", ballots.join("\n"))).contains("""
+  source = harvest("1", trees(4), [
+    "judge: North; own: Birch; own: Cedar; own: Damson; 1 Ash",
+    "judge: East; own: Birch; own: Cedar; own: Damson; 1 Ash",
+  ])
+  expect unindented_script(source).contains("""
     0:10    1 point to Ash
     [*** DECIDED *** No way of casting the unread marks can change the winner.]
     [Ash has 1 and is bound to reach 2, and nobody else can pass 0. You may name the winner.]
@@ -341,10 +253,12 @@ test "a result that the `own:` lines settle is DECIDED at the first mark" with s
 }
 
 test "the leader may already have lost, and then nobody is said to be chasing" with scenarios {
-  later = "own: Ash\nown: Cedar\nown: Damson\n1 Birch"
-  script = unindented_script(
-    harvest("1", "judge: North\nslot: 1\n1 Ash\njudge: East\n{later}\njudge: South\n{later}")
-  )
+  source = harvest("1", trees(4), [
+    "judge: North; slot: 1; 1 Ash",
+    "judge: East; own: Ash; own: Cedar; own: Damson; 1 Birch",
+    "judge: South; own: Ash; own: Cedar; own: Damson; 1 Birch",
+  ])
+  script = unindented_script(source)
   expect script.contains("""
     [Birch has 0 and is bound to reach 2, and nobody else can pass 1. You may name the winner.]
     In the lead: Ash with 1 point, 1 ahead of Birch.
@@ -353,32 +267,12 @@ test "the leader may already have lost, and then nobody is said to be chasing" w
 }
 
 test "rivals who can get different amounts each have their own figure" with scenarios {
-  source = """
-    title: Harvest Songs
-    points: 3 1
-    ties: countback, performed first
-    entry: Ash
-    entry: Birch
-    entry: Cedar
-    entry: Damson
-    judge: North
-    slot: 1
-    3 Ash
-    1 Birch
-    judge: East
-    slot: 2
-    1 Ash
-    3 Birch
-    judge: South
-    slot: 3
-    1 Cedar
-    3 Damson
-    judge: West
-    slot: 4
-    own: Birch
-    3 Cedar
-    1 Damson
-    """
+  source = harvest("3 1", trees(4), [
+    "judge: North; slot: 1; 3 Ash; 1 Birch",
+    "judge: East; slot: 2; 1 Ash; 3 Birch",
+    "judge: South; slot: 3; 1 Cedar; 3 Damson",
+    "judge: West; slot: 4; own: Birch; 3 Cedar; 1 Damson",
+  ])
   expect_script("", source, """
     PRIVATE: THE HOST'S SCRIPT GIVES AWAY THE RESULT
 
@@ -423,29 +317,11 @@ test "rivals who can get different amounts each have their own figure" with scen
 
 test "rivals are still counted with their largest figure, and one that can get nothing is level"
     with scenarios {
-  source = """
-    title: Harvest Songs
-    points: 3 1
-    ties: countback, performed first
-    entry: Ash
-    entry: Birch
-    entry: Cedar
-    entry: Damson
-    entry: Elm
-    judge: North
-    slot: 1
-    3 Ash
-    1 Birch
-    judge: East
-    slot: 2
-    1 Ash
-    3 Birch
-    judge: South
-    slot: 3
-    own: Birch
-    1 Ash
-    3 Elm
-    """
+  source = harvest("3 1", trees(5), [
+    "judge: North; slot: 1; 3 Ash; 1 Birch",
+    "judge: East; slot: 2; 1 Ash; 3 Birch",
+    "judge: South; slot: 3; own: Birch; 1 Ash; 3 Elm",
+  ])
   expect_script("--live", source, """
     PRIVATE: THE HOST'S SCRIPT GIVES AWAY THE RESULT
 
@@ -485,9 +361,9 @@ test "rivals are still counted with their largest figure, and one that can get n
 }
 
 test "rivals who are counted may all be level" with scenarios {
-  level = ["Ash", "Birch", "Cedar", "Damson", "Elm"]
-  var rest = "entry: Elm\nentry: Fir\njudge: Last\nslot: last\n1 Fir\n"
-  for name in level { rest.add("own: {name}\n") }
-  for judge in 0..10 { rest.add("judge: J{judge}\n1 {level[judge % 5]}\n") }
-  expect unindented_script(harvest("1", rest)).contains("[Still open for 4 entries (level).]")
+  level = trees(5)
+  var source = harvest_header("1", trees(6)) + "judge: Last\nslot: last\n1 Fir\n"
+  for name in level { source.add("own: {name}\n") }
+  for judge in 0..10 { source.add("judge: J{judge}\n1 {level[judge % 5]}\n") }
+  expect unindented_script(source).contains("[Still open for 4 entries (level).]")
 }

@@ -1,35 +1,15 @@
 // Whole scripts for contests in which an entry may be bound to get more points.
-import ./contest_file
-import ./script
-import ./search
-import ./show
-import ./timeline { Timeline }
+import server/scenarios
+import ./command { expect_script }
+import ./sample_files { harvest, trees }
 
-// Each judge is a name, any fixed slot, and the marks for Ash, Birch, Cedar and Damson in turn.
-fn script_of(points: Str, judges: [(Str, Int?, List<Int>)]) -> Text {
-  entries = ["Ash", "Birch", "Cedar", "Damson"][..judges[0].2.size]
-  var source = "title: Harvest Songs\npoints: {points}\nties: countback, performed first\n"
-  for entry in entries { source.add("entry: {entry}\n") }
-  for (name, slot, marks) in judges {
-    source.add("judge: {name}\n")
-    if slot is some(number) { source.add("slot: {number}\n") }
-    for entry, mark in marks {
-      if mark > 0 { source.add("{mark} {entries[entry]}\n") }
-    }
-  }
-
-  contest = contest_file.parse(source)
-  timeline = Timeline { pace: 2s, marks_per_turn: contest.scale.size, turn_count: judges.size }
-  script.write(contest, show.play(contest, search.choose_order(contest)), timeline)
-}
-
-test "the judge who would settle it is kept for last" {
-  written = script_of("3 2 1", [
-    ("North", 1, [2, 1, 3]),
-    ("South", none, [1, 2, 3]),
-    ("East", none, [2, 1, 3]),
+test "the judge who would settle it is kept for last" with scenarios {
+  source = harvest("3 2 1", trees(3), [
+    "judge: North; slot: 1; 2 Ash; 1 Birch; 3 Cedar",
+    "judge: South; 1 Ash; 2 Birch; 3 Cedar",
+    "judge: East; 2 Ash; 1 Birch; 3 Cedar",
   ])
-  expect written == """
+  expect_script("", source, """
     PRIVATE: THE HOST'S SCRIPT GIVES AWAY THE RESULT
 
     Harvest Songs
@@ -64,18 +44,18 @@ test "the judge who would settle it is kept for last" {
             2.  Ash    5
             3.  Birch  4
 
-    """
+    """)
 }
 
-test "sure points can decide the result with judges still to come" {
-  written = script_of("2 1", [
-    ("North", 1, [2, 1]),
-    ("South", 2, [2, 1]),
-    ("East", 3, [2, 1]),
-    ("West", 4, [2, 1]),
-    ("Mill", 5, [1, 2]),
+test "sure points can decide the result with judges still to come" with scenarios {
+  source = harvest("2 1", trees(2), [
+    "judge: North; slot: 1; 2 Ash; 1 Birch",
+    "judge: South; slot: 2; 2 Ash; 1 Birch",
+    "judge: East; slot: 3; 2 Ash; 1 Birch",
+    "judge: West; slot: 4; 2 Ash; 1 Birch",
+    "judge: Mill; slot: 5; 1 Ash; 2 Birch",
   ])
-  expect written == """
+  expect_script("", source, """
     PRIVATE: THE HOST'S SCRIPT GIVES AWAY THE RESULT
 
     Harvest Songs
@@ -117,13 +97,16 @@ test "sure points can decide the result with judges still to come" {
             1.  Ash    9
             2.  Birch  6
 
-    """
+    """)
 }
 
-test "the certain winner may be behind on the board" {
-  written =
-    script_of("3 2 1", [("North", 1, [3, 2, 1]), ("South", 2, [2, 3, 1]), ("East", 3, [2, 3, 1])])
-  expect written == """
+test "the certain winner may be behind on the board" with scenarios {
+  source = harvest("3 2 1", trees(3), [
+    "judge: North; slot: 1; 3 Ash; 2 Birch; 1 Cedar",
+    "judge: South; slot: 2; 2 Ash; 3 Birch; 1 Cedar",
+    "judge: East; slot: 3; 2 Ash; 3 Birch; 1 Cedar",
+  ])
+  expect_script("", source, """
     PRIVATE: THE HOST'S SCRIPT GIVES AWAY THE RESULT
 
     Harvest Songs
@@ -158,13 +141,16 @@ test "the certain winner may be behind on the board" {
             2.  Ash    7
             3.  Cedar  3
 
-    """
+    """)
 }
 
-test "a winner who has had their last mark isn't said to be bound to get more" {
-  written =
-    script_of("3 2 1", [("North", 1, [3, 2, 1]), ("South", 2, [3, 2, 1]), ("East", 3, [1, 2, 3])])
-  expect written == """
+test "a winner who has had their last mark isn't said to be bound to get more" with scenarios {
+  source = harvest("3 2 1", trees(3), [
+    "judge: North; slot: 1; 3 Ash; 2 Birch; 1 Cedar",
+    "judge: South; slot: 2; 3 Ash; 2 Birch; 1 Cedar",
+    "judge: East; slot: 3; 1 Ash; 2 Birch; 3 Cedar",
+  ])
+  expect_script("", source, """
     PRIVATE: THE HOST'S SCRIPT GIVES AWAY THE RESULT
 
     Harvest Songs
@@ -199,13 +185,16 @@ test "a winner who has had their last mark isn't said to be bound to get more" {
             2.  Birch  6
             3.  Cedar  5
 
-    """
+    """)
 }
 
-test "a rival who could draw level keeps the result open" {
-  written =
-    script_of("3 2 1", [("North", 1, [3, 2, 1]), ("South", 2, [3, 2, 1]), ("East", 3, [1, 3, 2])])
-  expect written == """
+test "a rival who could draw level keeps the result open" with scenarios {
+  source = harvest("3 2 1", trees(3), [
+    "judge: North; slot: 1; 3 Ash; 2 Birch; 1 Cedar",
+    "judge: South; slot: 2; 3 Ash; 2 Birch; 1 Cedar",
+    "judge: East; slot: 3; 1 Ash; 3 Birch; 2 Cedar",
+  ])
+  expect_script("", source, """
     PRIVATE: THE HOST'S SCRIPT GIVES AWAY THE RESULT
 
     Harvest Songs
@@ -239,17 +228,17 @@ test "a rival who could draw level keeps the result open" {
             2.  Birch  7
             3.  Cedar  4
 
-    """
+    """)
 }
 
-test "the lowest unread mark is sure, even if it's repeated" {
-  written = script_of("5 2 2 1", [
-    ("North", none, [1, 5, 2, 2]),
-    ("South", none, [2, 1, 2, 5]),
-    ("East", none, [1, 2, 2, 5]),
-    ("West", 4, [2, 5, 1, 2]),
+test "the lowest unread mark is sure, even if it's repeated" with scenarios {
+  source = harvest("5 2 2 1", trees(4), [
+    "judge: North; 1 Ash; 5 Birch; 2 Cedar; 2 Damson",
+    "judge: South; 2 Ash; 1 Birch; 2 Cedar; 5 Damson",
+    "judge: East; 1 Ash; 2 Birch; 2 Cedar; 5 Damson",
+    "judge: West; slot: 4; 2 Ash; 5 Birch; 1 Cedar; 2 Damson",
   ])
-  expect written == """
+  expect_script("", source, """
     PRIVATE: THE HOST'S SCRIPT GIVES AWAY THE RESULT
 
     Harvest Songs
@@ -293,13 +282,16 @@ test "the lowest unread mark is sure, even if it's repeated" {
             3.  Cedar    7
             4.  Ash      6
 
-    """
+    """)
 }
 
-test "no points are sure if a ballot passes an entry over" {
-  written =
-    script_of("3 2", [("North", 1, [3, 2, 0]), ("South", 2, [3, 2, 0]), ("East", 3, [3, 0, 2])])
-  expect written == """
+test "no points are sure if a ballot passes an entry over" with scenarios {
+  source = harvest("3 2", trees(3), [
+    "judge: North; slot: 1; 3 Ash; 2 Birch",
+    "judge: South; slot: 2; 3 Ash; 2 Birch",
+    "judge: East; slot: 3; 3 Ash; 2 Cedar",
+  ])
+  expect_script("", source, """
     PRIVATE: THE HOST'S SCRIPT GIVES AWAY THE RESULT
 
     Harvest Songs
@@ -331,5 +323,5 @@ test "no points are sure if a ballot passes an entry over" {
             2.  Birch  4
             3.  Cedar  2
 
-    """
+    """)
 }

@@ -1,6 +1,7 @@
 // Contest files as people really type, paste and join them, run through the real main.
 import server/scenarios
 import ./command { expect_refusal, expect_script }
+import ./sample_files { harvest, harvest_header, trees }
 
 test "a judge who is entered under two spellings is refused" with scenarios {
   (first, second) = each(
@@ -10,48 +11,26 @@ test "a judge who is entered under two spellings is refused" with scenarios {
     ("Νίκος", "ΝΙΚΟΣ"),
     ("Zoë", "Zoe"),
   )
-  source = """
-    title: Harvest Songs
-    points: 1
-    ties: performed first
-    entry: Ash
-    entry: Birch
-    judge: North
-    1 Ash
-    judge: {first}
-    1 Birch
-    judge: {second}
-    1 Birch
-    """
+  source = harvest(
+    "1",
+    trees(2),
+    ["judge: North; 1 Ash", "judge: {first}; 1 Birch", "judge: {second}; 1 Birch"],
+    ties: "performed first",
+  )
   expect_refusal(source, "line 10: the judge \"{second}\" is already on line 8")
 }
 
 test "a vote may spell its entry another way, and names are shown as they were entered"
     with scenarios {
-  source = """
-    title: Harvest Songs
-    points: 3 1
-    ties: countback, performed first
-    entry: Zoë Appleyard
-    entry: Işık
-    entry: Νίκος
-    entry: J. R. Hartley
-    entry: Tom's "Big" Band
-    entry: Ali
-    judge: ハン
-    slot: 1
-    own: ALİ
-    3 ZOE APPLEYARD
-    1 IŞIK
-    judge: パン
-    slot: 2
-    3 ΝΙΚΟΣ
-    1 J.R.Hartley
-    judge: South
-    slot: 3
-    3 Tom’s “Big” Band
-    1 Zoe\u{308} Appleyard
-    """
+  source = harvest(
+    "3 1",
+    ["Zoë Appleyard", "Işık", "Νίκος", "J. R. Hartley", `Tom's "Big" Band`, "Ali"],
+    [
+      "judge: ハン; slot: 1; own: ALİ; 3 ZOE APPLEYARD; 1 IŞIK",
+      "judge: パン; slot: 2; 3 ΝΙΚΟΣ; 1 J.R.Hartley",
+      "judge: South; slot: 3; 3 Tom’s “Big” Band; 1 Zoe\u{308} Appleyard",
+    ],
+  )
   expect_script("", source, """
     PRIVATE: THE HOST'S SCRIPT GIVES AWAY THE RESULT
 
@@ -142,12 +121,7 @@ test "joined files and pasted lines are read as they look" with scenarios {
 test "an `own:` or `slot:` line just above its judge doesn't go to the judge before"
     with scenarios {
   stray = each("own: Birch", "slot: last")
-  source = """
-    title: Harvest Songs
-    points: 1
-    ties: performed first
-    entry: Ash
-    entry: Birch
+  source = harvest_header("1", trees(2), ties: "performed first") + """
 
     judge: North
     1 Ash
@@ -166,14 +140,7 @@ test "an `own:` or `slot:` line just above its judge doesn't go to the judge bef
 }
 
 test "in any other layout, those lines belong to the judge above" with scenarios {
-  source = """
-    title: Harvest Songs
-    points: 3 1
-    ties: countback, performed first
-    entry: Ash
-    entry: Birch
-    entry: Cedar
-    entry: Damson
+  source = harvest_header("3 1", trees(4)) + """
 
     judge: North
     1 Ash
