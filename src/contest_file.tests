@@ -18,14 +18,17 @@ const valid = """
   3 Cedar
   """
 
-// Returns what's reported once `from` has been changed to `to` in the valid file.
-fn problems_with(from: Str, to: Str) -> Text {
-  _ = parse(valid.replace(from, to)) catch e {
+// Returns a line for each problem that's reported, or "" if the file is accepted.
+fn problems_in(source: Str) -> Text {
+  _ = parse(source) catch e {
     return e.problems.map(problem => "{problem.line else 0}: {problem.message}").join("\n")
   }
 
   ""
 }
+
+// Returns what's reported once `from` has been changed to `to` in the valid file.
+fn problems_with(from: Str, to: Str) -> Text { problems_in(valid.replace(from, to)) }
 
 test "a valid file is read as it was written" {
   expect parse(valid) == Contest {
@@ -119,7 +122,7 @@ test "a file is rejected if any vote is for the judge's own entry" (sample: Samp
   name = Text(lines[at].cut(' ').1 else panic("a vote names an entry"))
   (own_at, vote_line) = each((at, at + 2), (at + 1, at + 1))
   lines.insert(own_at, "own: {respelled(name, sample.seed)}")
-  expect problems_with(valid, lines.join("\n"))
+  expect problems_in(lines.join("\n"))
     == "{vote_line}: {judge} votes for \"{name}\", which is their own entry"
 }
 
@@ -152,7 +155,7 @@ test "mistakes outside the ballots are rejected" {
   expect problems_with("entry: Cedar", "Cedar").starts_with("6: expected a line such as")
   expect problems_with("entry: Cedar", "song: Cedar").starts_with("6: `song:` isn't one of")
   expect problems_with("entry: Cedar", "entry: \u{1b}[2J") == "6: the line has a control character"
-  expect problems_with(valid, "").lines().size == 5
+  expect problems_in("").lines().size == 5
 }
 
 test "a damaged file is rejected, or still has whole ballots" (position: u16, new_byte: u8?) {
@@ -193,7 +196,7 @@ test "every line is read and counted, whatever ends it and whatever is beside it
 
   source = lines.map(line => line + line_endings[rng.below(line_endings.size)]).join("")
   expect parse(source) == contest
-  expect problems_with(valid, source + "Oops").starts_with("{lines.size + 1}: expected a line")
+  expect problems_in(source + "Oops").starts_with("{lines.size + 1}: expected a line")
 }
 
 test "a file is rejected if any line of a ballot is lost or repeated" (sample: Sample, pick: u8) {
@@ -250,12 +253,11 @@ test "names that read the same are the same, wherever they're compared" (seed: u
   other = respelled(name, seed)
   source = valid.replace("Ash", name).replace("Ann", name)
   expect parse(source.replace("3 {name}", "3 {other}")) == parse(source)
-  expect problems_with(valid, source.replace("1 Birch", "1 {other}")).ends_with("again")
-  expect problems_with(valid, source + "\nown: {other}").ends_with("which is their own entry")
+  expect problems_in(source.replace("1 Birch", "1 {other}")).ends_with("again")
+  expect problems_in(source + "\nown: {other}").ends_with("which is their own entry")
 
   (kind, line) = each(("judge", "judge: Bob"), ("entry", "entry: Cedar"))
-  expect problems_with(valid, source.replace(line, "{kind}: {other}"))
-    .contains("is already on line")
+  expect problems_in(source.replace(line, "{kind}: {other}")).contains("is already on line")
 }
 
 test "in every alphabet, case and accents don't count, and any other difference does" {
@@ -310,7 +312,7 @@ fn with_invisibles(line: Str, edit rng: random.Rng) -> Text {
 // What comes of reading some lines, as it would look on a screen.
 fn outcome(lines: [Text]) -> Text {
   source = lines.join("\n")
-  var said = problems_with(valid, source)
+  var said = problems_in(source)
   if said.is_empty() { said = samples.file_text(parse(source)) }
   said.char_list()
     .filter(c => c != ' ' and not unicode.is_default_ignorable(c))
@@ -367,7 +369,7 @@ fn model_set_apart(layout: [Kind]) -> List<Text> {
 
 fn expect_set_apart(layout: [Kind]) {
   source = "{valid}\n" + layout.map(kind => kind.written).join("\n")
-  expect problems_with(valid, source).lines().filter(it => it.contains("set apart")).join("\n")
+  expect problems_in(source).lines().filter(it => it.contains("set apart")).join("\n")
     == model_set_apart(layout).join("\n")
 }
 
