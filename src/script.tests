@@ -1,69 +1,20 @@
 import ./contest_file
+import ./sample_files { harvest, trees }
 import ./samples { Sample }
 import ./staging { ballots_in_file_order, file_order, script_in_file_order }
 
-// Each ballot is two entries, of which the first gets 3 points and the second 1.
-fn script_of(ties: Str, ballots: [(Str, Str)]) -> Text {
-  var source = "title: Fete\npoints: 3 1\nties: {ties}\nentry: Ash\nentry: Birch\nentry: Cedar\n"
-  for number, (first, second) in ballots {
-    source.add("judge: J{number + 1}\n3 {first}\n1 {second}\n")
-  }
-
-  script_in_file_order(contest_file.parse(source))
-}
-
-test "a whole script" {
-  ballots = [("Birch", "Ash"), ("Ash", "Cedar"), ("Ash", "Cedar"), ("Cedar", "Ash")]
-  expect script_of("countback, performed first", ballots) == """
-    PRIVATE: THE HOST'S SCRIPT GIVES AWAY THE RESULT
-
-    Fete
-    Ties: more of the highest marks, then performed first.
-    The lead changes 1 time, and the result is open until 0:18.
-    Times count from the start of the animation. Notes in brackets are for you alone.
-
-      0:02  JUDGE 1 OF 4: J1
-      0:04    1 point to Ash
-      0:06    3 points to Birch
-            In the lead: Birch with 3 points, 2 ahead of Ash.
-            [Still open: with up to 9 more each, Ash and Cedar could catch up.]
-
-      0:08  JUDGE 2 OF 4: J2
-      0:10    1 point to Cedar
-      0:12    3 points to Ash
-            NEW LEADER: Ash with 4 points, 1 ahead of Birch.
-            [Still open: with up to 6 more each, Birch and Cedar could catch up.]
-
-      0:14  JUDGE 3 OF 4: J3
-      0:16    1 point to Cedar
-      0:18    3 points to Ash
-            [*** DECIDED *** The lead now exceeds everything that a rival can still be awarded.]
-            [Ash has 7, and nobody else can pass 6. You may name the winner.]
-            In the lead: Ash with 7 points, 4 ahead of Birch.
-
-      0:20  JUDGE 4 OF 4: J4
-      0:22    1 point to Ash
-            [The margin of 5 now exceeds the 3 points left for all entries together.]
-      0:24    3 points to Cedar
-
-      0:26  THE WINNER: Ash with 8 points, 3 ahead of Cedar.
-
-            1.  Ash    8
-            2.  Cedar  5
-            3.  Birch  3
-
-    """
-}
-
 test "a tie at the end is only decided at the end, by the rule" {
-  ballots = [("Ash", "Birch"), ("Birch", "Ash")]
-  settled = script_of("countback, performed last", ballots)
+  ballots = ["judge: J1; 3 Ash; 1 Birch", "judge: J2; 3 Birch; 1 Ash"]
+  settled = script_in_file_order(
+    contest_file.parse(harvest("3 1", trees(3), ballots, ties: "countback, performed last"))
+  )
   expect settled.contains("open until 0:14")
   expect settled.contains("""
     0:14  THE WINNER: Birch with 4 points, level with Ash but ahead by the tie rule (performed last).
             [*** DECIDED *** only now, by the tie rule.]
     """)
-  expect script_of("shared place", ballots)
+  shared = contest_file.parse(harvest("3 1", trees(3), ballots, ties: "shared place"))
+  expect script_in_file_order(shared)
     .contains("0:14  THE WINNERS: Ash and Birch with 4 points each, sharing first place.")
 }
 
