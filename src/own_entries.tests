@@ -2,7 +2,7 @@
 import server/scenarios { read_file, run_command, write_file }
 import ./command { expect_refusal, unindented_script, with_contest }
 import ./contest { Ballot, Contest }
-import ./sample_files { harvest, harvest_header, trees }
+import ./sample_files { harvest, trees }
 import ./samples { Sample }
 
 test "nothing is made if a judge votes for their own entry" with scenarios {
@@ -62,7 +62,7 @@ test "the note is in just the right turns, and isn't a cue or on the screen" (sa
   })
 }
 
-test "a rival can't catch up by the points of a judge whose own it is" with scenarios {
+test "a rival's best doesn't count the points of a judge whose own it is" with scenarios {
   source = harvest("3 1", trees(4), [
     "judge: North; slot: 1; 3 Ash; 1 Birch",
     "judge: East; slot: 2; 3 Ash; 1 Birch",
@@ -74,10 +74,6 @@ test "a rival can't catch up by the points of a judge whose own it is" with scen
     [*** DECIDED *** The lead now exceeds everything that a rival can still be awarded.]
     [Ash has 6, and nobody else can pass 3. You may name the winner.]
     """)
-
-  duel = ["judge: North; slot: 1; 3 Ash; 1 Birch", "judge: East; own: Birch; 3 Ash; 1 Cedar"]
-  expect unindented_script(harvest("3 1", trees(4), duel))
-    .contains("[Still open: with up to 3 more each, Cedar and Damson could catch up.]")
 }
 
 test "a judge who has to mark all the other entries makes some points sure" with scenarios {
@@ -113,26 +109,4 @@ test "a result that the `own:` lines settle is DECIDED at the first mark" with s
     [*** DECIDED *** No way of casting the unread marks can change the winner.]
     [Ash has 1 and is bound to reach 2, and nobody else can pass 0. You may name the winner.]
     """)
-}
-
-test "the leader may already have lost, and then nobody is said to be chasing" with scenarios {
-  source = harvest("1", trees(4), [
-    "judge: North; slot: 1; 1 Ash",
-    "judge: East; own: Ash; own: Cedar; own: Damson; 1 Birch",
-    "judge: South; own: Ash; own: Cedar; own: Damson; 1 Birch",
-  ])
-  script = unindented_script(source)
-  expect script.contains("""
-    [Birch has 0 and is bound to reach 2, and nobody else can pass 1. You may name the winner.]
-    In the lead: Ash with 1 point, 1 ahead of Birch.
-    """)
-  expect not script.contains("Still open")
-}
-
-test "rivals who are counted may all be level" with scenarios {
-  level = trees(5)
-  var source = harvest_header("1", trees(6)) + "judge: Last\nslot: last\n1 Fir\n"
-  for name in level { source.add("own: {name}\n") }
-  for judge in 0..10 { source.add("judge: J{judge}\n1 {level[judge % 5]}\n") }
-  expect unindented_script(source).contains("[Still open for 4 entries (level).]")
 }

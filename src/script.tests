@@ -1,6 +1,7 @@
 import ./contest_file
 import ./sample_files { harvest, trees }
 import ./samples { Sample }
+import ./sound_ballots { certain_winner }
 import ./staging { ballots_in_file_order, file_order, script_in_file_order }
 
 test "a tie at the end is only decided at the end, by the rule" {
@@ -16,14 +17,6 @@ test "a tie at the end is only decided at the end, by the rule" {
   shared = contest_file.parse(harvest("3 1", trees(3), ballots, ties: "shared place"))
   expect script_in_file_order(shared)
     .contains("0:14  THE WINNERS: Ash and Birch with 4 points each, sharing first place.")
-}
-
-test "a rival isn't said to have a chance that the leader's sure points rule out" {
-  var source = "title: Duel\npoints: 2 1\nties: shared place\nentry: Ash\nentry: Birch\n"
-  for judge in 1..=3 { source.add("judge: J{judge}\n2 Ash\n1 Birch\n") }
-  turns = script_in_file_order(contest_file.parse(source)).split_text("  JUDGE ").list()
-  expect turns[1].contains("Birch could catch up")
-  expect not turns[2].contains("could catch up")  // It's 4 to 2, and would end 5 to 4 at worst.
 }
 
 test "the script reads out every mark once, and is marked just when the model has a winner" (
@@ -131,89 +124,6 @@ test "the script notes when the margin first exceeds all the unread points" (sam
   }
 
   expect slot == sample.judges - 1
-}
-
-// Every ballot that a judge could cast, as the mark for each entry.
-fn sound_ballots(real: contest.Ballot) -> List<List<contest.Mark>> {
-  var ballots: List<List<contest.Mark>> = [[]]
-  for mark in real.marks {
-    ballots =
-      ballots.flat_map(it => List.filled_by(it.size + 1, at => it[..at] + [mark] + it[at..]))
-  }
-
-  ballots.filter(marks => real.own.all(entry => marks[entry] == 0))
-}
-
-test "a note has just the rivals that some ballots would let catch up, and what each can get" (
-  sample: Sample,
-) {
-  contest = sample.contest()
-  ballots = ballots_in_file_order(contest)
-  possible = ballots.map(ballot => sound_ballots(ballot))
-  for slot, turn in script_in_file_order(contest).split_text("  JUDGE ").list()[1..ballots.size] {
-    heard = samples.awards_until(ballots, slot, Int.max_value())
-    rows = samples.model_board(contest, heard)
-    (_, leader, lead) = rows[0]
-
-    // An entry that isn't in the lead may already be certain to win, and then there's no chase.
-    is_open = certain_winner(ballots, heard) is none
-    left = possible[slot + 1..]
-    chasers = rows[1..].filter(((_, rival, points)) => {
-      is_open and points >= lead + least(left, marks => Int(marks[leader]) - marks[rival])
-    })
-
-    expect not turn.contains("Nobody can catch up")
-    reaches = chasers.map(row => (row.1, -least(left, marks => -Int(marks[row.1]))))
-    notes = turn.lines().filter(line => line.contains("Still open") or line.contains("catch up"))
-    expect notes.map(line => line.trim()).join("\n") == model_chase(contest, reaches)
-
-    // Whatever the words, a rival that's called level has the leader's points.
-    for (_, rival, points) in rows {
-      if turn.contains("Entry {rival} (level)") { expect points == lead }
-    }
-  }
-}
-
-// The note for some rivals, each with the most that any sound ballots would still give it.
-fn model_chase(contest: Contest, reaches: [(Int, Int)]) -> Text {
-  most = reaches.map(it => it.1).max() else return ""
-  if reaches.all(it => it.1 == most) and most > 0 {
-    names = contest.names(reaches.map(it => Size(it.0)))
-    who = if reaches.size > 3 { "{reaches.size} entries" } else { names }
-    return "[Still open: with up to {most} more each, {who} could catch up.]"
-  }
-
-  note = match reaches.map(((rival, more)) => "Entry {rival} ({more} more at most)") {
-    [a] => "[Still open for {a}.]"
-    [a, b] => "[Still open for {a} and {b}.]"
-    [a, b, c] => "[Still open for {a}, {b} and {c}.]"
-    else => "[Still open for {reaches.size} entries ({most} more at most).]"
-  }
-
-  note.replace("(0 more at most)", "(level)")
-}
-
-// Tries every sound ballot that agrees with `heard`, for every judge. Returns the entry that beats
-// each rival whichever are cast, the least that it can end with, and the most that another can.
-fn certain_winner(ballots: [contest.Ballot], heard: [samples.Award]) -> (Int, Int, Int)? {
-  choices = List.filled_by(ballots.size, slot => {
-    said = heard.filter(award => award.slot == slot)
-    possible = sound_ballots(ballots[slot])
-    possible.filter(marks => said.all(award => marks[award.entry] == award.mark))
-  })
-
-  entries = List.filled_by(ballots[0].marks.size, entry => Int(entry))
-  winner = try entries.first_where(entry => {
-    entries.all(rival => rival == entry or least(choices, it => Int(it[entry]) - it[rival]) > 0)
-  })
-
-  finishes = entries.filter(it => it != winner).map(rival => -least(choices, it => -Int(it[rival])))
-  (winner, least(choices, it => Int(it[winner])), finishes.max() else panic("there are rivals"))
-}
-
-// The least that a sum over the judges can be, since each chooses a ballot without the others.
-fn least(choices: [List<List<contest.Mark>>], term: fn([contest.Mark]) -> Int) -> Int {
-  choices.sum(ballots => ballots.map(marks => term(marks)).min() else panic("one ballot is real"))
 }
 
 test "the script says DECIDED at the very mark that makes the winner certain" (sample: Sample) {

@@ -766,7 +766,7 @@ test "each judge has their own note" with scenarios {
     """)
 }
 
-test "rivals who can get different amounts each have their own figure" with scenarios {
+test "four entries end level, though the last judge may not vote for one of them" with scenarios {
   source = harvest("3 1", trees(4), [
     "judge: North; slot: 1; 3 Ash; 1 Birch",
     "judge: East; slot: 2; 1 Ash; 3 Birch",
@@ -815,8 +815,7 @@ test "rivals who can get different amounts each have their own figure" with scen
     """)
 }
 
-test "rivals are still counted with their largest figure, and one that can get nothing is level"
-    with scenarios {
+test "one point decides it, if the last judge may not vote for the only rival" with scenarios {
   source = harvest("3 1", trees(5), [
     "judge: North; slot: 1; 3 Ash; 1 Birch",
     "judge: East; slot: 2; 1 Ash; 3 Birch",
