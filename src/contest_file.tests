@@ -1,5 +1,8 @@
 import random
 import unicode
+import server/scenarios
+import ./command { expect_refusal }
+import ./sample_files { harvest, harvest_header, trees }
 import ./samples { Sample }
 
 const valid = """
@@ -80,6 +83,23 @@ test "a judge isn't counted twice because one copy of their name has an invisibl
     == "10: the judge \"Ann\u{200e}\" is already on line 7"
 }
 
+test "a judge who is entered under two spellings is refused" with scenarios {
+  (first, second) = each(
+    ("The Women's Institute", "The Women’s Institute"),
+    ("J. R. Hartley", "J.R. Hartley"),
+    ("Aydın", "AYDIN"),
+    ("Νίκος", "ΝΙΚΟΣ"),
+    ("Zoë", "Zoe"),
+  )
+  source = harvest(
+    "1",
+    trees(2),
+    ["judge: North; 1 Ash", "judge: {first}; 1 Birch", "judge: {second}; 1 Birch"],
+    ties: "performed first",
+  )
+  expect_refusal(source, "line 10: the judge \"{second}\" is already on line 8")
+}
+
 test "every spoiled ballot is reported at once" {
   expect problems_with(" Ash\n1 Birch\njudge: Bob\nslot: first\n1 Ash", " Elm\n1 Birch\njudge: Bob")
     == """
@@ -111,6 +131,34 @@ test "an `own:` line needs a judge, and an entry that they haven't already named
     12: Ann votes for "Elm", which isn't an entry
     13: Ann votes for "Birch", which is their own entry
     """
+}
+
+test "nothing is made if a judge votes for their own entry" with scenarios {
+  ballots = ["judge: North; 1 Ash; 3 Birch", "judge: East; 3 Ash; 1 Cedar; own: Cedar"]
+  expect_refusal(
+    harvest("3 1", trees(4), ballots),
+    `line 13: East votes for "Cedar", which is their own entry`,
+  )
+}
+
+test "nothing is made if an `own:` line names no entry, or repeats one" with scenarios {
+  expect_refusal(
+    harvest("3 1", trees(4), ["judge: North; own: Rowan; 1 Ash; 3 Birch"]),
+    `line 9: North calls "Rowan" their own, but it isn't an entry`,
+  )
+  expect_refusal(
+    harvest("3 1", trees(4), ["judge: North; own: Damson; own: Damson; 1 Ash; 3 Birch"]),
+    `line 10: North calls "Damson" their own again`,
+  )
+}
+
+test "a judge who has to rank every entry can't have one of their own" with scenarios {
+  source = harvest("4 3 2 1", trees(4), ["judge: North; own: Damson; 4 Ash; 3 Birch; 2 Cedar"])
+  expect_refusal(source, "line 8: North hasn't given every mark. Missing: 1")
+  expect_refusal(
+    source + "\n1 Damson",
+    `line 13: North votes for "Damson", which is their own entry`,
+  )
 }
 
 test "a file is rejected if any vote is for the judge's own entry" (sample: Sample, pick: u8) {
@@ -390,4 +438,25 @@ test "above the first judge, a line that's set apart just needs a judge" {
     8: `own:` needs a `judge:` above it
     9: a slot needs a `judge:` above it
     """
+}
+
+test "an `own:` or `slot:` line just above its judge doesn't go to the judge before"
+    with scenarios {
+  stray = each("own: Birch", "slot: last")
+  source = harvest_header("1", trees(2), ties: "performed first") + """
+
+    judge: North
+    1 Ash
+
+    {stray}
+    judge: South
+    1 Birch
+
+    judge: East
+    1 Birch
+    """
+  expect_refusal(
+    source,
+    "line 10: this is set apart from North's ballot: put it below the `judge:` line that it's for",
+  )
 }

@@ -115,6 +115,19 @@ test "a spoiled ballot is reported, and nothing is made" with scenarios {
   })
 }
 
+test "a spoiled ballot stops a live show too" with scenarios {
+  source = harvest("3 1", trees(3), [
+    "judge: North; slot: 1; 1 Ash; 3 Birch",
+    "judge: East; slot: 2; 1 Ash; 3 Damson",
+    "judge: South; slot: 3; 3 Ash; 1 Cedar",
+  ])
+  with_contest(source, () => {
+    refused = run_command("contest --live --svg show.svg")
+    expect refused.exit_code == 1 and refused.stdout == "" and refused.stderr.contains("Damson")
+    expect read_file("show.svg") is none
+  })
+}
+
 test "a missing file is reported" with scenarios {
   with_contest(village, () => {
     expect run_command("x")

@@ -1,23 +1,11 @@
-import ./contest_file
-import ./sample_files { harvest, trees }
+// The script's cues, leaders and lesser notes, on generated contests. For the rest, see
+// src/decided_note.tests, src/still_open_note.tests and src/whole_scripts.tests.
+import server/scenarios { CommandResult, read_file, run_command, write_file }
+import ./command { with_contest }
+import ./contest { Ballot }
 import ./samples { Sample }
-import ./sound_ballots { certain_winner }
 import ./staging { ballots_in_file_order, file_order, script_in_file_order }
-
-test "a tie at the end is only decided at the end, by the rule" {
-  ballots = ["judge: J1; 3 Ash; 1 Birch", "judge: J2; 3 Birch; 1 Ash"]
-  settled = script_in_file_order(
-    contest_file.parse(harvest("3 1", trees(3), ballots, ties: "countback, performed last"))
-  )
-  expect settled.contains("open until 0:14")
-  expect settled.contains("""
-    0:14  THE WINNER: Birch with 4 points, level with Ash but ahead by the tie rule (performed last).
-            [*** DECIDED *** only now, by the tie rule.]
-    """)
-  shared = contest_file.parse(harvest("3 1", trees(3), ballots, ties: "shared place"))
-  expect script_in_file_order(shared)
-    .contains("0:14  THE WINNERS: Ash and Birch with 4 points each, sharing first place.")
-}
+import ./timeline { Pace }
 
 test "the script reads out every mark once, and is marked just when the model has a winner" (
   sample: Sample,
@@ -126,42 +114,61 @@ test "the script notes when the margin first exceeds all the unread points" (sam
   expect slot == sample.judges - 1
 }
 
-test "the script says DECIDED at the very mark that makes the winner certain" (sample: Sample) {
-  contest = sample.contest()
-  ballots = ballots_in_file_order(contest)
-  text = script_in_file_order(contest)
-  var slot = -1, heard = List<samples.Award>()
-  for cue_and_notes in text.split_text("  0:").list()[1..] {
-    lines = cue_and_notes.lines().map(line => line.trim())
-    (seconds, words) = (lines[0][..2], lines[0][2..].trim())
-    if words.starts_with("JUDGE") { slot += 1 }
-    if words.contains(" to Entry ") { heard.append(samples.awards_in_cue(slot, words)) }
-
-    // The `own:` lines alone may settle it, and then it's said at the first mark.
-    certain = if heard.is_empty() { none } else { certain_winner(ballots, heard) }
-    notes = if certain is some((winner, at_least, at_most)) {
-      has = samples.model_points(heard, winner)
-      (reason, more) = if at_least > has {
-        (
-          "No way of casting the unread marks can change the winner",
-          " and is bound to reach {at_least}",
-        )
-      } else {
-        ("The lead now exceeds everything that a rival can still be awarded", "")
-      }
-
-      "[*** DECIDED *** {reason}.]\n[Entry {winner} has {has}{more}, and nobody else can pass {at_most}."
-    } else if words.starts_with("THE WINNER") {
-      "[*** DECIDED *** only now, by the tie rule.]"
-    } else {
-      expect not cue_and_notes.contains("DECIDED")
-      continue
-    }
-
-    expect lines[1..].join("\n").starts_with(notes)
-    expect text.contains("the result is open until 0:{seconds}.")
-    return
+test "the note of own entries is in just the right turns, and isn't a cue or on the screen" (
+  sample: Sample,
+) with scenarios {
+  drawn = sample.contest()
+  contest = Contest {
+    ..drawn,
+    ballots: List.filled_by(sample.judges, slot => Ballot {
+      ..drawn.ballots[slot],
+      fixed_slot: slot,
+    }),
   }
 
-  panic("the script has no finale")
+  source = samples.file_text(contest)
+  with_contest(source, () => {
+    write_file("plain", source.replace("own:", "# own:"))
+    live = each("", "--live")
+    script = run_command("contest --svg show {live}").stdout
+    expect run_command("plain --svg plain-show {live}").exit_code == 0
+    expect read_file("show") is some(svg) and read_file("plain-show") == svg
+
+    turns = script.split_text("  JUDGE ").list()[1..]
+    for slot, ballot in contest.ballots {
+      expect turns[slot].count("May not vote") == Int(ballot.own.size > 0)
+      if ballot.own.size > 0 {
+        expect turns[slot].lines()[1] == "        [May not vote for {contest.names(ballot.own)}.]"
+      }
+    }
+  })
+}
+
+// Rewrites a sample's timed script as a live one, by numbering the lines that have a time.
+fn numbered(timed: Str) -> Text {
+  var text = "", count = 0
+  for line in timed.lines() {
+    if line.starts_with("  0:") {
+      count += 1
+      text.add("{count}".pad_start(6) + "{line[6..]}\n")
+      text = text.replace("open until {line[2..6]}.", "open until cue {count}.")
+    } else {
+      text.add("{line}\n")
+    }
+  }
+
+  text.replace(
+    "Times count from the start of the animation.",
+    "Press Space once at each number, or Left to go back.",
+  )
+}
+
+test "a live script is the timed one with its cues numbered" (sample: Sample, pace: Pace)
+    with scenarios {
+  source = samples.file_text(sample.contest())
+  with_contest(source, () => {
+    timed = run_command("contest --pace 1s").stdout
+    expect run_command("contest --live --pace {pace.micros()}us")
+      == CommandResult { stdout: numbered(timed) }
+  })
 }
