@@ -201,7 +201,8 @@ test "mistakes outside the ballots are rejected" {
   expect problems_with("entry: Cedar", "3 Cedar") == "6: a vote needs a `judge:` above it"
   expect problems_with("entry: Cedar", "slot: 1") == "6: a slot needs a `judge:` above it"
   expect problems_with("entry: Cedar", "Cedar").starts_with("6: expected a line such as")
-  expect problems_with("entry: Cedar", "song: Cedar").starts_with("6: `song:` isn't one of")
+  expect problems_with("entry: Cedar", "song: Cedar")
+    == "6: `song:` isn't one of title, points, ties, entry, judge, slot and own"
   expect problems_with("entry: Cedar", "entry: \u{1b}[2J") == "6: the line has a control character"
   expect problems_in("").lines().size == 5
 }

@@ -1,7 +1,7 @@
 // These tests run the real main on a simulated machine.
 import html
 import server/scenarios { CommandResult, read_file, run_command }
-import ./command { with_contest }
+import ./command { expect_refusal, with_contest }
 import ./contest { Contest }
 import ./player
 import ./sample_files { harvest, trees }
@@ -48,7 +48,7 @@ test "a folder isn't taken for a file that's inside it" with scenarios {
 test "the pace sets the times, within its range" with scenarios {
   with_contest(village, () => {
     expect run_command("contest --pace 1s").stdout.contains("the result is open until 1:30")
-    refused = run_command("contest --pace {each("0s", "61s")}")
+    refused = run_command("contest --pace {each("0s", "99ms", "61s")}")
     expect refused.exit_code == 2 and refused.stderr.contains("must be from 100ms to 60s")
   })
 }
@@ -126,6 +126,26 @@ test "a spoiled ballot stops a live show too" with scenarios {
     expect refused.exit_code == 1 and refused.stdout == "" and refused.stderr.contains("Damson")
     expect read_file("show.svg") is none
   })
+}
+
+test "a slot that's taken, a tie rule with no end or a second vote for an entry stops it too"
+    with scenarios {
+  east = "judge: East; slot: 2; 1 Ash; 3 Birch"
+  expect_refusal(
+    harvest("3 1", trees(4), ["judge: North; slot: last; 3 Ash; 1 Birch", east]),
+    "line 13: slot 2 is already fixed for North",
+  )
+  expect_refusal(
+    harvest("3 1", trees(4), ["judge: North; slot: 1; 3 Ash; 1 ASH", east]),
+    `line 11: North votes for "ASH" again`,
+  )
+
+  ballots = ["judge: North; slot: 1; 3 Ash; 1 Birch", east]
+  endings = "performed first, performed last, shared place"
+  expect_refusal(
+    harvest("3 1", trees(4), ballots, ties: "countback, most judges"),
+    "line 3: the tie rule needs exactly one of these, at its end: {endings}",
+  )
 }
 
 test "a missing file is reported" with scenarios {

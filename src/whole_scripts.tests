@@ -55,6 +55,114 @@ test "a whole script" {
     """
 }
 
+test "the lead may change at every turn, and by either step of the tie rule" with scenarios {
+  ballots = [
+    "judge: North; slot: 1; 2 Ash; 1 Birch",
+    "judge: East; slot: 2; 1 Birch; 2 Cedar",
+    "judge: South; slot: 3; 1 Ash; 2 Damson",
+    "judge: West; slot: 4; 1 Cedar; 2 Damson",
+    "judge: Mill; slot: 5; 1 Ash; 2 Birch",
+  ]
+  source = harvest("2 1", trees(4), ballots, ties: "most judges, performed last")
+  expect_script("", source, """
+    PRIVATE: THE HOST'S SCRIPT GIVES AWAY THE RESULT
+
+    Harvest Songs
+    Ties: points from more judges, then performed last.
+    The lead changes 4 times, and the result is open until 1:04.
+    Times count from the start of the animation. Notes in brackets are for you alone.
+
+      0:04  JUDGE 1 OF 5: North (fixed slot)
+      0:08    1 point to Birch
+      0:12    2 points to Ash
+            In the lead: Ash with 2 points, 1 ahead of Birch.
+            [Still open: with up to 8 more each, Birch, Damson and Cedar could catch up.]
+
+      0:16  JUDGE 2 OF 5: East (fixed slot)
+      0:20    1 point to Birch
+      0:24    2 points to Cedar
+            NEW LEADER: Birch with 2 points, level with Cedar but ahead by the tie rule (points from more judges).
+            [Still open: with up to 6 more each, Cedar, Ash and Damson could catch up.]
+
+      0:28  JUDGE 3 OF 5: South (fixed slot)
+      0:32    1 point to Ash
+      0:36    2 points to Damson
+            NEW LEADER: Ash with 3 points, 1 ahead of Birch.
+            [Still open: with up to 4 more each, Birch, Damson and Cedar could catch up.]
+
+      0:40  JUDGE 4 OF 5: West (fixed slot)
+      0:44    1 point to Cedar
+      0:48    2 points to Damson
+            NEW LEADER: Damson with 4 points, 1 ahead of Cedar.
+            [Still open: with up to 2 more each, Cedar, Ash and Birch could catch up.]
+
+      0:52  JUDGE 5 OF 5: Mill (fixed slot)
+      0:56    1 point to Ash
+      1:00    2 points to Birch
+
+      1:04  THE WINNER: Birch with 4 points, level with Ash but ahead by the tie rule (performed last).
+            [*** DECIDED *** only now, by the tie rule.]
+
+            1.  Birch   4
+            2.  Ash     4
+            3.  Damson  4
+            4.  Cedar   3
+
+    """)
+}
+
+test "drawing level in a shared place makes new leaders, and times may need decimals"
+    with scenarios {
+  ballots = [
+    "judge: North; slot: 1; 3 Ash; 1 Birch",
+    "judge: East; slot: 2; 1 Ash; 3 Birch",
+    "judge: South; slot: 3; 3 Birch; 1 Cedar",
+    "judge: West; slot: 4; 1 Ash; 3 Cedar",
+  ]
+  source = harvest("3, 1", trees(5), ballots, ties: "shared place").replace("\n", "\r\n")
+  expect_script("--pace 1250ms", source, """
+    PRIVATE: THE HOST'S SCRIPT GIVES AWAY THE RESULT
+
+    Harvest Songs
+    Ties: the place is shared.
+    The lead changes 1 time, and the result is open until 0:27.50.
+    Times count from the start of the animation. Notes in brackets are for you alone.
+
+      0:02.50  JUDGE 1 OF 4: North (fixed slot)
+      0:05.00    1 point to Birch
+      0:07.50    3 points to Ash
+               In the lead: Ash with 3 points, 2 ahead of Birch.
+               [Still open: with up to 9 more each, 4 entries could catch up.]
+
+      0:10.00  JUDGE 2 OF 4: East (fixed slot)
+      0:12.50    1 point to Ash
+      0:15.00    3 points to Birch
+               NEW LEADER: Ash and Birch with 4 points each, sharing first place.
+               [Still open: with up to 6 more each, 4 entries could catch up.]
+
+      0:17.50  JUDGE 3 OF 4: South (fixed slot)
+      0:20.00    1 point to Cedar
+      0:22.50    3 points to Birch
+               In the lead: Birch with 7 points, 3 ahead of Ash.
+               [Still open: with up to 3 more each, Ash could catch up.]
+
+      0:25.00  JUDGE 4 OF 4: West (fixed slot)
+      0:27.50    1 point to Ash
+               [*** DECIDED *** The lead now exceeds everything that a rival can still be awarded.]
+               [Birch has 7, and nobody else can pass 5. You may name the winner.]
+      0:30.00    3 points to Cedar
+
+      0:32.50  THE WINNER: Birch with 7 points, 2 ahead of Ash.
+
+               1.  Birch   7
+               2.  Ash     5
+               3.  Cedar   4
+               4.  Damson  0
+               4.  Elm     0
+
+    """)
+}
+
 // Live shows.
 
 test "each cue has a number in place of its time" with scenarios {
@@ -762,6 +870,56 @@ test "each judge has their own note" with scenarios {
             2.  Cedar   3
             3.  Ash     2
             4.  Damson  1
+
+    """)
+}
+
+test "the search moves a judge who has entries of their own" with scenarios {
+  source = harvest("3 1", trees(4), [
+    "judge: North; 3 Birch; 1 Damson",
+    "judge: East; 1 Ash; 3 Damson",
+    "judge: South; 3 Ash; 1 Damson",
+    "judge: West; own: Damson; own: Birch; 3 Ash; 1 Cedar",
+  ])
+  expect_script("", source, """
+    PRIVATE: THE HOST'S SCRIPT GIVES AWAY THE RESULT
+
+    Harvest Songs
+    Ties: more of the highest marks, then performed first.
+    The lead changes 2 times, and the result is open until 0:48.
+    Times count from the start of the animation. Notes in brackets are for you alone.
+
+      0:04  JUDGE 1 OF 4: North
+      0:08    1 point to Damson
+      0:12    3 points to Birch
+            In the lead: Birch with 3 points, 2 ahead of Damson.
+            [Still open for Damson (6 more at most), Ash (9 more at most) and Cedar (9 more at most).]
+
+      0:16  JUDGE 2 OF 4: East
+      0:20    1 point to Ash
+      0:24    3 points to Damson
+            NEW LEADER: Damson with 4 points, 1 ahead of Birch.
+            [Still open for Birch (3 more at most), Ash (6 more at most) and Cedar (6 more at most).]
+
+      0:28  JUDGE 3 OF 4: West
+            [May not vote for Birch and Damson.]
+      0:32    1 point to Cedar
+      0:36    3 points to Ash
+            NEW LEADER: Ash with 4 points, level with Damson but ahead by the tie rule (performed first).
+            [Still open: with up to 3 more each, Damson, Birch and Cedar could catch up.]
+
+      0:40  JUDGE 4 OF 4: South
+      0:44    1 point to Damson
+      0:48    3 points to Ash
+            [*** DECIDED *** The lead now exceeds everything that a rival can still be awarded.]
+            [Ash has 7, and nobody else can pass 5. You may name the winner.]
+
+      0:52  THE WINNER: Ash with 7 points, 2 ahead of Damson.
+
+            1.  Ash     7
+            2.  Damson  5
+            3.  Birch   3
+            4.  Cedar   1
 
     """)
 }
