@@ -3,6 +3,8 @@ part contest_file_terms
 
 import unicode
 import ./contest { Ballot, Contest, Mark, TieBreak }
+import ./name_matching { name_key }
+import ./typed_text { is_unseen, single_spaced, split_lines, visible }
 
 // The line is none if the problem is that something is missing from the file.
 pub data Problem { line: Size?, message: Text }
@@ -189,21 +191,6 @@ fn keyword(line: Str) -> Text {
   if line.cut(':') is (key, some(_)) { key.trim().lower_ascii() } else { "" }
 }
 
-fn single_spaced(text: Str) -> Text { unicode.words(text).join(" ") }
-
-fn visible(text: Str) -> Text {
-  unicode.split_where(text, unicode.is_default_ignorable).join("")
-}
-
-fn is_unseen(c: Char) -> Bool { c.is_space() or unicode.is_default_ignorable(c) }
-
-// `lines` knows only LF and CR LF, and text that was pasted from another program may have others.
-fn split_lines(source: Str) -> List<Str> {
-  source.lines().flat_map(line => unicode.split_where(line, is_line_break))
-}
-
-fn is_line_break(c: Char) -> Bool { c is '\n'..='\r' | '\u{85}' | '\u{2028}' | '\u{2029}' }
-
 fn read_lines(lines: [Field]) -> (Draft, Checker) {
   claim if result.1.problems.is_empty() { is_draft_of(result.0, lines) }
 
@@ -325,25 +312,6 @@ fn Checker.read_tie_rule(edit self, ties: Field?) -> List<TieBreak> {
   }
 
   rule
-}
-
-// Names match just if they have the same key. README.md gives the rule.
-fn name_key(name: Str) -> Text {
-  var plain = ""
-  for c in unicode.nfd(name).chars {
-    if not is_unseen(c) and not is_accent(c) { plain.push_char(plain_form(c)) }
-  }
-
-  unicode.name_key(plain)
-}
-
-fn is_accent(c: Char) -> Bool { c is '\u{300}'..='\u{36f}' }
-
-table plain_form(c: Char) -> Char {
-  'ı'        => 'i'
-  '‘' or '’' => '\''
-  '“' or '”' => '"'
-  else       => c
 }
 
 // Returns each name's position, by its key.

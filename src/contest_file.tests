@@ -2,36 +2,9 @@ import random
 import unicode
 import server/scenarios
 import ./command { expect_refusal }
-import ./sample_files { harvest, harvest_header, trees }
+import ./retyping { respelled, with_invisibles }
+import ./sample_files { harvest, harvest_header, problems_in, problems_with, trees, valid }
 import ./samples { Sample }
-
-const valid = """
-  title: Fete
-  points: 3 1
-  ties: countback, performed first
-  entry: Ash
-  entry: Birch
-  entry: Cedar
-  judge: Ann
-  3 Ash
-  1 Birch
-  judge: Bob
-  slot: first
-  1 Ash
-  3 Cedar
-  """
-
-// Returns a line for each problem that's reported, or "" if the file is accepted.
-fn problems_in(source: Str) -> Text {
-  _ = parse(source) catch e {
-    return e.problems.map(problem => "{problem.line else 0}: {problem.message}").join("\n")
-  }
-
-  ""
-}
-
-// Returns what's reported once `from` has been changed to `to` in the valid file.
-fn problems_with(from: Str, to: Str) -> Text { problems_in(valid.replace(from, to)) }
 
 test "a valid file is read as it was written" {
   expect parse(valid) == Contest {
@@ -76,28 +49,6 @@ test "a spoiled ballot is rejected" {
   number = each("0", "1.5", "4294967296", "99999999999999999999999")
   expect problems_with("1 Birch", "{number} Birch")
     == "9: \"{number}\" isn't a whole number of points from 1 to 4294967295"
-}
-
-test "a judge isn't counted twice because one copy of their name has an invisible character" {
-  expect problems_with("judge: Bob", "judge: Ann\u{200e}")
-    == "10: the judge \"Ann\u{200e}\" is already on line 7"
-}
-
-test "a judge who is entered under two spellings is refused" with scenarios {
-  (first, second) = each(
-    ("The Women's Institute", "The Women’s Institute"),
-    ("J. R. Hartley", "J.R. Hartley"),
-    ("Aydın", "AYDIN"),
-    ("Νίκος", "ΝΙΚΟΣ"),
-    ("Zoë", "Zoe"),
-  )
-  source = harvest(
-    "1",
-    trees(2),
-    ["judge: North; 1 Ash", "judge: {first}; 1 Birch", "judge: {second}; 1 Birch"],
-    ties: "performed first",
-  )
-  expect_refusal(source, "line 10: the judge \"{second}\" is already on line 8")
 }
 
 test "every spoiled ballot is reported at once" {
@@ -255,107 +206,6 @@ test "a file is rejected if any line of a ballot is lost or repeated" (sample: S
   at = in_ballots[Int(pick) % in_ballots.size]
   if each(true, false) { lines.remove(at) } else { lines.insert(at, lines[at]) }
   expect parse(lines.join("\n")) fails Rejected { .. }
-}
-
-const invisible: List<Char> = invisible_chars()
-
-fn invisible_chars() -> List<Char> {
-  var found = List<Char>()
-  for code in 0..=0x10_ffff {
-    if Char.of(u32(code)) is some(c) and unicode.is_default_ignorable(c) { found.push(c) }
-  }
-
-  found
-}
-
-const spaces = " \t\u{a0}\u{2009}\u{202f}\u{3000}"
-
-// The characters in each group are one to a reader.
-const look_alikes: List<Text> = ["iıIİ", "'‘’", "\"“”"]
-
-fn is_accent_mark(c: Char) -> Bool { 0x300 <= Int(c) <= 0x36f }
-
-// Another way of writing `name` that's the same one by README.md's rule.
-fn respelled(name: Str, seed: u32) -> Text {
-  var rng = random.new(seed), written = ""
-  for c in unicode.nfd(name).chars {
-    if (c == ' ' or is_accent_mark(c)) and rng.below(2) == 0 { continue }
-    alike = look_alikes.first_where(group => group.contains("{c}"))?.char_list() else {
-      [c, unicode.upper_char(c), unicode.lower_char(c)]
-    }
-
-    written.push_char(alike[rng.below(alike.size)])
-    for extras in [invisible, spaces.char_list()] {
-      if rng.below(4) == 0 { written.push_char(extras[rng.below(extras.size)]) }
-    }
-
-    if rng.below(4) == 0 {
-      written.push_char(Char.of(u32(0x300 + rng.below(0x70))) else c)
-    }
-  }
-
-  if rng.below(2) == 0 { unicode.nfc(written) } else { written }
-}
-
-test "names that read the same are the same, wherever they're compared" (seed: u32) {
-  name = each("Zoë of the Mill", `Tom's "Big" Band`, "Işık İpek", "Νίκος Ἄλφα", "山田 パン")
-  other = respelled(name, seed)
-  source = valid.replace("Ash", name).replace("Ann", name)
-  expect parse(source.replace("3 {name}", "3 {other}")) == parse(source)
-  expect problems_in(source.replace("1 Birch", "1 {other}")).ends_with("again")
-  expect problems_in(source + "\nown: {other}").ends_with("which is their own entry")
-
-  (kind, line) = each(("judge", "judge: Bob"), ("entry", "entry: Cedar"))
-  expect problems_in(source.replace(line, "{kind}: {other}")).contains("is already on line")
-}
-
-test "in every alphabet, case and accents don't count, and any other difference does" {
-  set_time_limit(120s)
-
-  // Above these are only ideographs, tags and private characters.
-  for code in 0..0x2_0000 {
-    c = Char.of(u32(code)) else continue
-    (name, parts) = ("{c}", unicode.nfd("{c}").char_list())
-    bare = parts.filter(it => not is_accent_mark(it)).map(it => "{it}").join("")
-    expect name_key(name) == name_key(bare)
-    expect name_key(name) == name_key(unicode.upper(bare))
-    expect name_key(name) == name_key(unicode.lower(bare))
-
-    if c.is_space() or unicode.is_default_ignorable(c) {
-      expect name_key("a{c}b") == name_key("ab")
-    } else if bare.char_count() == parts.size and not "ı‘’“”".contains(name) {
-      expect name_key(name) == unicode.name_key(name)
-    }
-  }
-}
-
-test "names that differ in any other way are two judges" {
-  (first, second) = each(
-    ("ハン", "パン"),
-    ("Søren", "Soren"),
-    ("J. R. Hartley", "J R Hartley"),
-    ("Tom's", "Toms"),
-    ("Tom's", `Tom"s`),
-    ("कल", "कुल"),
-  )
-  expect parse(valid.replace("Ann", first).replace("Bob", second)).ballots.map(it => it.judge)
-    == [first, second]
-}
-
-// Puts invisible characters anywhere in a line, and sometimes a space too where it wouldn't show.
-fn with_invisibles(line: Str, edit rng: random.Rng) -> Text {
-  var written = "", is_in_gap = true
-  for c in "{line} ".chars {
-    while rng.below(4) == 0 {
-      written.push_char(invisible[rng.below(invisible.size)])
-      if (is_in_gap or c == ' ') and rng.below(2) == 0 { written.add(" ") }
-    }
-
-    written.push_char(c)
-    is_in_gap = c == ' '
-  }
-
-  written
 }
 
 // What comes of reading some lines, as it would look on a screen.

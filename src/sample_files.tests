@@ -1,4 +1,5 @@
 // Contest files that are written by hand. src/samples.tests has the generated contests.
+import ./contest_file { parse }
 
 const usual_ties = "countback, performed first"
 
@@ -18,3 +19,31 @@ pub fn harvest_header(points: Str, entries: [Str], ties: Str = usual_ties) -> Te
 pub fn harvest(points: Str, entries: [Str], ballots: [Str], ties: Str = usual_ties) -> Text {
   harvest_header(points, entries, ties) + ballots.join("\n").replace("; ", "\n")
 }
+
+pub const valid = """
+  title: Fete
+  points: 3 1
+  ties: countback, performed first
+  entry: Ash
+  entry: Birch
+  entry: Cedar
+  judge: Ann
+  3 Ash
+  1 Birch
+  judge: Bob
+  slot: first
+  1 Ash
+  3 Cedar
+  """
+
+// Returns a line for each problem that's reported, or "" if the file is accepted.
+pub fn problems_in(source: Str) -> Text {
+  _ = parse(source) catch e {
+    return e.problems.map(problem => "{problem.line else 0}: {problem.message}").join("\n")
+  }
+
+  ""
+}
+
+// Returns what's reported once `from` has been changed to `to` in the valid file.
+pub fn problems_with(from: Str, to: Str) -> Text { problems_in(valid.replace(from, to)) }
