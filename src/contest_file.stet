@@ -1,10 +1,9 @@
 // Reads a contest file, and checks its ballots. README.md describes the format.
 part contest_file_terms
 
-import unicode
-import ./contest { Ballot, Contest, Mark, TieBreak }
+import ./contest { Ballot, Contest, Mark, TieBreak, listed }
+import ./contest_line { Keyword, Line, tidy_lines }
 import ./name_matching { name_key }
-import ./typed_text { is_unseen, single_spaced, split_lines, visible }
 
 // The line is none if the problem is that something is missing from the file.
 pub data Problem { line: Size?, message: Text }
@@ -12,18 +11,20 @@ pub data Problem { line: Size?, message: Text }
 // Holds all that's wrong, so that the host can mend it in one go.
 pub data Rejected { problems: List<Problem> }
 
-data Field { line: Size, text: Text }
+// What follows a keyword's colon.
+data Value { line: Size, text: Text }
+
 data Vote { line: Size, mark: Mark, entry: Text }
 
 // A ballot as it was written, before it's checked.
-data Paper { judge: Field, slots: List<Field> = [], own: List<Field> = [], votes: List<Vote> = [] }
+data Paper { judge: Value, slots: List<Value> = [], own: List<Value> = [], votes: List<Vote> = [] }
 
 // The file's lines, sorted by kind.
 data Draft {
-  titles: List<Field> = [],
-  points: List<Field> = [],
-  ties: List<Field> = [],
-  entries: List<Field> = [],
+  titles: List<Value> = [],
+  points: List<Value> = [],
+  ties: List<Value> = [],
+  entries: List<Value> = [],
   papers: List<Paper> = [],
 }
 
@@ -162,115 +163,98 @@ fn Checker.stop_if_any_problem(self) {
   fail Rejected { problems: @problems.sorted_by(problem => problem.line else 0) }
 }
 
-// Returns the lines that aren't comments. A blank one has no text.
-fn tidy_lines(source: Str) -> List<Field> {
-  var lines = List<Field>()
-  for index, written in split_lines(source) {
-    text = tidy(written)
-    if not text.starts_with("#") { lines.push(Field { line: index + 1, text }) }
-  }
-
-  lines
-}
-
-// Returns a line as it looks, with single spaces between its words. Only a title or a name keeps
-// its invisible characters, since an emoji or a Persian word may need them to be drawn right.
-fn tidy(written: Str) -> Text {
-  seen = single_spaced(visible(written))
-  is_vote = seen.get(0)?.is_digit() == true
-  if not is_vote and keyword(seen) is not ("title" | "entry" | "judge" | "own") { return seen }
-
-  line = single_spaced(unicode.split_prefix_where(written, is_unseen).1)
-  gap = line.find(if is_vote { ' ' } else { ':' }) else return seen
-  has_name = not line[gap + 1..].char_list().all(is_unseen)
-  if has_name { visible(line[..gap]) + line[gap..] } else { seen }
-}
-
-// Returns what comes before a line's colon, in lower case, or "" if it has none.
-fn keyword(line: Str) -> Text {
-  if line.cut(':') is (key, some(_)) { key.trim().lower_ascii() } else { "" }
-}
-
-fn read_lines(lines: [Field]) -> (Draft, Checker) {
+fn read_lines(lines: [Line]) -> (Draft, Checker) {
   claim if result.1.problems.is_empty() { is_draft_of(result.0, lines) }
 
   var draft = Draft {}, checker = Checker {}
-  for next in lines { checker.read_line(edit draft, next.line, next.text) }
+  for line in lines { checker.read_line(edit draft, line) }
 
   (draft, checker)
 }
 
-fn Checker.read_line(edit self, edit draft: Draft, line: Size, text: Str) {
+fn Checker.read_line(edit self, edit draft: Draft, line: Line) {
   claim @problems.size >= old @problems.size
   claim if @problems.size == old @problems.size {
     draft.points.map(it => it.text)
-        == (old draft).points.map(it => it.text) + value_of("points", text)
+        == (old draft).points.map(it => it.text) + value_of("points", line.text)
       and draft.entries.map(it => it.text)
-        == (old draft).entries.map(it => it.text) + value_of("entry", text)
+        == (old draft).entries.map(it => it.text) + value_of("entry", line.text)
       and draft.papers.flat_map(judge_and_votes)
-        == (old draft).papers.flat_map(judge_and_votes) + judge_or_vote(text)
+        == (old draft).papers.flat_map(judge_and_votes) + judge_or_vote(line.text)
       and draft.papers.flat_map(judge_and_slots)
-        == (old draft).papers.flat_map(judge_and_slots) + judge_or_slot(text)
+        == (old draft).papers.flat_map(judge_and_slots) + judge_or_slot(line.text)
       and draft.papers.flat_map(judge_and_own)
-        == (old draft).papers.flat_map(judge_and_own) + judge_or_own(text)
+        == (old draft).papers.flat_map(judge_and_own) + judge_or_own(line.text)
   }
 
-  if text.is_empty() { return }
-  if text.char_list().any(c => Int(c) < 0x20 or 0x7f <= Int(c) <= 0x9f) {
-    return @report(line, "the line has a control character")
+  if line.text.char_list().any(c => Int(c) < 0x20 or 0x7f <= Int(c) <= 0x9f) {
+    return @report(line.number, "the line has a control character")
   }
 
-  if text[0].is_digit() {
-    edit paper = draft.papers.last() else return @report(line, "a vote needs a `judge:` above it")
-    (number, some(entry)) = text.cut(' ') else return @report(line, "the vote names no entry")
-    mark = @read_mark(line, number) else return
-    return paper.votes.push(Vote { line, mark, entry })
+  match line.kind {
+    :blank => {}
+    :vote => @add_vote(edit draft, line.number, line.text)
+    :keyword(keyword) => @add_value(edit draft, line.number, line.text, keyword)
+    :unknown => @add_value(edit draft, line.number, line.text, none)
   }
+}
 
-  (key, some(value)) =
+fn Checker.add_vote(edit self, edit draft: Draft, line: Size, text: Str) {
+  edit paper = draft.papers.last() else return @report(line, "a vote needs a `judge:` above it")
+  (number, some(entry)) = text.cut(' ') else return @report(line, "the vote names no entry")
+  mark = @read_mark(line, number) else return
+  paper.votes.push(Vote { line, mark, entry })
+}
+
+fn Checker.add_value(edit self, edit draft: Draft, line: Size, text: Str, keyword: Keyword?) {
+  (key, some(rest)) =
     text.cut(':') else return @report(line, "expected a line such as `entry: NAME` or `12 NAME`")
-  field = Field { line, text: value.trim() }
-  if field.text.is_empty() { return @report(line, "there's nothing after `{key}:`") }
-  match key.trim().lower_ascii() {
-    "title" => draft.titles.push(field)
-    "points" => draft.points.push(field)
-    "ties" => draft.ties.push(field)
-    "entry" => draft.entries.push(field)
-    "judge" => draft.papers.push(Paper { judge: field })
-    "slot" => {
+  value = Value { line, text: rest.trim() }
+  if value.text.is_empty() { return @report(line, "there's nothing after `{key}:`") }
+  known = keyword else return @report(
+    line,
+    "`{key}:` isn't one of {listed(Keyword.all.map(it => Text(it.name)))}",
+  )
+
+  match known {
+    :title => draft.titles.push(value)
+    :points => draft.points.push(value)
+    :ties => draft.ties.push(value)
+    :entry => draft.entries.push(value)
+    :judge => draft.papers.push(Paper { judge: value })
+    :slot => {
       edit paper = draft.papers.last() else return @report(line, "a slot needs a `judge:` above it")
-      paper.slots.push(field)
+      paper.slots.push(value)
     }
-    "own" => {
+    :own => {
       edit paper = draft.papers.last() else return @report(line, "`own:` needs a `judge:` above it")
-      paper.own.push(field)
+      paper.own.push(value)
     }
-    else => @report(line, "`{key}:` isn't one of title, points, ties, entry, judge, slot and own")
   }
 }
 
 // An `own:` or `slot:` line belongs to the judge above it. But with a blank line before it and the
 // next judge right after, it looks like theirs.
-fn Checker.refuse_set_apart(edit self, lines: [Field], papers: [Paper]) {
+fn Checker.refuse_set_apart(edit self, lines: [Line], papers: [Paper]) {
   claim @problems.size >= old @problems.size
 
-  for at, next in lines {
-    if keyword(next.text) != "judge" { continue }
-    gap = lines[..at].find_last_where(it => keyword(it.text) is not ("own" | "slot")) else continue
-    if not lines[gap].text.is_empty() { continue }
+  for at, line in lines {
+    if line.kind is not :keyword(:judge) { continue }
+    gap = lines[..at].find_last_where(it => not it.is_about_a_judge()) else continue
+    if lines[gap].kind is not :blank { continue }
     for stray in lines[gap + 1..at] {
-      above = papers.last_where(paper => paper.judge.line < stray.line) else continue
+      above = papers.last_where(paper => paper.judge.line < stray.number) else continue
       advice = "put it below the `judge:` line that it's for"
-      @report(stray.line, "this is set apart from {above.judge.text}'s ballot: {advice}")
+      @report(stray.number, "this is set apart from {above.judge.text}'s ballot: {advice}")
     }
   }
 }
 
-// Returns the line that a file has to have exactly one of.
-fn Checker.only(edit self, key: Str, fields: [Field]) -> Field? {
-  if fields.is_empty() { @report(none, "there's no `{key}:` line") }
-  if fields.get(1) is some(second) { @report(second.line, "there's already a `{key}:` line") }
-  fields.first()
+// Returns the value of a line that there has to be exactly one of.
+fn Checker.only(edit self, key: Str, values: [Value]) -> Value? {
+  if values.is_empty() { @report(none, "there's no `{key}:` line") }
+  if values.get(1) is some(second) { @report(second.line, "there's already a `{key}:` line") }
+  values.first()
 }
 
 fn Checker.read_mark(edit self, line: Size, word: Str) -> Mark? {
@@ -280,26 +264,26 @@ fn Checker.read_mark(edit self, line: Size, word: Str) -> Mark? {
 }
 
 // Returns the marks that every judge has to give, with any repeats.
-fn Checker.read_marks(edit self, points: Field?) -> List<Mark> {
+fn Checker.read_marks(edit self, points: Value?) -> List<Mark> {
   claim @problems.size >= old @problems.size
   claim every mark in result { mark > 0 }
-  claim if @problems.size == old @problems.size and points is some(line) {
-    result == marks_on(line)
+  claim if @problems.size == old @problems.size and points is some(value) {
+    result == marks_on(value)
   }
 
-  field = points else return []
-  words = field.text.replace(",", " ")
-  if words.is_blank() { @report(field.line, "there are no marks") }
-  words.words().filter_map(word => @read_mark(field.line, word))
+  value = points else return []
+  words = value.text.replace(",", " ")
+  if words.is_blank() { @report(value.line, "there are no marks") }
+  words.words().filter_map(word => @read_mark(value.line, word))
 }
 
-fn Checker.read_tie_rule(edit self, ties: Field?) -> List<TieBreak> {
-  field = ties else return []
+fn Checker.read_tie_rule(edit self, ties: Value?) -> List<TieBreak> {
+  value = ties else return []
   var rule = List<TieBreak>()
-  for words in field.text.split(',') {
+  for words in value.text.split(',') {
     step = TieBreak.all.first_where(known => known.words.equals_no_case_ascii(words.trim())) else {
       known = TieBreak.all.map(step => step.words).join(", ")
-      @report(field.line, "\"{words.trim()}\" isn't a way to break ties. They are: {known}")
+      @report(value.line, "\"{words.trim()}\" isn't a way to break ties. They are: {known}")
       return []
     }
 
@@ -308,14 +292,14 @@ fn Checker.read_tie_rule(edit self, ties: Field?) -> List<TieBreak> {
 
   if rule.find_where(step => step.is_final) != rule.size - 1 {
     endings = TieBreak.all.filter(step => step.is_final).map(step => step.words).join(", ")
-    @report(field.line, "the tie rule needs exactly one of these, at its end: {endings}")
+    @report(value.line, "the tie rule needs exactly one of these, at its end: {endings}")
   }
 
   rule
 }
 
 // Returns each name's position, by its key.
-fn Checker.index_names(edit self, kind: Str, names: [Field]) -> Map<Text, Size> {
+fn Checker.index_names(edit self, kind: Str, names: [Value]) -> Map<Text, Size> {
   claim @problems.size >= old @problems.size
   claim if @problems.size == old @problems.size { result.size == names.size }
   claim if @problems.size == old @problems.size { names.all_distinct(it => name_key(it.text)) }
@@ -345,22 +329,22 @@ fn Checker.read_slot(edit self, paper: Paper, judge_count: Size, earlier: [Ballo
   claim if @problems.size == old @problems.size { result == slot_on(paper, judge_count) }
 
   if paper.slots.is_empty() { return none }
-  field = try @only("slot", paper.slots)
-  number = match field.text.lower_ascii() {
+  value = try @only("slot", paper.slots)
+  number = match value.text.lower_ascii() {
     "first" => some(1)
     "last" => some(judge_count)
-    else => field.text.to_int()
+    else => value.text.to_int()
   }
 
   if number is some(place) and 1 <= place <= judge_count {
     if earlier.first_where(ballot => ballot.fixed_slot == place - 1) is some(holder) {
-      @report(field.line, "slot {place} is already fixed for {holder.judge}")
+      @report(value.line, "slot {place} is already fixed for {holder.judge}")
     }
 
     return place - 1
   }
 
-  @report(field.line, "a slot is first, last or a number from 1 to {judge_count}")
+  @report(value.line, "a slot is first, last or a number from 1 to {judge_count}")
   none
 }
 
@@ -379,14 +363,14 @@ fn Checker.read_own(edit self, paper: Paper, entry_ids: Map<Text, Size>) -> List
 
   judge = paper.judge.text
   var own = List<Size>()
-  for field in paper.own {
-    entry = entry_ids.get(name_key(field.text)) else {
-      @report(field.line, "{judge} calls \"{field.text}\" their own, but it isn't an entry")
+  for value in paper.own {
+    entry = entry_ids.get(name_key(value.text)) else {
+      @report(value.line, "{judge} calls \"{value.text}\" their own, but it isn't an entry")
       continue
     }
 
     if own.has(entry) {
-      @report(field.line, "{judge} calls \"{field.text}\" their own again")
+      @report(value.line, "{judge} calls \"{value.text}\" their own again")
     } else {
       own.push(entry)
     }

@@ -43,7 +43,7 @@ spec fn judge_and_own(paper: Paper) -> [Said] {
 
 // The draft has the file's points and entries, and each of its judges with the votes, the slot and
 // the own entries that are written below them.
-spec fn is_draft_of(draft: Draft, lines: [Field]) -> Bool {
+spec fn is_draft_of(draft: Draft, lines: [Line]) -> Bool {
   draft.points.map(it => it.text) == lines.flat_map(it => value_of("points", it.text))
     and draft.entries.map(it => it.text) == lines.flat_map(it => value_of("entry", it.text))
     and draft.papers.flat_map(judge_and_votes) == lines.flat_map(it => judge_or_vote(it.text))
@@ -52,7 +52,7 @@ spec fn is_draft_of(draft: Draft, lines: [Field]) -> Bool {
 }
 
 // The numbers on a `points:` line.
-spec fn marks_on(points: Field) -> [Int] {
+spec fn marks_on(points: Value) -> [Int] {
   points.text.bytes.replace(",", " ").word_list().map(word => value_of_digits(word, 10))
 }
 
@@ -62,7 +62,7 @@ spec fn gives_just(given: [Mark], marks: [Int]) -> Bool {
 }
 
 // Each vote went to the entry that it names, no two name the same one, and there are no others.
-spec fn has_just_votes(given: [Mark], votes: [Vote], entries: [Field]) -> Bool {
+spec fn has_just_votes(given: [Mark], votes: [Vote], entries: [Value]) -> Bool {
   given.size == entries.size
     and given.count(mark => mark > 0) == votes.size
     and votes.all_distinct(vote => name_key(vote.entry))
@@ -74,7 +74,7 @@ spec fn has_just_votes(given: [Mark], votes: [Vote], entries: [Field]) -> Bool {
 }
 
 // Each `own:` line names one of the entries in `own`, and each of those is named by one.
-spec fn has_just_own(own: [Size], names: [Field], entries: [Field]) -> Bool {
+spec fn has_just_own(own: [Size], names: [Value], entries: [Value]) -> Bool {
   (every name in names {
     any at in own { is_named(entries, at, name) }
   })
@@ -83,7 +83,7 @@ spec fn has_just_own(own: [Size], names: [Field], entries: [Field]) -> Bool {
     }
 }
 
-spec fn is_named(entries: [Field], at: Int, name: Field) -> Bool {
+spec fn is_named(entries: [Value], at: Int, name: Value) -> Bool {
   0 <= at < entries.size and name_key(entries[at].text) == name_key(name.text)
 }
 

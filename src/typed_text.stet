@@ -14,4 +14,6 @@ pub fn visible(text: Str) -> Text {
   unicode.split_where(text, unicode.is_default_ignorable).join("")
 }
 
+pub fn trim_unseen_start(text: Str) -> Str { unicode.split_prefix_where(text, is_unseen).1 }
+
 pub fn is_unseen(c: Char) -> Bool { c.is_space() or unicode.is_default_ignorable(c) }
