@@ -79,77 +79,22 @@ pub fn parse(source: Str) -> Contest {
   (draft, so_far) = read_lines(lines)
   var checker = copy so_far
   checker.refuse_set_apart(lines, draft.papers)
-  title = checker.only("title", draft.titles)
-  marks = checker.read_marks(checker.only("points", draft.points))
-  tie_rule = checker.read_tie_rule(checker.only("ties", draft.ties))
-  entry_ids = checker.index_names("entry", draft.entries)
-  _ = checker.index_names("judge", draft.papers.map(paper => paper.judge))
-  if draft.entries.size < 2 {
-    checker.report(none, "a contest needs at least two `entry:` lines")
-  }
-
-  if draft.papers.is_empty() { checker.report(none, "there's no `judge:` line") }
-  if marks.size > draft.entries.size {
-    checker.report(draft.points[0].line, "there are more marks than entries")
-  }
+  settings = checker.read_settings(draft)
 
   // Ballots are checked against the points and the entries, so a mistake in those would be
   // reported again for every judge.
   checker.stop_if_any_problem()
-
-  prove draft.points.size == 1 and marks == marks_on(draft.points[0])
-  var ballots = List<Ballot>()
-  for done, paper in draft.papers {
-    invariant ballots.size == done
-
-    // Each ballot so far belongs to the judge whose paper it was read from.
-    invariant every judge, it in ballots { it.judge == draft.papers[judge].judge.text }
-    invariant if checker.problems.is_empty() {
-      every it in ballots { gives_just(it.marks, marks_on(draft.points[0])) }
-    }
-
-    invariant if checker.problems.is_empty() {
-      every judge, it in ballots {
-        has_just_votes(it.marks, draft.papers[judge].votes, draft.entries)
-      }
-    }
-
-    // It also has the slot that's written on that paper.
-    invariant if checker.problems.is_empty() {
-      every judge, it in ballots {
-        it.fixed_slot == slot_on(draft.papers[judge], draft.papers.size)
-      }
-    }
-
-    // And it has that paper's own entries, for which the paper has no vote.
-    invariant if checker.problems.is_empty() {
-      every judge, it in ballots {
-        has_just_own(it.own, draft.papers[judge].own, draft.entries)
-          and spares_own(draft.papers[judge])
-      }
-    }
-
-    own = checker.read_own(paper, entry_ids)
-    ballot = Ballot {
-      judge: paper.judge.text,
-      fixed_slot: checker.read_slot(paper, draft.papers.size, ballots),
-      marks: checker.read_votes(paper, marks, entry_ids, own),
-      own,
-    }
-
-    ballots.push(ballot)
-  }
-
+  ballots = checker.read_ballots(draft, settings)
   checker.stop_if_any_problem()
 
-  var scale = marks.sorted()
+  var scale = settings.marks.sorted()
   scale.dedup()
   Contest {
-    title: title?.text else panic("a missing title was reported"),
+    title: settings.title else panic("a missing title was reported"),
     entries: draft.entries.map(entry => entry.text),
     scale,
-    passed_over: draft.entries.size - marks.size,
-    tie_rule,
+    passed_over: draft.entries.size - settings.marks.size,
+    tie_rule: settings.tie_rule,
     ballots,
   }
 }
@@ -257,13 +202,41 @@ fn Checker.only(edit self, key: Str, values: [Value]) -> Value? {
   values.first()
 }
 
+// What the file says apart from its ballots.
+data Settings {
+  title: Text?,
+  marks: List<Mark>,  // The marks that every judge has to give, with any repeats.
+  tie_rule: List<TieBreak>,
+  entry_ids: Map<Text, Size>,  // Each entry's position, by its name's key.
+}
+
+// It also checks that there are enough entries and judges, and that their names are distinct.
+fn Checker.read_settings(edit self, draft: Draft) -> Settings {
+  claim @problems.size >= old @problems.size
+  claim if @problems.size == old @problems.size {
+    are_settings_of(result, draft) and draft.papers.all_distinct(it => name_key(it.judge.text))
+  }
+
+  title = @only("title", draft.titles)
+  marks = @read_marks(@only("points", draft.points))
+  tie_rule = @read_tie_rule(@only("ties", draft.ties))
+  entry_ids = @index_names("entry", draft.entries)
+  _ = @index_names("judge", draft.papers.map(paper => paper.judge))
+  if draft.entries.size < 2 { @report(none, "a contest needs at least two `entry:` lines") }
+  if draft.papers.is_empty() { @report(none, "there's no `judge:` line") }
+  if marks.size > draft.entries.size {
+    @report(draft.points[0].line, "there are more marks than entries")
+  }
+
+  Settings { title: title?.text, marks, tie_rule, entry_ids }
+}
+
 fn Checker.read_mark(edit self, line: Size, word: Str) -> Mark? {
   if word.to_u64() is some(number) and Mark.of(number) is some(mark) and mark > 0 { return mark }
   @report(line, "\"{word}\" isn't a whole number of points from 1 to {Mark.max_value()}")
   none
 }
 
-// Returns the marks that every judge has to give, with any repeats.
 fn Checker.read_marks(edit self, points: Value?) -> List<Mark> {
   claim @problems.size >= old @problems.size
   claim every mark in result { mark > 0 }
@@ -322,6 +295,34 @@ fn Checker.index_names(edit self, kind: Str, names: [Value]) -> Map<Text, Size> 
   }
 
   positions
+}
+
+fn Checker.read_ballots(edit self, draft: Draft, settings: Settings) -> List<Ballot> {
+  proved require are_settings_of(settings, draft)
+  claim @problems.size >= old @problems.size and result.size == draft.papers.size
+  claim if @problems.size == old @problems.size {
+    every judge, it in result { is_ballot_of(it, draft.papers[judge], draft) }
+  }
+
+  var ballots = List<Ballot>()
+  for done, paper in draft.papers {
+    invariant ballots.size == done
+    invariant if @problems.size == old @problems.size {
+      every judge, it in ballots { is_ballot_of(it, draft.papers[judge], draft) }
+    }
+
+    own = @read_own(paper, settings.entry_ids)
+    ballot = Ballot {
+      judge: paper.judge.text,
+      fixed_slot: @read_slot(paper, draft.papers.size, ballots),
+      marks: @read_votes(paper, settings.marks, settings.entry_ids, own),
+      own,
+    }
+
+    ballots.push(ballot)
+  }
+
+  ballots
 }
 
 fn Checker.read_slot(edit self, paper: Paper, judge_count: Size, earlier: [Ballot]) -> Size? {

@@ -56,6 +56,28 @@ spec fn marks_on(points: Value) -> [Int] {
   points.text.bytes.replace(",", " ").word_list().map(word => value_of_digits(word, 10))
 }
 
+// The marks are those on the one `points:` line, and each entry can be found by its name.
+spec fn are_settings_of(settings: Settings, draft: Draft) -> Bool {
+  draft.points.size == 1
+    and settings.marks == marks_on(draft.points[0])
+    and (every mark in settings.marks { mark > 0 })
+    and settings.entry_ids.size == draft.entries.size
+    and every key, at in settings.entry_ids {
+      at < draft.entries.size and name_key(draft.entries[at].text) == key
+    }
+}
+
+// The ballot has just what's written on the paper, and the paper is sound.
+spec fn is_ballot_of(ballot: Ballot, paper: Paper, draft: Draft) -> Bool {
+  ballot.judge == paper.judge.text
+    and draft.points.size == 1
+    and gives_just(ballot.marks, marks_on(draft.points[0]))
+    and has_just_votes(ballot.marks, paper.votes, draft.entries)
+    and ballot.fixed_slot == slot_on(paper, draft.papers.size)
+    and has_just_own(ballot.own, paper.own, draft.entries)
+    and spares_own(paper)
+}
+
 // The ballot gives each of `marks` as often as it's listed, and gives nothing else.
 spec fn gives_just(given: [Mark], marks: [Int]) -> Bool {
   every mark: Mark { mark == 0 or given.count_of(mark) == marks.count_of(mark) }
