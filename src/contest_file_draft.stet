@@ -29,18 +29,7 @@ fn read_lines(lines: [Line]) -> (Draft, Checker) {
 
 fn Checker.read_line(edit self, edit draft: Draft, line: Line) {
   claim @problems.size >= old @problems.size
-  claim if @problems.size == old @problems.size {
-    draft.points.map(it => it.text)
-        == (old draft).points.map(it => it.text) + value_of("points", line.text)
-      and draft.entries.map(it => it.text)
-        == (old draft).entries.map(it => it.text) + value_of("entry", line.text)
-      and draft.papers.flat_map(judge_and_votes)
-        == (old draft).papers.flat_map(judge_and_votes) + judge_or_vote(line.text)
-      and draft.papers.flat_map(judge_and_slots)
-        == (old draft).papers.flat_map(judge_and_slots) + judge_or_slot(line.text)
-      and draft.papers.flat_map(judge_and_own)
-        == (old draft).papers.flat_map(judge_and_own) + judge_or_own(line.text)
-  }
+  claim if @problems.size == old @problems.size { has_gained(draft, old draft, line.text) }
 
   if line.text.char_list().any(c => Int(c) < 0x20 or 0x7f <= Int(c) <= 0x9f) {
     return @report(line.number, "the line has a control character")
@@ -55,6 +44,10 @@ fn Checker.read_line(edit self, edit draft: Draft, line: Line) {
 }
 
 fn Checker.add_vote(edit self, edit draft: Draft, line: Size, text: Str) {
+  proved require text.size > 0 and text[0].is_digit()
+  claim @problems.size >= old @problems.size
+  claim if @problems.size == old @problems.size { has_gained(draft, old draft, text) }
+
   edit paper = draft.papers.last() else return @report(line, "a vote needs a `judge:` above it")
   (number, some(entry)) = text.cut(' ') else return @report(line, "the vote names no entry")
   mark = @read_mark(line, number) else return
@@ -62,6 +55,10 @@ fn Checker.add_vote(edit self, edit draft: Draft, line: Size, text: Str) {
 }
 
 fn Checker.add_value(edit self, edit draft: Draft, line: Size, text: Str, keyword: Keyword?) {
+  proved require every it: Keyword { (value_of(it.name, text).size > 0) == (keyword == it) }
+  claim @problems.size >= old @problems.size
+  claim if @problems.size == old @problems.size { has_gained(draft, old draft, text) }
+
   (key, some(rest)) =
     text.cut(':') else return @report(line, "expected a line such as `entry: NAME` or `12 NAME`")
   value = Value { line, text: rest.trim() }
@@ -69,6 +66,12 @@ fn Checker.add_value(edit self, edit draft: Draft, line: Size, text: Str, keywor
   known = keyword else {
     keywords = listed(Keyword.all.map(it => Text(it.name)))
     return @report(line, "`{key}:` isn't one of {keywords}")
+  }
+
+  // The claim goes by the line's text, and the code by its keyword.
+  prove not text[0].is_digit()
+  prove every it: Keyword {
+    value_of(it.name, text) == if it == known { [value.text.bytes] } else { [] }
   }
 
   match known {

@@ -41,6 +41,19 @@ spec fn judge_and_own(paper: Paper) -> [Said] {
   [Said.judge(paper.judge.text)] + paper.own.map(name => Said.own(name.text))
 }
 
+// The draft has what it had before, and then what the line says.
+spec fn has_gained(draft: Draft, before: Draft, line: [u8]) -> Bool {
+  draft.points.map(it => it.text) == before.points.map(it => it.text) + value_of("points", line)
+    and draft.entries.map(it => it.text)
+      == before.entries.map(it => it.text) + value_of("entry", line)
+    and draft.papers.flat_map(judge_and_votes)
+      == before.papers.flat_map(judge_and_votes) + judge_or_vote(line)
+    and draft.papers.flat_map(judge_and_slots)
+      == before.papers.flat_map(judge_and_slots) + judge_or_slot(line)
+    and draft.papers.flat_map(judge_and_own)
+      == before.papers.flat_map(judge_and_own) + judge_or_own(line)
+}
+
 // The draft has the file's points and entries, and each of its judges with the votes, the slot and
 // the own entries that are written below them.
 spec fn is_draft_of(draft: Draft, lines: [Line]) -> Bool {
