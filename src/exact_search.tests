@@ -6,6 +6,6 @@ test "no allowed order has more suspense" (sample: Sample) {
   allowed = samples.allowed_orders(contest)
   expect allowed.has(found)
 
-  (best, _) = suspense.of_order(contest, found)
-  expect not allowed.any(order => suspense.of_order(contest, order).0.beats(best))
+  best = suspense.measure(contest, found).suspense
+  expect not allowed.any(order => suspense.measure(contest, order).suspense.beats(best))
 }

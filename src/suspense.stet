@@ -4,6 +4,7 @@ import ./contest { Ballot, Contest, Mark }
 import ./decision { Unread }
 import ./show
 import ./tie_breaker { TieBreaker }
+import ./work { Work }
 
 // Each part is a sum over an order's turns.
 pub data Suspense {
@@ -148,8 +149,10 @@ fn is_open_at(contest: Contest, totals: Totals, ballot: Ballot, mark: Mark) -> B
   decision.uncatchable(prospects) is none
 }
 
-// Also returns the steps that it took to settle the order's ties.
-pub fn of_order(contest: Contest, order: [Size]) -> (Suspense, Int) {
+// An order's suspense, and the work that it took to find that out.
+pub data Measurement { suspense: Suspense, cost: Work }
+
+pub fn measure(contest: Contest, order: [Size]) -> Measurement {
   var totals = Totals(contest), ties = TieBreaker()
   var before = standing(contest, [], totals, edit ties), sum = Suspense {}
   for slot, judge in order {
@@ -159,5 +162,5 @@ pub fn of_order(contest: Contest, order: [Size]) -> (Suspense, Int) {
     before = after
   }
 
-  (sum, ties.steps())
+  Measurement { suspense: sum, cost: work.per_order(contest) + ties.work_done() }
 }

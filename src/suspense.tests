@@ -3,7 +3,7 @@ import ./samples { Sample }
 test "the measure matches the model" (sample: Sample) {
   contest = sample.contest()
   order: List<Size> = List.filled_by(contest.ballots.size, judge => judge)
-  (measured, _) = of_order(contest, order)
+  measured = measure(contest, order).suspense
   expect (measured.open_frames, measured.lead_changes, -Int(measured.gaps))
     == samples.model_suspense(contest, order)
 }

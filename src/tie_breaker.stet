@@ -1,6 +1,7 @@
 // Settles ties for the lead as the search goes through an order. It compares each level entry once,
 // and counts each mark at most once. src/board.stet ranks the frames that are shown.
 import ./contest { Contest, Mark, TieBreak }
+import ./work { Work }
 
 // The marks that an entry has had from the first `ballots_read` judges of the order.
 data Tally {
@@ -20,8 +21,10 @@ pub type TieBreaker {
 
 pub fn TieBreaker.new() -> TieBreaker { TieBreaker { tallies: [], positions: [], compared: 0 } }
 
-// How many entries it has compared, and marks it has counted.
-pub fn TieBreaker.steps(self) -> Int { @compared + @tallies.sum(tally => tally.judges) }
+// All the work that it has done so far.
+pub fn TieBreaker.work_done(self) -> Work {
+  (@compared + @tallies.sum(tally => tally.judges)) * work.per_tie_step
+}
 
 // Keeps just those of `tied` that the rule puts first. `judges` has to begin with those of any
 // earlier call.

@@ -4,32 +4,25 @@ import random
 import ./contest { Ballot, Contest }
 import ./lineup
 import ./suspense { Suspense, Totals }
+import ./work { Work }
 
-// An order of just the free judges, and the suspense of the whole show with them in it.
-data Candidate { free: List<Size>, suspense: Suspense, tie_steps: Int }
+// An order of just the free judges, and the suspense of the whole show with them in it. `cost`
+// is the work that it took to measure.
+data Candidate { free: List<Size>, suspense: Suspense, cost: Work }
 
 fn candidate(contest: Contest, take free: List<Size>) -> Candidate {
-  (measured, tie_steps) = suspense.of_order(contest, lineup.around_fixed(contest.ballots, free))
-  Candidate { free, suspense: measured, tie_steps }
+  measured = suspense.measure(contest, lineup.around_fixed(contest.ballots, free))
+  Candidate { free, suspense: measured.suspense, cost: measured.cost }
 }
 
 fn Candidate.keep_better(edit self, other: Candidate) {
   if other.suspense.beats(@suspense) { self = other }
 }
 
-// What it costs to measure an order, apart from its ties, in marks added up. A turn costs about as
-// much as 30 marks, apart from its own.
-pub fn work_per_order(contest: Contest) -> Size {
-  contest.ballots.size * (contest.entries.size + 30)
-}
-
-// A step in settling a tie costs about as much as this many marks.
-const work_per_tie_step = 3
-
-// Tries `swap_count` changes, or fewer if their ties cost as much as whole orders. The same contest
-// always gives the same order.
-pub fn good_order(contest: Contest, swap_count: Size) -> List<Size> {
-  best = add_lead_changes(contest, latest_decision(contest), swap_count)
+// Finds the latest decision whatever that costs, and then spends `budget` on lead changes. The same
+// contest always gives the same order.
+pub fn good_order(contest: Contest, budget: Work) -> List<Size> {
+  best = add_lead_changes(contest, latest_decision(contest), budget)
   lineup.around_fixed(contest.ballots, best.free)
 }
 
@@ -97,15 +90,19 @@ fn best_to_move(contest: Contest, free: [Size], slot: Size, place: Size) -> Size
 
 // Simulated annealing: swaps two judges at a time, and puts up with a worse order less and less
 // often. It never gives up an open frame.
-fn add_lead_changes(contest: Contest, start: Candidate, swap_count: Size) -> Candidate {
+fn add_lead_changes(contest: Contest, start: Candidate, budget: Work) -> Candidate {
   if start.free.size < 2 { return start }
-  var rng = random.new(0), best = copy start, current = copy start, swaps_left = Int(swap_count)
-  while swaps_left > 0 {
+  var rng = random.new(0), best = copy start, current = copy start, work_left = Int(budget)
+
+  // Work counts only in multiples of this, so an order that has few ties costs no more than one
+  // that has none.
+  per_order = work.per_order(contest)
+  while work_left >= per_order {
     var free = copy current.free
     free.swap(rng.below(free.size), rng.below(free.size))
     next = candidate(contest, free)
-    temperature = 0.4 * F64(swaps_left) / F64(swap_count)
-    swaps_left -= 1 + next.tie_steps * work_per_tie_step / work_per_order(contest)
+    temperature = 0.4 * F64(work_left / per_order) / F64(budget / per_order)
+    work_left -= next.cost - next.cost % per_order
     if next.suspense.open_frames < current.suspense.open_frames { continue }
 
     gain = appeal(contest, next.suspense) - appeal(contest, current.suspense)
