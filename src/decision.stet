@@ -73,6 +73,11 @@ pub fn Unread.prospect(self, entry: Size, points: Int) -> Prospect {
   }
 }
 
+// The same, for any entry that none of these ballots' judges has as their own.
+pub fn Unread.unbarred_prospect(self, points: Int) -> Prospect {
+  Prospect { points, at_worst: points + @unbarred.least, at_best: points + @unbarred.most }
+}
+
 // Adds a mark that's from `lowest` to `highest`, and is still to come from the judge on stage.
 pub fn Prospect.awaiting(self, lowest: Mark, highest: Mark) -> Prospect {
   Prospect { points: @points, at_worst: @at_worst + lowest, at_best: @at_best + highest }

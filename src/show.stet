@@ -37,8 +37,14 @@ pub spec fn is_called_right(now: Scene, uncatchable: Size?) -> Bool {
 
 // Reports whether the audience knows that an entry gets `given` once the judge has reached `mark`.
 // It only learns that an entry was passed over when the top mark goes to another.
-pub fn is_known(given: Mark, mark: Mark, top_mark: Mark) -> Bool {
+fn is_known(given: Mark, mark: Mark, top_mark: Mark) -> Bool {
   0 < given <= mark or mark >= top_mark
+}
+
+// Reports whether the judge could still give the entry a mark, for all that the audience knows once
+// the ballot has been read up to `mark`.
+pub fn awaits_mark(ballot: Ballot, entry: Size, mark: Mark, top_mark: Mark) -> Bool {
+  not is_known(ballot.marks[entry], mark, top_mark) and not ballot.own.has(entry)
 }
 
 fn card(contest: Contest, slot: Size, mark: Mark, entry: Size) -> board.Card {
@@ -65,10 +71,7 @@ fn prospect(contest: Contest, slot: Size, mark: Mark, entry: Size, later: Prospe
   }
 
   ballot = contest.ballots[slot]
-  if is_known(ballot.marks[entry], mark, contest.top_mark()) or ballot.own.has(entry) {
-    return later
-  }
-
+  if not awaits_mark(ballot, entry, mark, contest.top_mark()) { return later }
   later.awaiting(contest.lowest_unread(ballot, mark), contest.top_mark())
 }
 

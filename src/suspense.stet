@@ -84,9 +84,10 @@ pub fn standing(
 
   if leaders.size > 1 { ties.settle(contest, judges, edit leaders) }
 
-  // If the rest treat all entries alike, only the top two scores matter, which is a fifth faster.
+  // If no judge to come has an entry of their own, every entry can still get the same. Then only
+  // the top two scores matter, whoever has them, which is a fifth faster.
   is_open = if totals.own_left == 0 {
-    totals.unread.prospect(0, second).can_catch(totals.unread.prospect(0, first))
+    totals.unread.unbarred_prospect(second).can_catch(totals.unread.unbarred_prospect(first))
   } else {
     totals.is_open()
   }
@@ -138,11 +139,11 @@ pub fn open_frames_in_turn(contest: Contest, totals: Totals, judge: Size) -> Siz
 fn is_open_at(contest: Contest, totals: Totals, ballot: Ballot, mark: Mark) -> Bool {
   (lowest_unread, top_mark) = (contest.lowest_unread(ballot, mark), contest.top_mark())
   prospects = List.filled_by(totals.sums.size, entry => {
-    given = ballot.marks[entry]
-    if show.is_known(given, mark, top_mark) or ballot.own.has(entry) {
-      totals.unread.prospect(entry, totals.sums[entry])
+    if show.awaits_mark(ballot, entry, mark, top_mark) {
+      so_far = totals.sums[entry] - ballot.marks[entry]
+      totals.unread.prospect(entry, so_far).awaiting(lowest_unread, top_mark)
     } else {
-      totals.unread.prospect(entry, totals.sums[entry] - given).awaiting(lowest_unread, top_mark)
+      totals.unread.prospect(entry, totals.sums[entry])
     }
   })
 
