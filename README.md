@@ -110,7 +110,7 @@ second or so. Working out the boards takes longer in a huge contest: about 25 se
 entries, and up to a minute if 1,000 judges each rank all of 100 entries.
 
 ## What's proved, and what's tested
-The proofs cover runs that don't crash. src/rules.stet, src/ties.stet and
+The proofs cover runs that don't crash. src/rules.stet, src/stated_ties.stet and
 src/contest_file_terms.stet define the words that they use.
 
 **Proved of a file that's accepted:**

@@ -1,12 +1,13 @@
-// Puts the entries in order, by their points and then by the organizer's tie rule.
+// Puts the entries in order, by their points and then by the organizer's tie rule. This ranks every
+// board that's shown, and is proved to follow src/stated_ties.stet.
 part board_proofs
 
 import ./contest { Mark, TieBreak }
-import ./ties { Tally }
+import ./stated_ties { Contender }
 
 // The marks that have been read out for one entry. Nothing here sees an unread mark, so the order
 // of a tie can't give one away.
-pub type Card = List<Mark>
+pub type MarksSoFar = List<Mark>
 
 // Merits compare part by part, and the greater is ahead: points first, and then each step of the
 // tie rule.
@@ -19,30 +20,30 @@ pub fn position_of(rows: [Row], entry: Size) -> Size {
   rows.find_where(row => row.entry == entry) else panic("every entry has a row")
 }
 
-pub fn points(card: [Mark]) -> Int {
-  claim result == card.sum()
+pub fn points(marks: [Mark]) -> Int {
+  claim result == marks.sum()
 
-  card.sum(mark => Int(mark))
+  marks.sum(mark => Int(mark))
 }
 
-pub spec fn tally(entry: Int, card: [Mark]) -> Tally {
-  Tally { entry, marks: card.filter(mark => mark > 0).map(mark => Int(mark)) }
+pub spec fn contender(entry: Int, marks: [Mark]) -> Contender {
+  Contender { entry, marks: marks.filter(mark => mark > 0).map(mark => Int(mark)) }
 }
 
-pub fn merit(tie_rule: [TieBreak], entry: Size, card: [Mark]) -> Merit {
-  claim result.0 == card.sum()
-  claim is_merit_of(result, tie_rule, tally(entry, card))
+pub fn merit(tie_rule: [TieBreak], entry: Size, marks: [Mark]) -> Merit {
+  claim result.0 == marks.sum()
+  claim is_merit_of(result, tie_rule, contender(entry, marks))
 
-  (points(card), tie_rule.map(step => measure(step, entry, card)))
+  (points(marks), tie_rule.map(step => measure(step, entry, marks)))
 }
 
-fn measure(step: TieBreak, entry: Size, card: [Mark]) -> List<Int> {
-  claim is_measure_of(result, step, tally(entry, card))
+fn measure(step: TieBreak, entry: Size, marks: [Mark]) -> List<Int> {
+  claim is_measure_of(result, step, contender(entry, marks))
 
   match step {
     // With the highest marks first, the first difference is a mark that one entry has more of.
-    :countback => card.filter(mark => mark > 0).map(mark => Int(mark)).sorted().reversed()
-    :most_judges => [card.count(mark => mark > 0)]
+    :countback => marks.filter(mark => mark > 0).map(mark => Int(mark)).sorted().reversed()
+    :most_judges => [marks.count(mark => mark > 0)]
     :performed_first => [-entry]
     :performed_last => [entry]
     :shared_place => []

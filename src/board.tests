@@ -1,6 +1,6 @@
 // Returns (entry, place) for each row.
-fn places(tie_rule: [TieBreak], cards: [Card]) -> List<(Int, Int)> {
-  merits = List.filled_by(cards.size, entry => merit(tie_rule, entry, cards[entry]))
+fn places(tie_rule: [TieBreak], so_far: [MarksSoFar]) -> List<(Int, Int)> {
+  merits = List.filled_by(so_far.size, entry => merit(tie_rule, entry, so_far[entry]))
   rank(merits).map(row => (Int(row.entry), row.place))
 }
 
@@ -19,9 +19,9 @@ test "being passed over doesn't count in a tie" {
 }
 
 test "the steps apply in the order that the organizer gave" {
-  cards: List<Card> = [[3, 3], [6], [3, 3]]
-  expect places([:countback, :most_judges, :performed_last], cards) == [(1, 1), (2, 2), (0, 3)]
-  expect places([:most_judges, :countback, :performed_first], cards) == [(0, 1), (2, 2), (1, 3)]
+  so_far: List<MarksSoFar> = [[3, 3], [6], [3, 3]]
+  expect places([:countback, :most_judges, :performed_last], so_far) == [(1, 1), (2, 2), (0, 3)]
+  expect places([:most_judges, :countback, :performed_first], so_far) == [(0, 1), (2, 2), (1, 3)]
 }
 
 test "a shared place leaves a gap, and keeps the running order" {

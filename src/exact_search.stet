@@ -3,7 +3,7 @@
 import ./contest { Contest }
 import ./lineup
 import ./suspense { Standing, Suspense, Totals }
-import ./tie_breaker { TieBreaker }
+import ./search_ties { SearchTieBreaker }
 
 // Time and memory double with each judge whose slot is free.
 pub const max_free_judges = 16
@@ -18,8 +18,8 @@ pub fn best_order(contest: Contest) -> List<Size> {
 
   free = lineup.free_judges(contest.ballots)
   totals = Totals(contest)
-  var ties = TieBreaker()
-  standing = suspense.standing(contest, [], totals, edit ties)
+  var tie_breaker = SearchTieBreaker()
+  standing = suspense.standing(contest, [], totals, edit tie_breaker)
   var openings = Openings()
   openings[0] = Opening { order: [], totals, standing, suspense: Suspense {} }
   for holder in lineup.slot_holders(contest.ballots) {
@@ -57,9 +57,9 @@ fn offer(edit openings: Openings, key: Int, contest: Contest, opening: Opening, 
   }
 
   order = opening.order + [judge]
-  var totals = copy opening.totals, ties = TieBreaker()
+  var totals = copy opening.totals, tie_breaker = SearchTieBreaker()
   totals.add(contest, judge)
-  standing = suspense.standing(contest, order, totals, edit ties)
+  standing = suspense.standing(contest, order, totals, edit tie_breaker)
   turn = suspense.of_turn(contest, totals, opening.standing, judge, standing)
   openings[key] = Opening { order, totals, standing, suspense: opening.suspense.plus(turn) }
 }

@@ -4,7 +4,7 @@ part rules_proofs
 
 import ./board { Row }
 import ./contest { Ballot, Contest, Mark, TieBreak }
-import ./ties { Tally }
+import ./stated_ties { Contender }
 
 // A point in the show: the judges before `slot` have finished, and its own judge has read out their
 // marks up to `mark`. The ballots are in the order that they're revealed.
@@ -78,14 +78,14 @@ pub spec fn Scene.points(self, entry: Int) -> Int {
   total(@ballots[..@slot], entry) + @heard_in_turn(entry)
 }
 
-pub spec fn Scene.tally(self, entry: Int) -> Tally {
-  if @slot < 0 or @slot >= @ballots.size { return Tally { entry, marks: [] } }
+pub spec fn Scene.contender(self, entry: Int) -> Contender {
+  if @slot < 0 or @slot >= @ballots.size { return Contender { entry, marks: [] } }
   heard = @ballots[..@slot].map(ballot => mark_for(ballot, entry)) + [@heard_in_turn(entry)]
-  Tally { entry, marks: heard.filter(mark => mark > 0) }
+  Contender { entry, marks: heard.filter(mark => mark > 0) }
 }
 
 pub spec fn Scene.is_ahead(self, a: Int, b: Int) -> Bool {
-  ties.is_ahead(@tie_rule, @tally(a), @tally(b))
+  stated_ties.is_ahead(@tie_rule, @contender(a), @contender(b))
 }
 
 pub spec fn Scene.place(self, entry: Int) -> Int {

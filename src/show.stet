@@ -47,11 +47,11 @@ pub fn awaits_mark(ballot: Ballot, entry: Size, mark: Mark, top_mark: Mark) -> B
   not is_known(ballot.marks[entry], mark, top_mark) and not ballot.own.has(entry)
 }
 
-fn card(contest: Contest, slot: Size, mark: Mark, entry: Size) -> board.Card {
+fn marks_so_far(contest: Contest, slot: Size, mark: Mark, entry: Size) -> board.MarksSoFar {
   require slot < contest.ballots.size, entry < contest.entries.size
   spec now = scene(contest, contest.ballots, slot, mark)
   claim result.sum() == now.points(entry)
-  claim board.tally(entry, result) == now.tally(entry)
+  claim board.contender(entry, result) == now.contender(entry)
 
   given = contest.ballots[slot].marks[entry]
   known = if is_known(given, mark, contest.top_mark()) { slot + 1 } else { slot }
@@ -75,19 +75,19 @@ fn prospect(contest: Contest, slot: Size, mark: Mark, entry: Size, later: Prospe
   later.awaiting(contest.lowest_unread(ballot, mark), contest.top_mark())
 }
 
-fn merits(contest: Contest, cards: [board.Card]) -> List<board.Merit> {
-  claim result.size == cards.size
+fn merits(contest: Contest, so_far: [board.MarksSoFar]) -> List<board.Merit> {
+  claim result.size == so_far.size
   claim every entry, it in result {
-    it.0 == cards[entry].sum()
-      and board.is_merit_of(it, contest.tie_rule, board.tally(entry, cards[entry]))
+    it.0 == so_far[entry].sum()
+      and board.is_merit_of(it, contest.tie_rule, board.contender(entry, so_far[entry]))
   }
 
-  List.filled_by(cards.size, entry => board.merit(contest.tie_rule, entry, cards[entry]))
+  List.filled_by(so_far.size, entry => board.merit(contest.tie_rule, entry, so_far[entry]))
 }
 
 proof fn merits_follow_the_rule(now: Scene, standings: [board.Merit]) {
   require standings.size == now.entry_count
-  require every entry, it in standings { board.is_merit_of(it, now.tie_rule, now.tally(entry)) }
+  require every entry, it in standings { board.is_merit_of(it, now.tie_rule, now.contender(entry)) }
   claim every a in 0..standings.size {
     every b in 0..standings.size { (standings[a] > standings[b]) == now.is_ahead(a, b) }
   }
@@ -99,7 +99,13 @@ proof fn merits_follow_the_rule(now: Scene, standings: [board.Merit]) {
   prove every a in 0..standings.size {
     every b in 0..standings.size { (standings[a] > standings[b]) == now.is_ahead(a, b) }
   } by {
-    board.merits_compare(now.tie_rule, standings[a], now.tally(a), standings[b], now.tally(b))
+    board.merits_compare(
+      now.tie_rule,
+      standings[a],
+      now.contender(a),
+      standings[b],
+      now.contender(b),
+    )
   }
 }
 
@@ -113,8 +119,8 @@ fn frame(contest: Contest, slot: Size, mark: Mark) -> Frame {
     rules.wins_outright(contest.entries.size, contest.ballots, winner)
   }
 
-  cards = List.filled_by(contest.entries.size, entry => card(contest, slot, mark, entry))
-  standings = merits(contest, cards)
+  so_far = List.filled_by(contest.entries.size, entry => marks_so_far(contest, slot, mark, entry))
+  standings = merits(contest, so_far)
   proof merits_follow_the_rule(now, standings)
   rows = board.rank(standings)
   prove now.is_shown_by(rows)
@@ -127,8 +133,8 @@ fn frame(contest: Contest, slot: Size, mark: Mark) -> Frame {
       and unread.most(entry) == now.most_from_later(entry)
   }
 
-  prospects = List.filled_by(cards.size, entry => {
-    prospect(contest, slot, mark, entry, unread.prospect(entry, board.points(cards[entry])))
+  prospects = List.filled_by(so_far.size, entry => {
+    prospect(contest, slot, mark, entry, unread.prospect(entry, board.points(so_far[entry])))
   })
 
   uncatchable = decision.uncatchable(prospects)

@@ -3,7 +3,7 @@
 import ./contest { Ballot, Contest, Mark }
 import ./decision { Unread }
 import ./show
-import ./tie_breaker { TieBreaker }
+import ./search_ties { SearchTieBreaker }
 import ./work { Work }
 
 // Each part is a sum over an order's turns.
@@ -64,12 +64,13 @@ fn Totals.is_open(self) -> Bool {
   second >= target
 }
 
-// `totals` has to be those of `judges`, and `ties` has to be new or from earlier in their order.
+// `totals` has to be those of `judges`, and `tie_breaker` has to be new or from earlier in their
+// order.
 pub fn standing(
   contest: Contest,
   judges: [Size],
   totals: Totals,
-  edit ties: TieBreaker,
+  edit tie_breaker: SearchTieBreaker,
 ) -> Standing {
   var first = 0, second = 0
   for points in totals.sums {
@@ -82,7 +83,7 @@ pub fn standing(
     if points == first { leaders.push(entry) }
   }
 
-  if leaders.size > 1 { ties.settle(contest, judges, edit leaders) }
+  if leaders.size > 1 { tie_breaker.settle(contest, judges, edit leaders) }
 
   // If no judge to come has an entry of their own, every entry can still get the same. Then only
   // the top two scores matter, whoever has them, which is a fifth faster.
@@ -154,14 +155,14 @@ fn is_open_at(contest: Contest, totals: Totals, ballot: Ballot, mark: Mark) -> B
 pub data Measurement { suspense: Suspense, cost: Work }
 
 pub fn measure(contest: Contest, order: [Size]) -> Measurement {
-  var totals = Totals(contest), ties = TieBreaker()
-  var before = standing(contest, [], totals, edit ties), sum = Suspense {}
+  var totals = Totals(contest), tie_breaker = SearchTieBreaker()
+  var before = standing(contest, [], totals, edit tie_breaker), sum = Suspense {}
   for slot, judge in order {
     totals.add(contest, judge)
-    after = standing(contest, order[..=slot], totals, edit ties)
+    after = standing(contest, order[..=slot], totals, edit tie_breaker)
     sum = sum.plus(of_turn(contest, totals, before, judge, after))
     before = after
   }
 
-  Measurement { suspense: sum, cost: work.per_order(contest) + ties.work_done() }
+  Measurement { suspense: sum, cost: work.per_order(contest) + tie_breaker.work_done() }
 }

@@ -1,9 +1,9 @@
 // The organizer's tie rule as README.md words it, for claims. It calls none of the code that it
-// judges.
+// judges, which is src/board.stet. The search follows the same rule in src/search_ties.stet.
 import ./contest { TieBreak }
 
 // An entry, and the marks that have been read out for it. Being passed over isn't a mark.
-pub spec data Tally { entry: Int, marks: [Int] }
+pub spec data Contender { entry: Int, marks: [Int] }
 
 // At the highest mark that they don't have equally often, `a` has more.
 pub spec fn wins_countback(a: [Int], b: [Int]) -> Bool {
@@ -13,7 +13,7 @@ pub spec fn wins_countback(a: [Int], b: [Int]) -> Bool {
   }
 }
 
-pub spec fn favors(step: TieBreak, a: Tally, b: Tally) -> Bool {
+pub spec fn favors(step: TieBreak, a: Contender, b: Contender) -> Bool {
   match step {
     :countback => wins_countback(a.marks, b.marks)
     :most_judges => a.marks.size > b.marks.size
@@ -24,11 +24,11 @@ pub spec fn favors(step: TieBreak, a: Tally, b: Tally) -> Bool {
 }
 
 // The first step that favors either of them settles it.
-pub spec fn wins_tie(rule: [TieBreak], a: Tally, b: Tally) -> Bool {
+pub spec fn wins_tie(rule: [TieBreak], a: Contender, b: Contender) -> Bool {
   step = rule.first() else return false
   favors(step, a, b) or (not favors(step, b, a) and wins_tie(rule[1..], a, b))
 }
 
-pub spec fn is_ahead(rule: [TieBreak], a: Tally, b: Tally) -> Bool {
+pub spec fn is_ahead(rule: [TieBreak], a: Contender, b: Contender) -> Bool {
   if a.marks.sum() == b.marks.sum() { wins_tie(rule, a, b) } else { a.marks.sum() > b.marks.sum() }
 }

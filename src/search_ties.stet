@@ -4,7 +4,7 @@ import ./contest { Contest, Mark, TieBreak }
 import ./work { Work }
 
 // The marks that an entry has had from the first `ballots_read` judges of the order.
-data Tally {
+data RunningTally {
   entry: Size,
   ballots_read: Size = 0,
   judges: Int = 0,
@@ -13,22 +13,24 @@ data Tally {
 
 // It serves one order. Only an entry that has been in a tie has a tally, which is brought up to
 // date at its next one.
-pub type TieBreaker {
-  tallies: List<Tally>,
+pub type SearchTieBreaker {
+  tallies: List<RunningTally>,
   positions: List<Size?>,  // Where each entry's tally is.
   compared: Int,
 }
 
-pub fn TieBreaker.new() -> TieBreaker { TieBreaker { tallies: [], positions: [], compared: 0 } }
+pub fn SearchTieBreaker.new() -> SearchTieBreaker {
+  SearchTieBreaker { tallies: [], positions: [], compared: 0 }
+}
 
 // All the work that it has done so far.
-pub fn TieBreaker.work_done(self) -> Work {
+pub fn SearchTieBreaker.work_done(self) -> Work {
   (@compared + @tallies.sum(tally => tally.judges)) * work.per_tie_step
 }
 
 // Keeps just those of `tied` that the rule puts first. `judges` has to begin with those of any
 // earlier call.
-pub fn TieBreaker.settle(edit self, contest: Contest, judges: [Size], edit tied: List<Size>) {
+pub fn SearchTieBreaker.settle(edit self, contest: Contest, judges: [Size], edit tied: List<Size>) {
   @positions.grow_to(contest.entries.size, none)
   @compared += tied.size
   var best = @catch_up(contest, judges, tied[0]), kept = 1
@@ -45,11 +47,11 @@ pub fn TieBreaker.settle(edit self, contest: Contest, judges: [Size], edit tied:
 }
 
 // Returns the position of the entry's tally, which then has the marks from all of `judges`.
-fn TieBreaker.catch_up(edit self, contest: Contest, judges: [Size], entry: Size) -> Size {
+fn SearchTieBreaker.catch_up(edit self, contest: Contest, judges: [Size], entry: Size) -> Size {
   position = @positions[entry] else @tallies.size
   if position == @tallies.size {
     @positions[entry] = position
-    @tallies.push(Tally { entry })
+    @tallies.push(RunningTally { entry })
   }
 
   edit tally = @tallies[position]
@@ -62,14 +64,14 @@ fn TieBreaker.catch_up(edit self, contest: Contest, judges: [Size], entry: Size)
   position
 }
 
-fn Tally.add(edit self, mark: Mark) {
+fn RunningTally.add(edit self, mark: Mark) {
   @judges += 1
   at = @counts.find_where(it => it.0 <= mark) else @counts.size
   if @counts.get(at)?.0 == mark { @counts[at].1 += 1 } else { @counts.insert(at, (mark, 1)) }
 }
 
 // It's above 0 if the rule puts this entry ahead, and 0 if they share a place.
-fn Tally.edge_over(self, other: Tally, rule: [TieBreak]) -> Int {
+fn RunningTally.edge_over(self, other: RunningTally, rule: [TieBreak]) -> Int {
   for step in rule {
     edge = match step {
       :countback => if @counts == other.counts {
