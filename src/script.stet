@@ -5,136 +5,179 @@ import ./show { Frame, Show }
 import ./suspense
 import ./timeline { Cue, Timeline }
 
-// The frames that the script marks, each as a slot and a step. Each is the first of its kind.
+// The cues that get a note. Each is the first of its kind.
 data Milestones {
-  decided: (Size, Size)?,     // The winner is certain.
-  beyond_all: (Size, Size)?,  // The margin exceeds all the unread points put together.
+  decided: Cue,      // The winner is certain. After a final tie, that's the winner's own cue.
+  beyond_all: Cue?,  // The margin exceeds all the unread points put together.
 }
+
+data Writer { contest: read Contest, played: read Show, gutter: Gutter, milestones: Milestones }
 
 pub fn write(contest: Contest, played: Show, timeline: Timeline) -> Text {
-  gutter = Gutter(timeline)
-  all_points = played.ending().points_awarded()
-  milestones = Milestones {
-    decided: first_frame(played, it => it.uncatchable is not none),
-    beyond_all: first_frame(played, it => it.margin() > all_points - it.points_awarded()),
-  }
-
-  var turns = "", lead_changes = 0, leaders = List<Size>()
-  for slot, turn in played.turns {
-    is_lead_change = suspense.is_lead_change(slot, leaders, turn.ending().leaders())
-    lead_changes += Int(is_lead_change)
-    leaders = turn.ending().leaders()
-
-    fixed = if turn.ballot.fixed_slot is none { "" } else { " (fixed slot)" }
-    heading = "JUDGE {slot + 1} OF {played.turns.size}: {turn.ballot.judge}{fixed}"
-    turns.add("\n" + gutter.cue(:judge(slot), heading))
-    if not turn.ballot.own.is_empty() {
-      turns.add(gutter.note("May not vote for {contest.names(turn.ballot.own)}."))
-    }
-
-    turns.add(marks(contest, played, gutter, milestones, slot))
-    if slot < played.turns.size - 1 {
-      label = if is_lead_change { "NEW LEADER" } else { "In the lead" }
-      turns.add(gutter.uncued("{label}: {describe_lead(contest, turn.ending())}"))
-      if turn.ending().uncatchable is none {
-        turns.add(gutter.note(describe_chase(contest, turn.ending())))
-      }
-    }
-  }
-
-  decided = if milestones.decided is some((slot, step)) { Cue.mark(slot, step) } else { Cue.winner }
-  (open_until, advice) = if timeline.is_live {
-    ("cue {gutter.label(decided)}", "Press Space once at each number, or Left to go back")
-  } else {
-    (gutter.label(decided), "Times count from the start of the animation")
-  }
-
-  """
-    PRIVATE: THE HOST'S SCRIPT GIVES AWAY THE RESULT
-
-    {contest.title}
-    Ties: {contest.describe_tie_rule()}.
-    The lead changes {lead_changes.with_noun("time", "times")}, and the result is open until {open_until}.
-    {advice}. Notes in brackets are for you alone.
-    {turns}
-    {result(contest, played.ending(), gutter)}
-    """
+  writer = Writer { contest, played, gutter: Gutter(timeline), milestones: Milestones(played) }
+  turns = List.filled_by(played.turns.size, slot => writer.turn(slot))
+  "{writer.heading()}\n{turns.join("\n")}\n{writer.result()}"
 }
 
-// Returns the slot and the step of the first frame that is wanted.
-fn first_frame(played: Show, is_wanted: fn(Frame) -> Bool) -> (Size, Size)? {
+fn Milestones.new(played: Show) -> Milestones {
+  all_points = played.ending().points_awarded()
+  Milestones {
+    decided: first_mark(played, it => it.uncatchable is not none) else Cue.winner,
+    beyond_all: first_mark(played, it => it.margin() > all_points - it.points_awarded()),
+  }
+}
+
+// Returns the cue of the first frame that is wanted.
+fn first_mark(played: Show, is_wanted: fn(Frame) -> Bool) -> Cue? {
   for slot, turn in played.turns {
-    if turn.frames.find_where(is_wanted) is some(step) { return (slot, step) }
+    if turn.frames.find_where(is_wanted) is some(step) { return Cue.mark(slot, step) }
   }
 
   none
 }
 
-fn marks(
-  contest: Contest,
-  played: Show,
-  gutter: Gutter,
-  milestones: Milestones,
-  slot: Size,
-) -> Text {
-  turn = played.turns[slot]
-  var text = ""
-  for step, frame in turn.frames {
-    to = contest.names(turn.ballot.entries_given(frame.mark))
-    text.add(gutter.cue(:mark(slot, step), "  {points(frame.mark)} to {to}"))
-    if milestones.decided == (slot, step) { text.add(decision_note(contest, frame, gutter)) }
+fn changes_lead(played: Show, slot: Size) -> Bool {
+  before = played.turns.get(slot - 1)?.ending().leaders() else []
+  suspense.is_lead_change(slot, before, played.turns[slot].ending().leaders())
+}
 
-    left = played.ending().points_awarded() - frame.points_awarded()
-    if milestones.beyond_all == (slot, step) and left > 0 {
-      text.add(
-        gutter.note(
-          "The margin of {frame.margin()} now exceeds the {points(left)} left for all entries together."
-        )
-      )
-    }
+fn count_lead_changes(played: Show) -> Int {
+  var count = 0
+  for slot in 0..played.turns.size { count += Int(changes_lead(played, slot)) }
+
+  count
+}
+
+fn Writer.heading(self) -> Text {
+  lead_changes = count_lead_changes(@played).with_noun("time", "times")
+  decided = @gutter.label(@milestones.decided)
+  (open_until, advice) = if @gutter.timeline.is_live {
+    ("cue {decided}", "Press Space once at each number, or Left to go back")
+  } else {
+    (decided, "Times count from the start of the animation")
+  }
+
+  """
+    PRIVATE: THE HOST'S SCRIPT GIVES AWAY THE RESULT
+
+    {@contest.title}
+    Ties: {@contest.describe_tie_rule()}.
+    The lead changes {lead_changes}, and the result is open until {open_until}.
+    {advice}. Notes in brackets are for you alone.
+
+    """
+}
+
+fn Writer.turn(self, slot: Size) -> Text {
+  var text = @introduction(slot)
+  for step in 0..@played.turns[slot].frames.size { text.add(@mark(slot, step)) }
+
+  // The result sums up the last turn.
+  if slot < @played.turns.size - 1 { text.add(@summary(slot)) }
+  text
+}
+
+fn Writer.introduction(self, slot: Size) -> Text {
+  ballot = @played.turns[slot].ballot
+  fixed = if ballot.fixed_slot is none { "" } else { " (fixed slot)" }
+  judge = "JUDGE {slot + 1} OF {@played.turns.size}: {ballot.judge}{fixed}"
+  var text = @gutter.cue(:judge(slot), judge)
+  if not ballot.own.is_empty() {
+    text.add(@gutter.note("May not vote for {@contest.names(ballot.own)}."))
   }
 
   text
 }
 
-fn decision_note(contest: Contest, frame: Frame, gutter: Gutter) -> Text {
+fn Writer.mark(self, slot: Size, step: Size) -> Text {
+  turn = @played.turns[slot]
+  frame = turn.frames[step]
+  cue = Cue.mark(slot, step)
+  to = @contest.names(turn.ballot.entries_given(frame.mark))
+  var text = @gutter.cue(cue, "  {points(frame.mark)} to {to}")
+  if @milestones.decided == cue { text.add(@decision_note(frame)) }
+  if @milestones.beyond_all == cue { text.add(@margin_note(frame)) }
+  text
+}
+
+// There's none once all the points have been read out.
+fn Writer.margin_note(self, frame: Frame) -> Text {
+  left = @played.ending().points_awarded() - frame.points_awarded()
+  if left == 0 { return "" }
+  @gutter.note(
+    "The margin of {frame.margin()} now exceeds the {points(left)} left for all entries together."
+  )
+}
+
+fn Writer.decision_note(self, frame: Frame) -> Text {
   winner = frame.uncatchable else panic("the result is decided on this frame")
   rivals = frame.rows.filter(row => row.entry != winner).map(row => frame.prospects[row.entry])
   best_finish = rivals.map(it => it.at_best).max() else panic("there are rivals")
-  own = frame.prospects[winner]
-  (reason, more) = if own.at_worst > own.points {
+  prospect = frame.prospects[winner]
+  (reason, more) = if prospect.at_worst > prospect.points {
     (
       "No way of casting the unread marks can change the winner",
-      " and is bound to reach {own.at_worst}",
+      " and is bound to reach {prospect.at_worst}",
     )
   } else {
     ("The lead now exceeds everything that a rival can still be awarded", "")
   }
 
-  has = "{contest.entries[winner]} has {own.points}{more}"
-  gutter.note("*** DECIDED *** {reason}.")
-    + gutter.note("{has}, and nobody else can pass {best_finish}. You may name the winner.")
+  has = "{@contest.entries[winner]} has {prospect.points}{more}"
+  @gutter.note("*** DECIDED *** {reason}.")
+    + @gutter.note("{has}, and nobody else can pass {best_finish}. You may name the winner.")
 }
+
+// Who leads at the end of a turn, and who could catch them.
+fn Writer.summary(self, slot: Size) -> Text {
+  ending = @played.turns[slot].ending()
+  label = if changes_lead(@played, slot) { "NEW LEADER" } else { "In the lead" }
+  var text = @gutter.uncued("{label}: {describe_lead(@contest, ending)}")
+  if ending.uncatchable is none { text.add(@gutter.note(describe_chase(@contest, ending))) }
+  text
+}
+
+fn Writer.result(self) -> Text {
+  ending = @played.ending()
+  label = if ending.leaders().size > 1 { "THE WINNERS" } else { "THE WINNER" }
+  var text = @gutter.cue(:winner, "{label}: {describe_lead(@contest, ending)}")
+  if ending.uncatchable is none {
+    text.add(@gutter.note("*** DECIDED *** only now, by the tie rule."))
+  }
+
+  cells: List<List<Text>> =
+    ending.rows.map(row => ["{row.place}.", @contest.entries[row.entry], "{row.points}"])
+  text.add("\n")
+  for line in unicode.format_table(cells, [:right, :left, :right]).lines() {
+    text.add(@gutter.uncued(line))
+  }
+
+  text
+}
+
+// A rival that could catch the leader, and the most that it can still get.
+data Chaser { entry: Size, reach: Int }
+
+// More than this are only counted.
+const max_named_chasers = 3
 
 // `frame` ends a turn and is still open, so some rival can catch its leader.
 fn describe_chase(contest: Contest, frame: Frame) -> Text {
   leader = frame.prospects[frame.rows[0].entry]
-  chasers = frame.rows[1..].filter(row => frame.prospects[row.entry].can_catch(leader))
-  reaches = chasers.map(row => frame.prospects[row.entry].at_best - row.points)
-  most = reaches.max() else panic("the result is open")
-  is_alike = most > 0 and reaches.all(reach => reach == most)
-  rivals: List<(Text, Int)> = if chasers.size > 3 {
-    [("{chasers.size} entries", most)]
-  } else {
-    List.filled_by(chasers.size, at => (contest.entries[chasers[at].entry], reaches[at]))
-  }
-
-  if is_alike {
-    who = listed(rivals.map(((name, _)) => name))
+  chasers = frame.rows[1..]
+    .filter(row => frame.prospects[row.entry].can_catch(leader))
+    .map(row => Chaser { entry: row.entry, reach: frame.prospects[row.entry].at_best - row.points })
+  most = chasers.map(it => it.reach).max() else panic("the result is open")
+  is_counted = chasers.size > max_named_chasers
+  count = "{chasers.size} entries"
+  if most > 0 and chasers.all(it => it.reach == most) {
+    who = if is_counted { count } else { contest.names(chasers.map(it => it.entry)) }
     return "Still open: with up to {most} more each, {who} could catch up."
   }
 
-  "Still open for {listed(rivals.map(((name, reach)) => "{name} ({describe_reach(reach)})"))}."
+  if is_counted { return "Still open for {count} ({describe_reach(most)})." }
+  rivals = chasers.map(it => "{contest.entries[it.entry]} ({describe_reach(it.reach)})")
+  "Still open for {listed(rivals)}."
 }
 
 // A rival that can catch the leader with no more points is level already.
@@ -152,23 +195,6 @@ fn describe_lead(contest: Contest, frame: Frame) -> Text {
     some(step) => "{lead}, level with {second} but ahead by the tie rule ({step.meaning})."
     none => "{lead}, {frame.margin()} ahead of {second}."
   }
-}
-
-fn result(contest: Contest, ending: Frame, gutter: Gutter) -> Text {
-  label = if ending.leaders().size > 1 { "THE WINNERS" } else { "THE WINNER" }
-  var text = gutter.cue(:winner, "{label}: {describe_lead(contest, ending)}")
-  if ending.uncatchable is none {
-    text.add(gutter.note("*** DECIDED *** only now, by the tie rule."))
-  }
-
-  cells: List<List<Text>> =
-    ending.rows.map(row => ["{row.place}.", contest.entries[row.entry], "{row.points}"])
-  text.add("\n")
-  for line in unicode.format_table(cells, [:right, :left, :right]).lines() {
-    text.add(gutter.uncued(line))
-  }
-
-  text
 }
 
 fn points(count: Int) -> Text { count.with_noun("point", "points") }
