@@ -19,14 +19,6 @@ pub data Turn { ballot: Ballot, frames: List<Frame> }
 
 pub data Show { opening: List<Row>, turns: List<Turn> }
 
-// Every entry has exactly one row, and no row is above one with more points.
-pub spec fn is_whole_board(contest: Contest, rows: [Row]) -> Bool {
-  rows.size == contest.entries.size
-    and rows.all(row => row.entry < contest.entries.size)
-    and rows.all_distinct(row => row.entry)
-    and rows.sorted((a, b) => a.points > b.points)
-}
-
 // The frame calls an entry uncatchable just if it would win however the unread marks were cast.
 pub spec fn is_called_right(now: Scene, uncatchable: Size?) -> Bool {
   match uncatchable {
@@ -112,7 +104,7 @@ proof fn merits_follow_the_rule(now: Scene, standings: [board.Merit]) {
 fn frame(contest: Contest, slot: Size, mark: Mark) -> Frame {
   require slot < contest.ballots.size
   spec now = scene(contest, contest.ballots, slot, mark)
-  claim result.mark == mark and is_whole_board(contest, result.rows)
+  claim result.mark == mark
   claim now.is_shown_by(result.rows)
   claim is_called_right(now, result.uncatchable)
   claim if result.uncatchable is some(winner) {
@@ -183,15 +175,12 @@ pub fn play(contest: Contest, order: [Size]) -> Show {
   claim is_permutation(revealed, contest.ballots)
   claim lineup.keeps_fixed_slots(revealed)
 
-  // Each turn has a frame for each mark, and each frame shows every entry in order of points.
-  claim every it in result.turns {
-    it.frames.size == contest.scale.size
-      and every shown in it.frames { is_whole_board(contest, shown.rows) }
-  }
-
-  // Those are the scale's marks in order. The opening board and every frame have the points that
-  // have been read out so far, and the places that those and the tie rule give.
+  // Each turn has a frame for each of the scale's marks, in order.
+  claim every it in result.turns { it.frames.size == contest.scale.size }
   claim every it in result.turns { it.frames.map(shown => shown.mark) == contest.scale }
+
+  // The opening board and every frame have each entry once, with the points that have been read out
+  // so far, and the order and the places that those and the tie rule give.
   claim scene(contest, revealed, 0, 0).is_shown_by(result.opening)
   claim every slot, it in result.turns {
     every shown in it.frames {

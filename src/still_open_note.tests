@@ -96,7 +96,6 @@ test "a note has just the rivals that some ballots would let catch up, and what 
       is_open and points >= lead + least(left, marks => Int(marks[leader]) - marks[rival])
     })
 
-    expect not turn.contains("Nobody can catch up")
     reaches = chasers.map(row => (row.1, -least(left, marks => -Int(marks[row.1]))))
     notes = turn.lines().filter(line => line.contains("Still open") or line.contains("catch up"))
     expect notes.map(line => line.trim()).join("\n") == model_chase(contest, reaches)
