@@ -3,11 +3,11 @@
 # has to read out every ballot once, keep the fixed slots, say DECIDED at the right mark and end
 # with the right totals.
 import json
-import os
 import random
 import re
-import subprocess
 from xml.etree import ElementTree
+
+from contests import DOUZE, Ballot, run_contest, write_contest
 
 
 # Counts the marks up to the one that makes the winner certain, which is all of them for a final tie.
@@ -45,21 +45,9 @@ def check(entry_count, judge_count, marks, fixed, own_counts=(0,)):
         for judge, ballot in ballots.items()
     }
 
-    lines = ["title: Odd \uffff title", f"points: {' '.join(map(str, marks))}", "ties: countback, shared place"]
-    lines += [f"entry: {name}" for name in entries]
-    for judge, ballot in ballots.items():
-        lines.append(f"judge: {judge}")
-        if judge in fixed:
-            lines.append(f"slot: {fixed[judge]}")
-        lines += [f"{mark} {name}" for mark, name in ballot.items()]
-        lines += [f"own: {name}" for name in own[judge]]
-    with open("contest.txt", "w", encoding="utf-8") as file:
-        file.write("\n".join(lines))
-
-    command = [os.environ["PROGRAM"], "contest.txt", "--svg", "show.svg"]
-    start = os.times().children_user
-    script = subprocess.run(command, check=True, stdout=subprocess.PIPE, encoding="utf-8").stdout
-    seconds = os.times().children_user - start
+    papers = [Ballot(judge, list(it.items()), fixed.get(judge), own[judge]) for judge, it in ballots.items()]
+    write_contest("Odd \uffff title", marks, "countback, shared place", entries, papers)
+    script, seconds = run_contest("--svg", "show.svg")
     assert ElementTree.parse("show.svg").getroot().tag == "{http://www.w3.org/2000/svg}svg"
 
     heard = []
@@ -85,31 +73,30 @@ def check(entry_count, judge_count, marks, fixed, own_counts=(0,)):
     return seconds, script.split("DECIDED")[0].count("  JUDGE ")
 
 
-douze = [12, 10, 8, 7, 6, 5, 4, 3, 2, 1]
-check(26, 18, douze, {"Jury 0": 18, "Jury 1": 5})  # The most free judges that the exact search takes.
-check(40, 200, douze, {"Jury 0": 200, "Jury 1": 5})
+check(26, 18, DOUZE, {"Jury 0": 18, "Jury 1": 5})  # The most free judges that the exact search takes.
+check(40, 200, DOUZE, {"Jury 0": 200, "Jury 1": 5})
 check(5, 19, [4294967295, 4294967294, 1], {"Jury 0": 19, "Jury 1": 5})  # The largest marks.
 
 # The judges rank every entry, so some points are sure.
 check(3, 19, [4294967295, 4294967294, 4294967293], {"Jury 0": 19, "Jury 1": 5})
-check(10, 1000, douze, {"Jury 0": 1000, "Jury 1": 5})
+check(10, 1000, DOUZE, {"Jury 0": 1000, "Jury 1": 5})
 
 # Judges have their own entries, and some have so many that they have to mark all the rest.
-check(12, 18, douze, {"Jury 0": 18, "Jury 1": 5}, own_counts=(0, 1, 2))
+check(12, 18, DOUZE, {"Jury 0": 18, "Jury 1": 5}, own_counts=(0, 1, 2))
 check(4, 19, [4294967295, 4294967294], {"Jury 0": 19, "Jury 1": 5}, own_counts=(0, 1, 2))
-check(100, 1000, douze, {"Jury 1": 5}, own_counts=(0, 1, 45, 90))
+check(100, 1000, DOUZE, {"Jury 1": 5}, own_counts=(0, 1, 45, 90))
 
 # The size that README.md gives a time for. Choosing the judge who decides the result once took most
 # of half a minute. Fixing the last slots leaves no such choice, which gives a time to compare with
 # on any machine.
-free_seconds, slot = check(100, 1000, douze, {})
-fixed_seconds, _ = check(100, 1000, douze, {f"Jury {n}": 1000 - n for n in range(50)})
+free_seconds, slot = check(100, 1000, DOUZE, {})
+fixed_seconds, _ = check(100, 1000, DOUZE, {f"Jury {n}": 1000 - n for n in range(50)})
 assert slot > 990
 assert free_seconds < 3 * fixed_seconds, (free_seconds, fixed_seconds)
 
 # The same contest live, at the slowest pace. Its script and its animation count the same cues.
-command = [os.environ["PROGRAM"], "contest.txt", "--svg", "show.svg", "--live", "--pace", "60s"]
-numbers = re.findall(r"^([ \d]{5}\d)  ", subprocess.check_output(command, encoding="utf-8"), re.MULTILINE)
+live_script, _ = run_contest("--svg", "show.svg", "--live", "--pace", "60s")
+numbers = re.findall(r"^([ \d]{5}\d)  ", live_script, re.MULTILINE)
 clips = json.loads(ElementTree.parse("show.svg").find(".//*[@id='clips']").text)
 assert [int(it) for it in numbers] == list(range(1, 11_002)) and len(clips) == 11_002
 assert all(start <= rest < next_start for (start, rest), (next_start, _) in zip(clips, clips[1:]))

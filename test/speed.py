@@ -1,12 +1,10 @@
 #!/usr/bin/env python3
 # Times the search for more than 16 free judges. It has a fixed amount of work to spend, so no contest
 # should take much longer than an ordinary one does on the same machine.
-import os
 import random
 import re
-import subprocess
 
-DOUZE = [12, 10, 8, 7, 6, 5, 4, 3, 2, 1]
+from contests import DOUZE, Ballot, run_contest, write_contest
 
 
 # Each of these chooses the entries that a judge gives the marks to.
@@ -25,18 +23,14 @@ def all_alike(rng, judge, entries, marks):
 # Returns the processor time that the program took, and the script's lead changes.
 def run(entries, judges, marks, ties, choose):
     rng = random.Random(1)
-    lines = ["title: T", f"points: {' '.join(map(str, marks))}", f"ties: {ties}"]
-    lines += [f"entry: Song {entry}" for entry in range(entries)]
+    names = [f"Song {entry}" for entry in range(entries)]
+    ballots = []
     for judge in range(judges):
-        lines.append(f"judge: Judge {judge}")
-        lines += [f"{mark} Song {entry}" for mark, entry in zip(marks, choose(rng, judge, entries, marks))]
-    with open("contest.txt", "w") as file:
-        file.write("\n".join(lines))
-
-    start = os.times().children_user
-    subprocess.run([os.environ["PROGRAM"], "contest.txt", "--script", "host.txt"], check=True)
-    with open("host.txt") as file:
-        return os.times().children_user - start, int(re.search(r"The lead changes (\d+)", file.read())[1])
+        chosen = [names[entry] for entry in choose(rng, judge, entries, marks)]
+        ballots.append(Ballot(f"Judge {judge}", list(zip(marks, chosen))))
+    write_contest("T", marks, ties, names, ballots)
+    script, seconds = run_contest()
+    return seconds, int(re.search(r"The lead changes (\d+)", script)[1])
 
 
 ordinary_seconds, lead_changes = run(26, 40, DOUZE, "countback, most judges, performed first", at_random)
