@@ -5,6 +5,7 @@ import random
 import re
 import subprocess
 import time
+from contextlib import contextmanager
 from pathlib import Path
 
 from browser import Browser, alt, chromium, command, ctrl, shift
@@ -61,7 +62,20 @@ def at_rest():
     return shapes(after_ms=3_600_000)
 
 
-# This is for the checks that use the real clock.
+def add_page_helpers():
+    global helpers_id
+    helpers_id = browser.call("Page.addScriptToEvaluateOnNewDocument", source=page_helpers)["identifier"]
+
+
+# A test that's marked with this opens its pages without the helpers, so their time passes by itself.
+@contextmanager
+def real_clock():
+    browser.call("Page.removeScriptToEvaluateOnNewDocument", identifier=helpers_id)
+    yield
+    add_page_helpers()
+
+
+# This is for the tests that use the real clock.
 def wait_for_rest():
     browser.wait_for("Math.abs(document.documentElement.getCurrentTime() * 1000 - clips[cue][1]) < 0.1")
 
@@ -78,7 +92,7 @@ def read(screen):
     return [" ".join(row) for row in rows], " ".join(text for _, x, text in sorted(labels) if x >= 1400)
 
 
-def test_the_tickets_example():
+def test_five_presses_reach_the_second_judges_first_mark():
     browser.open(make("harvest", harvest, "--live")[0])
     assert (cue(), read(at_rest())) == (0, (["1 Ash 0", "2 Birch 0", "3 Cedar 0"], "3 judges have voted"))
     for _ in range(5):
@@ -235,7 +249,8 @@ def test_the_cues_number_is_clear_of_everything_else():
     assert all(x + w < left or y + h < top for _, x, y, w, h, *_ in others)
 
 
-def check_pixels():
+@real_clock()
+def test_a_cue_has_the_same_pixels_however_it_was_reached():
     address, _ = make("harvest", harvest, "--live", "--pace", "100ms")
     browser.open(address)
     pictures = [browser.screenshot()]
@@ -253,7 +268,8 @@ def check_pixels():
 
 
 # At this pace, a timed show would have named the winner in two seconds.
-def check_in_real_time():
+@real_clock()
+def test_the_show_waits():
     address, _ = make("harvest", harvest, "--live", "--pace", "100ms")
     Path("picture.html").write_text("<body style='margin:0'><img src='harvest.svg' width='1000' height='540'>")
     for page, presses in [(Path("picture.html").resolve().as_uri(), 0), (address, 0), (address, 9)]:
@@ -268,9 +284,7 @@ def check_in_real_time():
 
 
 with Browser() as browser:
-    check_in_real_time()
-    check_pixels()
-    browser.call("Page.addScriptToEvaluateOnNewDocument", source=page_helpers)
+    add_page_helpers()
     for name, test in list(globals().items()):
         if name.startswith("test_"):
             test()

@@ -24,7 +24,8 @@ expect_text host.txt DECIDED
 ls -l host.txt > mode
 expect_text mode -rw-------
 
-# The village has no `own:` line, so its show is just what it was before there were such lines.
+# These sums guard every byte of the village's animation and script, timed and live, since the other
+# tests let colors and sizes change. If you meant to change the show, look at it and update them.
 cat show.svg host.txt | cksum > sum
 expect_text sum '709107013 211100'
 expect_exit 0 "$PROGRAM" village.txt --live --svg show.svg --script host.txt
